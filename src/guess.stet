@@ -1,0 +1,60 @@
+// Finds a number by yes-or-no questions, starting from a guess at it. Each question comes with the
+// chance of a yes, so that a range coder spends few bits on a number near the guess.
+//
+// Like all of the predictions, this uses only + - * / and sqrt on floats. IEEE 754 fixes their
+// results exactly, so a file decodes the same way on any machine.
+import ./range_coder { Chance, certain }
+
+// `spread` is how far from `center` the number is on average.
+pub data Guess { center: F64, spread: F64 }
+
+// A guess that has always been exact still has to allow for a miss.
+const min_spread = 0.03
+
+// Below this share of the distribution, rounding would decide the chances, so they're made even.
+const negligible_share = 1e-12
+
+// Returns a number from 0 to `most`, and asks `is_at_least` about it until only one is left. The
+// questions stride away from the center until they pass the number, and then halve what remains.
+pub inline fn Guess.find(self, most: Int, is_at_least: fn(Int, Chance) -> Bool) -> Int {
+  require most >= 0
+  claim 0 <= result <= most
+
+  var low = 0, high = most
+  var share_below_low = @share_below(-0.5), share_to_high = @share_below(F64(most) + 0.5)
+  var next = @center.ceil().to_int_clamped(0, most), stride = @spread.to_int_clamped(1)
+  while low < high {
+    split = next.clamp(low + 1, high)
+    share = @share_below(F64(split) - 0.5)
+    if is_at_least(split, chance_of(share_to_high - share, share_to_high - share_below_low)) {
+      low = split
+      share_below_low = share
+      stride = min(stride, (high - low + 1) / 2)
+      next = low + stride
+    } else {
+      high = split - 1
+      share_to_high = share
+      stride = min(stride, (high - low + 1) / 2)
+      next = split - stride
+    }
+
+    stride *= 2
+  }
+
+  low
+}
+
+// Student's t distribution with four degrees of freedom. A player's errors are mostly small and
+// sometimes very large, which suits its long tails.
+fn Guess.share_below(self, value: F64) -> F64 {
+  distance = value - @center
+  width = 2.0 * max(@spread, min_spread)
+  u = distance / (width * width + distance * distance).sqrt()
+  0.5 + u * (0.75 - 0.25 * u * u)
+}
+
+// Rounds `part / whole` to a chance that the range coder can use.
+pub fn chance_of(part: F64, whole: F64) -> Chance {
+  if whole < negligible_share { return certain / 2 }
+  (F64(certain) * part / whole).to_int_clamped(1, certain - 1)
+}
