@@ -1,0 +1,112 @@
+// Where the player is in the score, and which written notes they can reach from there.
+import ./score { Chord, Score }
+
+// How the player gets from their place to a note.
+pub table Move | changes_chord: Bool {
+  same_chord   | false
+  next_chord   | true
+  repeat       | true   // by a repeat sign, or past a first ending
+  late         | false  // back to a note that an earlier chord still lacks
+  skip         | true   // over a chord or a few
+  leap         | true   // anywhere else, as in a cut or a fresh start
+}
+
+const chords_kept = 4
+const max_chords_skipped = 3
+
+// Notes past these limits can still be reached, by a leap.
+const max_jumps = 4
+const max_chord_notes = 32
+
+// Some of one chord's notes. Bit i stands for the note `first + i`.
+pub data NoteSet { first: Size, bits: u32 }
+
+NoteSet is Iterator {
+  fn next(edit self) -> Size? {
+    if @bits == 0 { return none }
+    note = @first + @bits.trailing_zeros()
+    @bits &= @bits - 1
+    note
+  }
+}
+
+pub fn NoteSet.size(self) -> Int { @bits.count_ones() }
+
+pub fn NoteSet.contains(self, note: Size) -> Bool {
+  0 <= note - @first < max_chord_notes and (@bits >> (note - @first)) & 1 == 1
+}
+
+fn bits_of(chord: Chord) -> u32 {
+  u32((1 << min(chord.end - chord.first, max_chord_notes)) - 1)
+}
+
+// A move to one chord, with the notes that are open there and the written time until it.
+pub data Reach { move: Move, chord: Size, notes: NoteSet, ticks: F64 = 0.0 }
+
+fn whole_chord(score: Score, move: Move, chord: Size, ticks: F64) -> Reach {
+  written = score.chords[chord]
+  Reach { move, chord, notes: NoteSet { first: written.first, bits: bits_of(written) }, ticks }
+}
+
+pub fn leap_to(score: Score, chord: Size) -> Reach { whole_chord(score, :leap, chord, 0.0) }
+
+pub data Place {
+  chord: Int = -1,                                  // -1 before the first note
+  unplayed: [u32; chords_kept] = [0; chords_kept],  // in this chord, the one before, and so on
+}
+
+// Visits each move but a leap, likeliest first.
+pub inline fn Place.each_reach(self, score: Score, visit: fn(Reach)) {
+  if @unplayed[0] != 0 { visit(@back(score, 0)) }
+  if @chord + 1 < score.chords.size { visit(@ahead(score, 1)) }
+  if @chord >= 0 {
+    for jump in score.chords[@chord].jumps.first_items(max_jumps) {
+      visit(whole_chord(score, :repeat, jump.chord, jump.ticks))
+    }
+  }
+
+  for steps in 1..chords_kept {
+    if @unplayed[steps] != 0 { visit(@back(score, steps)) }
+  }
+
+  for steps in 2..min(max_chords_skipped + 2, score.chords.size - @chord) {
+    visit(@ahead(score, steps))
+  }
+}
+
+fn Place.back(self, score: Score, steps: Int) -> Reach {
+  chord = @chord - steps
+  notes = NoteSet { first: score.chords[chord].first, bits: @unplayed[steps] }
+  Reach { move: if steps == 0 { :same_chord } else { :late }, chord, notes }
+}
+
+fn Place.ahead(self, score: Score, steps: Int) -> Reach {
+  ticks = score.chords[@chord + steps].start - score.chords[max(@chord, 0)].start
+  whole_chord(score, if steps == 1 { :next_chord } else { :skip }, @chord + steps, F64(ticks))
+}
+
+// The place once `note` has been played, by way of `reach`.
+pub fn Place.after(self, score: Score, reach: Reach, note: Size) -> Place {
+  var next = if reach.move is :repeat | :leap { Place { chord: reach.chord - 1 } } else { self }
+  while next.chord < reach.chord {
+    next.chord += 1
+    for i in reverse 1..chords_kept { next.unplayed[i] = next.unplayed[i - 1] }
+    next.unplayed[0] = bits_of(score.chords[next.chord])
+  }
+
+  if reach.notes.contains(note) {
+    next.unplayed[next.chord - reach.chord] &= ~(u32(1) << (note - reach.notes.first))
+  }
+
+  next
+}
+
+// How many notes a move leaves unplayed behind it, not counting a section that it jumps over.
+pub fn Place.notes_passed(self, score: Score, reach: Reach) -> Int {
+  left = @unplayed[0].count_ones()
+  match reach.move {
+    :same_chord | :late => 0
+    :next_chord | :repeat | :leap => left
+    :skip => left + reach.notes.first - score.chords[@chord + 1].first
+  }
+}
