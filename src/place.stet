@@ -21,7 +21,7 @@ const max_chord_notes = 32
 // Some of one chord's notes. Bit i stands for the note `first + i`.
 pub data NoteSet { first: Size, bits: u32 }
 
-NoteSet is Iterator {
+pub NoteSet is Iterator {
   fn next(edit self) -> Size? {
     if @bits == 0 { return none }
     note = @first + @bits.trailing_zeros()

@@ -1,0 +1,73 @@
+import ./player { Style, Take, bar_ticks }
+
+// Aligns presses such as "0:60 500:62", which are times and keys, to a scale of six even notes.
+fn against_scale(played: Str) -> Text {
+  written = score.parse("0 1 60 1\n1 1 62 1\n2 1 64 1\n3 1 65 1\n4 1 67 1\n5 1 69 1\nrepeat 0 3")
+  lines = played.words().map(word => "{word.replace(":", " ")} 64 99999")
+  align(written, performance.parse(lines.join("\n")))
+    .map(role => if role is :note(note) { "{note}" } else { "x" })
+    .join(" ")
+}
+
+test "a repeat may be skipped or taken" {
+  expect against_scale("0:60 500:62 1000:64 1500:65 2000:67 2500:69") == "0 1 2 3 4 5"
+  expect against_scale("0:60 500:62 1000:64 1500:60 2000:62 2500:64 3000:65") == "0 1 2 0 1 2 3"
+}
+
+test "a wrong key is matched to the note that it stands for" {
+  expect against_scale("0:60 500:62 1000:64 1500:66 2000:67 2500:69") == "0 1 2 3 4 5"
+}
+
+test "a missed note is passed over" {
+  expect against_scale("0:60 500:62 1500:65 2000:67 2500:69") == "0 1 3 4 5"
+}
+
+test "an ornament's notes are extras, even on the key of the next written note" {
+  expect against_scale("0:60 500:62 1000:64 1070:65 1140:64 1500:65 2000:67") == "0 1 2 x x 3 4"
+}
+
+test "a long pause doesn't lose the place" {
+  expect against_scale("0:60 500:62 1000:64 60000:65 60500:67") == "0 1 2 3 4"
+}
+
+test "presses that are nothing like the score are extras" {
+  expect against_scale("0:20 500:100 1000:30") == "x x x"
+  expect against_scale("") == ""
+}
+
+// The share of presses whose role is the one that the player meant.
+fn accuracy(written: Score, played: Take) -> F64 {
+  var right = 0
+  for at, role in align(written, played.presses) {
+    meant: Role = if played.meant[at] is some(note) { :note(note) } else { :extra }
+    if role == meant { right += 1 }
+  }
+
+  F64(right) / F64(played.presses.size)
+}
+
+// The spans of a composed piece of 16 bars, with its repeat or without.
+fn route(takes_repeat: Bool) -> List<(Int, Int)> {
+  var spans: List<(Int, Int)> = [(0, 7 * bar_ticks), (8 * bar_ticks, 16 * bar_ticks)]
+  if takes_repeat { spans.insert(0, (0, 8 * bar_ticks)) }
+  spans
+}
+
+test "clean playing is aligned exactly, through first and second endings" {
+  seed = each(0..4)
+  written = player.compose(seed, 16)
+  expect accuracy(written, player.play(written, route(each(false, true)), Style {}, seed)) == 1.0
+}
+
+test "playing with many slips and trills is still aligned" {
+  seed = each(0..4)
+  written = player.compose(seed, 16)
+  style = Style { slips: 0.03, trills: 0.3 }
+  expect accuracy(written, player.play(written, route(each(false, true)), style, seed)) > 0.97
+}
+
+test "the place is kept from one batch to the next" {
+  written = player.compose(1, 280)
+  played = player.play(written, [(0, 280 * bar_ticks)], Style {}, 1)
+  expect played.presses.size > presses_per_batch and accuracy(written, played) == 1.0
+}

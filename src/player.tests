@@ -1,0 +1,104 @@
+// A simulated composer and player, for tests. The player says which note each press was meant for.
+import random { Rng }
+import ./performance { Press }
+import ./score { Note, Repeat, Score }
+
+const minuet_text: [u8] = embed "../samples/minuet.score"
+
+pub fn minuet() -> Score { score.parse(minuet_text) }
+
+pub const bar_ticks = 48
+
+// A wandering tune over block or broken chords. Its first half is repeated, with a first ending.
+pub fn compose(seed: Int, bars: Int) -> Score {
+  var rng = random.new(seed), notes = List<Note>(), degree = 44
+  for beat in 0..bars * bar_ticks by 24 {
+    length = [3, 4, 6, 6, 12, 24][rng.below(6)]
+    for start in beat..beat + 24 by length {
+      degree = (degree + rng.below(5) - 2).clamp(38, 50)
+      notes.push(Note { start, length, key: white_key(degree), voice: 1 })
+    }
+
+    root = 24 + rng.below(7)
+    is_broken = rng.chance(0.5)
+    for i, above in [0, 4, 2, 7] {
+      key = white_key(root + above)
+      if is_broken {
+        notes.push(Note { start: beat + 6 * i, length: 6, key, voice: 2 })
+      } else {
+        notes.push(Note { start: beat, length: 24, key, voice: if i == 0 { 2 } else { 3 } })
+      }
+    }
+  }
+
+  end = bars / 2 * bar_ticks
+  Score(notes, [Repeat { start: 0, end, first_ending: end - bar_ticks }])
+}
+
+fn white_key(degree: Int) -> Int { degree / 7 * 12 + [0, 2, 4, 5, 7, 9, 11][degree % 7] }
+
+pub data Style {
+  tick_ms: F64 = 40.0,
+  expression: F64 = 1.0,  // 0 plays like a machine
+  slips: F64 = 0.0,       // the chance of each of a wrong, a missed and a brushed note
+  trills: F64 = 0.0,      // the chance of one on a long note of the tune
+}
+
+pub data Take { presses: List<Press>, meant: List<Size?> }
+
+type Player { style: Style, rng: Rng, played: List<(Press, Size?)> = [] }
+
+// Plays each span of written time in turn.
+pub fn play(written: Score, spans: [(Int, Int)], style: Style, seed: Int) -> Take {
+  var player = Player { style, rng: random.new(seed) }
+  var now = 1000.0, drift = 0.0, swell = 0.0
+  for (from, to) in spans {
+    var tick = from
+    for chord in written.chords {
+      if chord.start < from or chord.start >= to { continue }
+      drift = 0.95 * drift + player.noise(0.04)
+      swell = 0.95 * swell + player.noise(3.0)
+      tick_ms = style.tick_ms * drift.exp()
+      now += F64(chord.start - tick) * tick_ms
+      tick = chord.start
+      for index in chord.first..chord.end {
+        player.play_note(written.notes[index], index, now, tick_ms, 58.0 + swell)
+      }
+    }
+
+    now += F64(to - tick) * style.tick_ms
+  }
+
+  player.played.sort_by(((press, _)) => press.time)
+  Take { presses: player.played.map(each => each.0), meant: player.played.map(each => each.1) }
+}
+
+fn Player.noise(edit self, size: F64) -> F64 { @rng.normal() * size * @style.expression }
+
+// The tune is louder than the rest, more joined up, and a little early.
+fn Player.play_note(edit self, note: Note, index: Size, beat: F64, tick_ms: F64, level: F64) {
+  is_tune = note.voice == 1
+  time = beat + @noise(8.0) - if is_tune { 15.0 * @style.expression } else { 0.0 }
+  strength = level + if is_tune { 14.0 } else { 0.0 }
+  length = F64(note.length) * tick_ms
+  hold = length * if is_tune { 1.0 } else { 0.75 }
+  neighbor = note.key + [-2, -1, 1, 2][@rng.below(4)]
+
+  if @rng.chance(@style.slips) { return }
+  if @rng.chance(@style.slips) { @press(time + 10.0, neighbor, 25.0, 40.0, none) }
+  if is_tune and length > 400.0 and @rng.chance(@style.trills) {
+    for i in 0..(length / 75.0).to_int_clamped() {
+      meant: Size? = if i == 0 { index } else { none }
+      @press(time + 75.0 * F64(i) + @noise(5.0), note.key + i % 2 * 2, strength, 60.0, meant)
+    }
+  } else {
+    @press(time, if @rng.chance(@style.slips) { neighbor } else { note.key }, strength, hold, index)
+  }
+}
+
+fn Player.press(edit self, at: F64, key: Int, level: F64, hold: F64, meant: Size?) {
+  time = at.to_int_clamped(0)
+  strength = (level + @noise(4.0)).to_int_clamped(1, 127)
+  release = time + (hold * @noise(0.12).exp()).to_int_clamped(0)
+  @played.push((Press { time, key, strength, release }, meant))
+}
