@@ -4,6 +4,7 @@
 // tempo and a cost, which is roughly the bits needed to describe it. Only the encoder runs this, so
 // a poor alignment makes a larger file and never a wrong one, and tuning it doesn't change the
 // format.
+import ./landmarks { Landmarks }
 import ./performance { Press, Time }
 import ./place { Move, Place, Reach }
 import ./score { Score }
@@ -16,13 +17,15 @@ const extra_cost = 9.0
 const trill_cost = 5.0
 const passed_note_cost = 3.0
 
-// A late note was charged for when it was passed, and gets some of that back.
+// A late note was charged for when it was passed, and gets some of that back. A leap is only tried
+// where the next presses bear it out, and if it cost more, near misses would crowd it from the
+// beam.
 table move_cost(move: Move) -> F64 {
   :same_chord or :next_chord => 0.0
   :repeat                    => 1.0
   :late                      => -1.0
   :skip                      => 2.0
-  :leap                      => 22.0
+  :leap                      => 10.0
 }
 
 // A finger lands on a neighboring key, or a hand in the wrong octave. Anything else is an extra.
@@ -36,6 +39,9 @@ table wrong_key_cost(semitones: Int) -> F64? {
 // A reading is dropped once it's this far behind the best one, or this many are ahead of it.
 const beam_margin = 32.0
 const beam_width = 16
+
+// A press that costs more than this suggests that the player has gone somewhere else.
+const lost_cost = 4.5
 
 // The search settles on its best reading this often, which bounds its memory.
 const presses_per_batch = 4096
@@ -51,6 +57,7 @@ type Reading {
 
 // Returns the role of each press. They have to be in time order.
 pub fn align(score: Score, presses: [Press]) -> List<Role> {
+  passages = Landmarks(score)
   var roles = List<Role>.filled(presses.size, :extra)
   var readings: List<Reading> = [Reading {}], beam = Beam {}
   var trail =
@@ -61,6 +68,13 @@ pub fn align(score: Score, presses: [Press]) -> List<Role> {
     for at in first..end {
       beam.clear()
       for rank, reading in readings { beam.extend(score, presses, at, reading, rank) }
+      leader = readings[0]
+      if beam.readings[0].cost - leader.cost > lost_cost {
+        passages.each_match(presses[at..], max(leader.place.chord, 0), chord => {
+          beam.offer_matches(score, presses[at], leader, 0, place.leap_to(score, chord))
+        })
+      }
+
       swap(edit readings, edit beam.readings)
       for rank, reading in readings {
         trail[(at - first) * beam_width + rank] = (reading.role, reading.parent)

@@ -71,3 +71,11 @@ test "the place is kept from one batch to the next" {
   played = player.play(written, [(0, 280 * bar_ticks)], Style {}, 1)
   expect played.presses.size > presses_per_batch and accuracy(written, played) == 1.0
 }
+
+test "a cut, a fresh start and a beginning in the middle are followed" {
+  seed = each(0..4)
+  written = player.compose(seed, 16)
+  bars = each([(0, 3), (10, 16)], [(0, 12), (9, 16)], [(11, 16), (2, 6)])
+  spans = bars.map(((from, to)) => (from * bar_ticks, to * bar_ticks))
+  expect accuracy(written, player.play(written, spans, Style {}, seed)) > 0.97
+}
