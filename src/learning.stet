@@ -74,7 +74,9 @@ pub fn Predictor.find(
 fn Predictor.predict(self, cues: Cues<n>) -> Guess {
   var center = cues.base
   for i in 0..n { center += @weights[i] * cues.hints[i] }
-  error = 0.6 * @usual_error.value + 0.4 * @recent_error.value
+
+  // A geometric mean falls quickly once the guesses are exact, as they are for a sequenced piece.
+  error = (@usual_error.value * @recent_error.value).sqrt()
   Guess { center: max(center, 0.0), spread: cues.scale * error }
 }
 

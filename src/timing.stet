@@ -1,0 +1,116 @@
+// Predicts when a written note will be played, from a running tempo.
+import ./learning { Average, Cues, Predictor }
+import ./performance { Time }
+import ./place { Reach }
+import ./question { Question }
+import ./range_coder { Chance }
+import ./score { Score, voice_count }
+import ./tempo { Tempo }
+
+// This stands in for the gap between chords until one has been heard. It assumes milliseconds, as
+// the other starting values do, and any other unit is learned within a few notes.
+const first_gap = 300.0
+
+pub type Timing {
+  steady: Tempo = Tempo {},
+  pub readonly current: Tempo = Tempo {},
+
+  // When the first note of the latest chord went down, and how far its notes lag that on average.
+  chord_time: Time? = none,
+  chord_lag: Average = Average {},
+  lag_by_voice: List<Average>,
+
+  // A stretch is how much longer than the steady tempo a gap took, as a fraction. The list has the
+  // one that led to each chord when it was last played, since a repeat tends to be shaped alike.
+  last_stretches: (F64, F64) = (0.0, 0.0),
+  stretch_by_chord: List<F64>,
+
+  new_chord: Predictor<5> = Predictor.new([0.6, 0.0, 0.1, 0.3, 0.3], 0.08),
+  same_chord: [Predictor<1>; 3] = [Predictor.new([0.3], 12.0); 3],  // by the notes left in it
+  out_of_tempo: Predictor<0> = Predictor.new([], 0.7),
+}
+
+pub fn Timing.new(score: Score) -> Timing {
+  Timing {
+    lag_by_voice: List.filled(voice_count, Average {}),
+    stretch_by_chord: List.filled(score.chords.size, 0.0),
+  }
+}
+
+pub fn Timing.usual_gap(self) -> F64 {
+  if @steady.is_known() { @steady.usual_gap() } else { first_gap }
+}
+
+// Finds when a note in `voice` was played, given the move to it and the time of the press before.
+pub fn Timing.find(
+  edit self,
+  reach: Reach,
+  voice: u8,
+  now: Time,
+  ask: fn(Question, Chance) -> Bool,
+) -> Time {
+  claim result >= now
+
+  time = now
+    + @find_delay(reach, voice, now, (delay, chance) => ask(:time_at_least(now + delay), chance))
+  if reach.move.changes_chord { @begin_chord(reach, time) }
+  if reach.move is not :late and @chord_time is some(began) {
+    lag = min(F64(time - began), @usual_gap())
+    @chord_lag.add(lag, 16.0)
+    if reach.move is :same_chord or reach.notes.size() > 1 { @lag_by_voice[voice].add(lag, 24.0) }
+  }
+
+  time
+}
+
+fn Timing.find_delay(
+  edit self,
+  reach: Reach,
+  voice: u8,
+  now: Time,
+  is_at_least: fn(Int, Chance) -> Bool,
+) -> Int {
+  most = Int.max_value() - now
+  usual_gap = @usual_gap()
+  elapsed = F64(now - (@chord_time else now))
+
+  if reach.move is :same_chord {
+    cues = Cues { base: 0.0, hints: [max(@lag_by_voice[voice].value - elapsed, 0.0)] }
+    return @same_chord[min(reach.notes.size(), 3) - 1].find(cues, most, is_at_least)
+  }
+
+  if reach.move is :late | :leap or not @steady.is_known() {
+    base = if reach.move is :late { 0.0 } else { usual_gap }
+    return @out_of_tempo.find(Cues { base, hints: [], scale: usual_gap }, most, is_at_least)
+  }
+
+  gap = @steady.time_for(reach.ticks)
+  hints = [
+    @current.time_for(reach.ticks) - gap,
+    gap * @last_stretches.0,
+    gap * @last_stretches.1,
+    gap * @stretch_by_chord[reach.chord],
+    @chord_lag.value,
+  ]
+
+  cues = Cues { base: gap - elapsed, hints, scale: (gap + usual_gap) / 2.0 }
+  @new_chord.find(cues, most, is_at_least)
+}
+
+fn Timing.begin_chord(edit self, reach: Reach, time: Time) {
+  if @chord_time is some(began) {
+    gap = F64(time - began)
+    expected = @steady.time_for(reach.ticks)
+    if expected > 0.0 {
+      stretch = min(gap / expected - 1.0, 1.0)
+      @last_stretches = (stretch, @last_stretches.0)
+      @stretch_by_chord[reach.chord] = stretch
+    }
+
+    @steady.observe(reach.ticks, gap, 16.0)
+    @current.observe(reach.ticks, gap, 3.0)
+  }
+
+  @chord_time = time
+  @chord_lag = Average {}
+}
