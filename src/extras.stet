@@ -1,0 +1,119 @@
+// Predicts the presses that match no written note: trills, brushed keys and anything improvised.
+import ./learning { Average, Cues, Odds, Predictor }
+import ./performance { KeyNumber, Press, Time, max_key, max_strength }
+import ./question { Question }
+import ./range_coder { Chance }
+
+const middle_c = Press { time: 0, key: 60, strength: 64, release: 100 }
+
+// Each holds what's learned about one kind of extra.
+type Predictors {
+  delay: Predictor<1> = Predictor.new([0.3], 40.0),
+  strength: Predictor<1> = Predictor.new([0.5], 10.0),
+  hold: Predictor<1> = Predictor.new([0.5], 40.0),
+  usual_gap: Average = Average {},
+  usual_hold: Average = Average {},
+}
+
+pub type Extras {
+  // The latest extra, and the recent press that was nearest to it in pitch. A trill goes back to
+  // that one's key.
+  last: Press = middle_c,
+  partner: Press = middle_c,
+  pub readonly is_trilling: Bool = false,
+  pub readonly is_latest_press: Bool = false,
+
+  latest_by_voice: Map<u8, Press> = Map(),
+  ornamented_voice: u8? = none,
+
+  goes_back: [Odds; 2] = [Odds(0.3), Odds(0.85)],        // by is_trilling
+  key: [Predictor<0>; 2] = [Predictor.new([], 5.0); 2],  // by is_latest_press
+  predictors: [Predictors; 2] = [Predictors {}; 2],      // by is_trilling
+}
+
+// Tells it of a press that was matched to a written note.
+pub fn Extras.observe(edit self, press: Press, voice: u8) {
+  @latest_by_voice[voice] = press
+  @is_latest_press = false
+  if @ornamented_voice is none { @ornamented_voice = voice }
+}
+
+// How long after `now` a trill's next note is due, or none if it's too late for one.
+pub fn Extras.trill_delay(self, now: Time) -> F64? {
+  pulse = F64(@last.time - @partner.time)
+  delay = pulse - F64(now - @last.time)
+  if delay > -pulse / 2.0 { delay } else { none }
+}
+
+// Finds an extra press, given the time of the press before it.
+pub fn Extras.find(edit self, now: Time, ask: fn(Question, Chance) -> Bool) -> Press {
+  claim result.time >= now
+
+  trill_delay = @trill_delay(now)
+  partner_key = @partner.key
+  @is_trilling = trill_delay is not none
+    and @goes_back[Int(@is_trilling)].decide(chance => ask(:key_is(partner_key), chance))
+  key = if @is_trilling { partner_key } else { @find_key(ask) }
+  like = if @is_trilling { @partner } else { @attach_to_nearest(key) }
+
+  // A trill keeps its own pulse, whatever the other hand plays in between.
+  edit kind = @predictors[Int(@is_trilling)]
+  elapsed = if @is_trilling { F64(now - @last.time) } else { 0.0 }
+  usual_delay = kind.usual_gap.value - elapsed
+  pulse_hint = if @is_trilling and trill_delay is some(due) { due - usual_delay } else { 0.0 }
+  delay_cues = Cues { base: usual_delay, hints: [pulse_hint] }
+  delay = kind.delay.find(delay_cues, Int.max_value() - now, (least, chance) => {
+    ask(:time_at_least(now + least), chance)
+  })
+
+  strength_cues = Cues { base: F64(like.strength), hints: [F64(@last.strength - like.strength)] }
+  strength = kind.strength.find(strength_cues, max_strength, (least, chance) => {
+    ask(:strength_at_least(least), chance)
+  })
+
+  time = now + delay
+  hold_cues = Cues {
+    base: kind.usual_hold.value,
+    hints: [F64(like.hold()) - kind.usual_hold.value],
+  }
+
+  hold = kind.hold.find(hold_cues, Int.max_value() - time, (least, chance) => {
+    ask(:hold_at_least(least), chance)
+  })
+
+  kind.usual_gap.add(elapsed + F64(delay), 16.0)
+  kind.usual_hold.add(F64(hold), 16.0)
+  @partner = if @is_trilling { @last } else { like }
+  @last = Press { time, key, strength, release: time + hold }
+  @is_latest_press = true
+  @last
+}
+
+// A run of extras moves on from the last of them. A new one is likely to be in the same voice as
+// the last one was.
+fn Extras.find_key(edit self, ask: fn(Question, Chance) -> Bool) -> KeyNumber {
+  var near = @last.key
+  if not @is_latest_press and @ornamented_voice is some(voice) {
+    near = @latest_by_voice[voice].key
+  }
+
+  @key[Int(@is_latest_press)].find(
+    Cues { base: F64(near), hints: [] },
+    max_key,
+    (least, chance) => { ask(:key_at_least(least), chance) },
+  )
+}
+
+// Returns the recent press that's nearest to `key`, and takes its voice to be the ornamented one.
+fn Extras.attach_to_nearest(edit self, key: KeyNumber) -> Press {
+  var nearest = @last
+  var distance = if @is_latest_press { (@last.key - key).abs() } else { max_key + 1 }
+  for voice, press in @latest_by_voice {
+    if (press.key - key).abs() >= distance { continue }
+    nearest = press
+    distance = (press.key - key).abs()
+    @ornamented_voice = voice
+  }
+
+  nearest
+}
