@@ -31,6 +31,8 @@ pub type Extras {
   predictors: [Predictors; 2] = [Predictors {}; 2],      // by is_trilling
 }
 
+pub fn Extras.new() -> Extras { Extras {} }
+
 // Tells it of a press that was matched to a written note.
 pub fn Extras.observe(edit self, press: Press, voice: u8) {
   @latest_by_voice[voice] = press

@@ -41,6 +41,13 @@ pub fn Timing.usual_gap(self) -> F64 {
   if @steady.is_known() { @steady.usual_gap() } else { first_gap }
 }
 
+// About how long after `now` the note that a move leads to is due.
+pub fn Timing.rough_delay(self, reach: Reach, now: Time) -> F64 {
+  @current.time_for(reach.ticks) - @time_in_chord(now)
+}
+
+fn Timing.time_in_chord(self, now: Time) -> F64 { F64(now - (@chord_time else now)) }
+
 // Finds when a note in `voice` was played, given the move to it and the time of the press before.
 pub fn Timing.find(
   edit self,
@@ -72,7 +79,7 @@ fn Timing.find_delay(
 ) -> Int {
   most = Int.max_value() - now
   usual_gap = @usual_gap()
-  elapsed = F64(now - (@chord_time else now))
+  elapsed = @time_in_chord(now)
 
   if reach.move is :same_chord {
     cues = Cues { base: 0.0, hints: [max(@lag_by_voice[voice].value - elapsed, 0.0)] }

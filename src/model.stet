@@ -1,0 +1,138 @@
+// Follows a performance through the score, and works out each press by asking questions about it.
+//
+// Every prediction and starting value here, and in the modules that this uses, is part of the file
+// format. Changing one needs a new format version.
+import ./align { Role }
+import ./extras { Extras }
+import ./guess { Guess }
+import ./learning { Cues, Odds, Predictor }
+import ./performance { KeyNumber, Press, Time, max_key }
+import ./place { Move, NoteSet, Place, Reach }
+import ./question { Question }
+import ./range_coder { Chance }
+import ./score { Score }
+import ./timing { Timing }
+import ./touch { Articulation, Dynamics }
+
+// What makes an extra more or less likely next.
+table Outlook      | extra_share: F64 {
+  plain            | 0.03
+  ornament_before  | 0.3  // one came here the last time through
+  trill_may_start  | 0.3
+  trill_is_due     | 0.85
+  note_comes_first | 0.15  // a trill may go on, but a written note is due sooner
+}
+
+pub type Model {
+  now: Time = 0,
+  place: Place = Place {},
+  reaches: List<Reach> = [],  // from `place`
+  last_note: Size? = none,
+  led_to_extra: List<Bool>,  // for each note, when it was last played
+
+  extra_odds: List<Odds> = Outlook.all.map(outlook => Odds(outlook.extra_share)),
+  move_odds: List<[Odds; 2]> = Move.all.map(move => [Odds(first_share(move)); 2]),
+  order_odds: List<[Odds; 2]> = List.filled_by(6, i => [Odds(1.0 / F64(i + 2)); 2]),
+  right_key_odds: Odds = Odds(0.97),
+  wrong_key: Predictor<0> = Predictor.new([], 2.0),
+
+  timing: Timing,
+  dynamics: Dynamics,
+  articulation: Articulation,
+  extras: Extras = Extras(),
+}
+
+// The chance of a move once the likelier ones are ruled out, before anything is known of the
+// player.
+table first_share(move: Move) -> F64 {
+  :same_chord or :next_chord         => 0.95
+  :repeat or :late or :skip or :leap => 0.7
+}
+
+pub fn Model.new(score: Score) -> Model {
+  Model {
+    led_to_extra: List.filled(score.notes.size, false),
+    timing: Timing(score),
+    dynamics: Dynamics(score),
+    articulation: Articulation(score),
+  }
+}
+
+// Works out the next press. `score` has to be the one that the model was made with.
+pub fn Model.next(edit self, score: Score, ask: fn(Question, Chance) -> Bool) -> (Press, Role) {
+  @reaches.clear()
+  @place.each_reach(score, reach => @reaches.push(reach))
+
+  is_extra =
+    score.notes.is_empty() or @extra_odds[Int(@outlook())].decide(chance => ask(:is_extra, chance))
+  if @last_note.take() is some(note) { @led_to_extra[note] = is_extra }
+  if is_extra {
+    extra = @extras.find(@now, ask)
+    @now = extra.time
+    return (extra, :extra)
+  }
+
+  (reach, index) = @find_note(score, ask)
+  note = score.notes[index]
+  key = @find_key(note.key, ask)
+  time = @timing.find(reach, note.voice, @now, ask)
+  strength = @dynamics.find(score, index, ask)
+  release = @articulation.find(score, index, time, @timing, ask)
+  press = Press { time, key, strength, release }
+
+  @extras.observe(press, note.voice)
+  @place = @place.after(score, reach, index)
+  @last_note = index
+  @now = time
+  (press, :note(index))
+}
+
+fn Model.outlook(self) -> Outlook {
+  if @extras.trill_delay(@now) is some(delay) {
+    if @reaches.first() is some(reach) and @timing.rough_delay(reach, @now) < delay {
+      return :note_comes_first
+    }
+
+    return if @extras.is_trilling { :trill_is_due } else { :trill_may_start }
+  }
+
+  if @last_note is some(note) and @led_to_extra[note] { :ornament_before } else { :plain }
+}
+
+// Finds which written note was played, and the move that led to it.
+fn Model.find_note(edit self, score: Score, ask: fn(Question, Chance) -> Bool) -> (Reach, Size) {
+  is_chord_done = @place.unplayed[0] == 0
+  for at in 0..@reaches.size {
+    reach = @reaches[at]
+    edit odds = @move_odds[Int(reach.move)][Int(is_chord_done)]
+    if odds.decide(chance => ask(:note_among(reach.notes), chance)) {
+      return (reach, @find_in_chord(reach, ask))
+    }
+  }
+
+  here = score.chords[max(@place.chord, 0)].first
+  anywhere = Guess { center: F64(here), spread: 200.0 }
+  note = anywhere.find(score.notes.size - 1, (least, chance) => ask(:note_at_least(least), chance))
+  (place.leap_to(score, score.chord_of[note]), note)
+}
+
+// Goes through the open notes from the top down. The top note has its own odds, as a tune often
+// leads.
+fn Model.find_in_chord(edit self, reach: Reach, ask: fn(Question, Chance) -> Bool) -> Size {
+  var open = copy reach.notes
+  loop {
+    note = open.next() else panic("a reach has at least one note")
+    if open.size() == 0 { return note }
+    is_top = note == reach.notes.first
+    edit odds = @order_odds[min(open.size(), @order_odds.size) - 1][Int(is_top)]
+    if odds.decide(chance => ask(:note_among(NoteSet { first: note, bits: 1 }), chance)) {
+      return note
+    }
+  }
+}
+
+fn Model.find_key(edit self, written: KeyNumber, ask: fn(Question, Chance) -> Bool) -> KeyNumber {
+  if @right_key_odds.decide(chance => ask(:key_is(written), chance)) { return written }
+  cues: Cues<0> = Cues { base: F64(written), hints: [] }
+  @wrong_key.find(cues, max_key, (least, chance) => ask(:key_at_least(least), chance))
+}

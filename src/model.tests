@@ -1,0 +1,41 @@
+import random
+import ./player
+
+fn expect_found(written: Score, played: [(Press, Role)]) {
+  var model = Model(written)
+  for (press, role) in played.sorted_by(((press, _)) => press.time) {
+    expect model.next(written, (asked, _) => asked.answer(press, role)) == (press, role)
+  }
+}
+
+// With so few notes, a random choice of them makes every kind of move.
+const small_piece = "0 1 E4 1\n0 2 C3 2\n0 2 G3 2\n1 0 F4 1\n2 1 G4 1\n3 1 A4 1\nrepeat 0 3 2"
+
+test "any press is found, whichever note it's said to match" (played: List<(Press, u8?)>) {
+  written = score.parse(small_piece)
+  expect_found(written, played.map(((press, choice)) => {
+    (press, if choice is some(n) { Role.note(Int(n) % written.notes.size) } else { Role.extra })
+  }))
+}
+
+test "against an empty score, every press is an extra" (presses: List<Press>) {
+  expect_found(score.parse(""), presses.map(press => (press, Role.extra)))
+}
+
+test "every note of a chord of 100 can be matched" {
+  written = score.parse(List.filled_by(100, key => "0 1 {key} 1").join("\n"))
+  expect_found(written, List.filled_by(100, key => {
+    (Press { time: key, key, strength: 64, release: 500 }, Role.note(99 - key))
+  }))
+}
+
+test "whatever the answers, presses come in time order and match real notes" (seed: u8, bias: u8) {
+  written = player.minuet()
+  var model = Model(written), rng = random.new(seed), now = 0
+  for _ in 0..40 {
+    (press, role) = model.next(written, (_, _) => rng.below(255) < bias)
+    expect press.time >= now
+    if role is :note(note) { expect note < written.notes.size }
+    now = press.time
+  }
+}
