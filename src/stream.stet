@@ -1,0 +1,171 @@
+// The coded file. It's cut into blocks, so that each can be checked and played as soon as it
+// arrives. Numbers are little-endian.
+//
+//   4 bytes   "RUB" and the format's version
+//   16 bytes  the score's fingerprint
+//   and for each block:
+//     4 bytes   how many presses it has, in the low 11 bits, and n in the rest
+//     n bytes   the range-coded answers to the model's questions about them
+//     4 bytes   a CRC-32 of all that came before, apart from checksums, and of the decoded presses
+//
+// A block that isn't full is the last, and may be empty. The model carries on from block to block.
+import crc
+import ./align { Role }
+import ./model { Model }
+import ./performance { Press, is_in_time_order }
+import ./range_coder
+import ./score { Score, fingerprint_size }
+
+const magic = "RUB"
+const version: u8 = 1
+const header_size = 4 + fingerprint_size
+
+// The first block is short so that playback starts early, and the rest are long to save space.
+const first_block_presses = 64
+const block_presses = 1024
+const count_bits = 11
+
+pub table Refusal | message: Str {
+  not_coded       | "this isn't a coded performance"
+  other_version   | "this was coded in another version of the format"
+  different_score | "this was coded against a different score"
+  damaged         | "the coded performance is damaged"
+  cut_short       | "the coded performance is cut short"
+  trailing_bytes  | "there's more data after the end of the coded performance"
+}
+
+// Aligns and codes a performance.
+pub fn encode(score: Score, presses: [Press]) -> List<u8> {
+  require is_in_time_order(presses)
+
+  coded = write_blocks(score, presses, align.align(score, presses))
+
+  // The original may be thrown away on the strength of this file, so read it back first.
+  if not reads_back(score, coded, presses) { panic("the coded performance doesn't read back") }
+  coded
+}
+
+fn reads_back(score: Score, coded: [u8], presses: [Press]) -> Bool {
+  decoded = decode(score, coded) catch _ { return false }
+  decoded == presses
+}
+
+fn write_blocks(score: Score, presses: [Press], roles: [Role]) -> List<u8> {
+  var coded = concat([magic.bytes, [version], score.fingerprint])
+  var model = Model(score), checksum = crc.crc32(0, coded)
+  var first = 0, capacity = first_block_presses
+  loop {
+    block = presses[first..].first_items(capacity)
+    answers = write_answers(edit model, score, block, roles[first..])
+    block_start = coded.size
+    coded.put_le32(u32((answers.size << count_bits) | block.size))
+    coded.extend(answers)
+    checksum = checksum_after(checksum, coded[block_start..], block)
+    coded.put_le32(checksum)
+
+    if block.size < capacity { return coded }
+    first += capacity
+    capacity = block_presses
+  }
+}
+
+fn write_answers(edit model: Model, score: Score, presses: [Press], roles: [Role]) -> List<u8> {
+  var encoder = range_coder.Encoder()
+  for at, press in presses {
+    _ = model.next(score, (question, chance) => {
+      answer = question.answer(press, roles[at])
+      encoder.put(chance, answer)
+      answer
+    })
+  }
+
+  encoder.finish()
+}
+
+// It covers the presses too, so a decoder whose model has somehow drifted can't play wrong notes.
+fn checksum_after(checksum: u32, block: [u8], presses: [Press]) -> u32 {
+  var fields = List<u8>()
+  for press in presses {
+    fields.put_le64(u64(press.time))
+    fields.push(u8(press.key))
+    fields.put_le16(u16(press.strength))
+    fields.put_le64(u64(press.release))
+  }
+
+  crc.crc32(crc.crc32(checksum, block), fields)
+}
+
+pub fn decode(score: Score, coded: [u8]) -> List<Press> fails Refusal {
+  var decoder = Decoder(score), presses = List<Press>()
+  decoder.add(coded)
+  while decoder.next_block() is some(block) { presses.extend(block) }
+  decoder.finish()
+  presses
+}
+
+type Stage = header | first_block | later_block | done
+
+// Decodes a file as its bytes arrive.
+pub type Decoder {
+  score: read Score,
+  model: Model,
+  stage: Stage = :header,
+  checksum: u32 = 0,
+  input: List<u8> = [],
+  used: Size = 0,  // bytes of `input`
+}
+
+pub fn Decoder.new(score: Score) -> Decoder { Decoder { score, model: Model(score) } }
+
+pub fn Decoder.add(edit self, bytes: [u8]) {
+  @input.remove_range(0, @used)
+  @used = 0
+  @input.extend(bytes)
+}
+
+// Returns the presses of the next block, or none if the bytes so far don't complete another.
+pub fn Decoder.next_block(edit self) -> List<Press>? fails Refusal {
+  if @stage is :header { @read_header() }
+  match @stage {
+    :header => none
+    :first_block => @read_block(first_block_presses)
+    :later_block => @read_block(block_presses)
+    :done => if @used < @input.size { fail :trailing_bytes } else { none }
+  }
+}
+
+// Call this once the input has ended and `next_block` has returned none.
+pub fn Decoder.finish(self) fails Refusal {
+  if @stage is not :done { fail :cut_short }
+}
+
+fn Decoder.read_header(edit self) fails Refusal {
+  if not magic.bytes.starts_with(@input.first_items(magic.size)) { fail :not_coded }
+  header = @input.slice(0, header_size) else return
+  if header[magic.size] != version { fail :other_version }
+  if header[magic.size + 1..] != @score.fingerprint { fail :different_score }
+  @checksum = crc.crc32(0, header)
+  @used = header_size
+  @stage = :first_block
+}
+
+fn Decoder.read_block(edit self, capacity: Size) -> List<Press>? fails Refusal {
+  rest = @input[@used..]
+  sizes = Int(try rest.le32(0))
+  count = sizes % (1 << count_bits)
+  if count > capacity { fail :damaged }
+  end = 4 + (sizes >> count_bits)
+  stored_checksum = try rest.le32(end)
+
+  var answers = range_coder.Decoder(rest[4..end]), presses = List<Press>()
+  for _ in 0..count {
+    (press, _) = @model.next(@score, (_, chance) => answers.get(chance))
+    presses.push(press)
+  }
+
+  @checksum = checksum_after(@checksum, rest[..end], presses)
+  if @checksum != stored_checksum { fail :damaged }
+  @used += end + 4
+  @stage = if count < capacity { :done } else { :later_block }
+  presses
+}

@@ -1,0 +1,91 @@
+import ./player { Style, bar_ticks }
+import ./score { Note, Repeat }
+
+fn minuet_take(style: Style) -> List<Press> {
+  player.play(player.minuet(), [(0, 96), (0, 192)], Style { ..style, tick_ms: 230.0 }, 1).presses
+}
+
+const rough = Style { slips: 0.02, trills: 0.1 }
+
+test "any presses come back exactly, against any score" (
+  notes: List<Note>,
+  repeats: List<Repeat>,
+  played: List<Press>,
+) {
+  written = Score(notes, repeats)
+  presses = played.sorted_by(press => press.time)
+  expect decode(written, encode(written, presses)) == presses
+}
+
+type Extreme = zero | one | huge | most
+
+fn Extreme.value(self) -> Int { [0, 1, 1 << 53, Int.max_value()][Int(self)] }
+
+// With one key throughout, the presses are matched, and so reach the tempo and the touch.
+test "extreme numbers come back exactly" (
+  spans: List<(Extreme, Extreme)>,
+  played: List<(Extreme, Extreme, u16)>,
+) {
+  notes = spans.map(((a, b)) => Note { start: a.value(), length: b.value(), key: 60, voice: 255 })
+  written = Score(notes, [Repeat { start: 0, end: Int.max_value(), first_ending: none }])
+  var presses = played.map(((a, b, strength)) => {
+    Press { time: a.value(), key: 60, strength: Int(strength), release: max(a.value(), b.value()) }
+  })
+
+  presses.sort_by(press => press.time)
+  expect decode(written, encode(written, presses)) == presses
+}
+
+test "a performance may end at, or either side of, a block's edge" {
+  written = player.compose(1, 80)
+  whole = player.play(written, [(0, 80 * bar_ticks)], rough, 1).presses
+  presses = whole[..each(0, 1, 63, 64, 65, 1087, 1088, 1089)]
+  expect decode(written, encode(written, presses)) == presses
+}
+
+test "a score that differs by one note is refused" {
+  coded = encode(player.minuet(), minuet_take(rough)[..each(0, 100)])
+  var notes = copy player.minuet().notes
+  notes[notes.size - 1].length += 1
+  repeats = [(0, 96), (96, 192)].map(((start, end)) => Repeat { start, end, first_ending: none })
+  expect decode(Score(notes, repeats), coded) fails :different_score
+}
+
+test "given a byte at a time, the first presses are out before a third of the file is in" {
+  written = player.minuet()
+  presses = minuet_take(rough)
+  coded = encode(written, presses)
+  var decoder = Decoder(written), heard = List<Press>()
+  for at, byte in coded {
+    expect decoder.finish() fails :cut_short
+    decoder.add([byte])
+    while decoder.next_block() is some(block) { heard.extend(block) }
+    if at == coded.size / 3 { expect heard == presses[..64] }
+  }
+
+  decoder.finish()
+  expect heard == presses
+}
+
+test "damage to any byte is reported, and no wrong press is let out first" {
+  written = player.minuet()
+  presses = minuet_take(rough)[..70]
+  coded = encode(written, presses)
+  for at in 0..coded.size {
+    var damaged = copy coded, decoder = Decoder(written), heard = List<Press>()
+    damaged[at] ^= u8(1) << (at % 8)
+    decoder.add(damaged)
+    while (decoder.next_block() catch _ { none }) is some(block) { heard.extend(block) }
+    expect heard.size < presses.size and heard == presses[..heard.size]
+    expect decoder.finish() fails _
+  }
+}
+
+test "other files, other versions and trailing bytes are refused" {
+  written = player.minuet()
+  var coded = encode(written, [])
+  expect decode(written, "0 60") fails :not_coded
+  expect decode(written, coded + [0]) fails :trailing_bytes
+  coded[3] = 2
+  expect decode(written, coded) fails :other_version
+}
