@@ -83,12 +83,17 @@ pub fn Extras.find(edit self, now: Time, ask: fn(Question, Chance) -> Bool) -> P
     ask(:hold_at_least(least), chance)
   })
 
-  kind.usual_gap.add(elapsed + F64(delay), 16.0)
-  kind.usual_hold.add(F64(hold), 16.0)
+  add_duration(edit kind.usual_gap, elapsed + F64(delay))
+  add_duration(edit kind.usual_hold, F64(hold))
   @partner = if @is_trilling { @last } else { like }
   @last = Press { time, key, strength, release: time + hold }
   @is_latest_press = true
   @last
+}
+
+// A long silence, or a key that's left down, counts for only so much.
+fn add_duration(edit usual: Average, duration: F64) {
+  usual.add(min(duration, 100.0 + 8.0 * usual.value), 16.0)
 }
 
 // A run of extras moves on from the last of them. A new one is likely to be in the same voice as

@@ -85,7 +85,7 @@ fn Predictor.learn(edit self, cues: Cues<n>, expected: Guess, value: F64) {
   spread = max(expected.spread, 0.5)
 
   // One long pause shouldn't make the notes after it look unpredictable.
-  counted = if @usual_error.count < settling_samples { error } else { min(error, 5.0 * spread) }
+  counted = min(error, spread * if @usual_error.count < settling_samples { 32.0 } else { 5.0 })
   @usual_error.add(counted / cues.scale, 100.0)
   @recent_error.add(counted / cues.scale, 8.0)
 

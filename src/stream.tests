@@ -89,3 +89,35 @@ test "other files, other versions and trailing bytes are refused" {
   coded[3] = 2
   expect decode(written, coded) fails :other_version
 }
+
+fn bits_per_press(written: Score, presses: [Press]) -> F64 {
+  8.0 * F64(encode(written, presses).size) / F64(presses.size)
+}
+
+// A piece of 40 bars, played without its repeat.
+fn piece_take(style: Style) -> (Score, List<Press>) {
+  written = player.compose(1, 40)
+  spans = [(0, 19 * bar_ticks), (20 * bar_ticks, 40 * bar_ticks)]
+  (written, player.play(written, spans, style, 1).presses)
+}
+
+// The simulated player's own randomness is about 17 bits a press.
+test "files are small, and the score is what makes them so" {
+  (written, clean) = piece_take(Style {})
+  expect bits_per_press(written, clean) < 19.0
+  expect bits_per_press(written, piece_take(rough).1) < 20.0
+  expect bits_per_press(written, piece_take(Style { expression: 0.0 }).1) < 3.5
+  expect 25.0 < bits_per_press(each(score.parse(""), player.compose(2, 40)), clean) < 32.0
+}
+
+test "a long silence near the start doesn't spoil the predictions after it" {
+  (piece, presses) = piece_take(Style {})
+  written = each(piece, score.parse(""))
+  from = each(0, 1100, 1600, 9000)
+  delayed = presses.map(press => {
+    silence = if press.time < from { 0 } else { 1_000_000_000 }
+    Press { ..press, time: press.time + silence, release: press.release + silence }
+  })
+
+  expect bits_per_press(written, delayed) < bits_per_press(written, presses) + 0.5
+}

@@ -6,6 +6,9 @@ pub data Tempo { gap: Average = Average {}, ticks: Average = Average {} }
 // The first few gaps are believed whatever they are, since there's nothing to judge them by.
 const settling_samples = 2.0
 
+// If a tempo that's based on no more gaps than this proves far too slow, it came from a pause.
+const doubtful_samples = 3.0
+
 pub fn Tempo.is_known(self) -> Bool { @gap.count > 0.0 }
 
 // The usual played time from one chord to the next, or 0 if it isn't known yet.
@@ -21,6 +24,7 @@ pub fn Tempo.time_for(self, ticks: F64) -> F64 {
 pub fn Tempo.observe(edit self, ticks: F64, gap: F64, memory: F64) {
   if ticks <= 0.0 or gap <= 0.0 { return }
   expected = @time_for(ticks)
+  if @gap.count <= doubtful_samples and gap < expected / 4.0 { self = Tempo {} }
   counted = if @gap.count < settling_samples {
     gap
   } else {
