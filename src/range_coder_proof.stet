@@ -1,0 +1,97 @@
+// Why the range coder reads back what it stored. Both sides go through the same states, and any
+// file that an encoder could still finish as gives every answer so far.
+part of range_coder
+
+// Any answers read back, whatever their chances.
+pub fn answers_read_back(answers: [(Chance, Bool)]) -> Bool {
+  claim result
+
+  var encoder = Encoder()
+  for at, (chance, answer) in answers {
+    invariant encoder.state() == state_after(answers, at)
+    invariant every file: [u8] {
+      if can_become(encoder.range, encoder.output, file) { stores(file, answers, at) }
+    }
+
+    encoder.put(chance, answer)
+  }
+
+  bytes = encoder.finish()
+  var decoder = Decoder(bytes)
+  for at, (chance, answer) in answers {
+    invariant decoder.state() == state_after(answers, at) and decoder.input == bytes
+
+    if decoder.get(chance) != answer { return false }
+  }
+
+  true
+}
+
+// A range, and how many bytes come before its window.
+spec data State { low: Int, high: Int, position: Int }
+
+spec fn state_of(range: Range, position: Int) -> State {
+  State { low: range.low, high: range.high, position }
+}
+
+spec fn Encoder.state(self) -> State { state_of(@range, @output.size) }
+spec fn Decoder.state(self) -> State { state_of(@range, @position) }
+
+spec fn split_of(state: State, chance: Int) -> Int {
+  state.low + (state.high - state.low) / certain * chance
+}
+
+spec fn next_state(state: State, chance: Int, answer: Bool) -> State {
+  split = split_of(state, chance)
+  settled(if answer { State { ..state, high: split } } else { State { ..state, low: split + 1 } })
+}
+
+// The state once every byte that both ends agree on has been passed.
+spec fn settled(state: State) -> State {
+  decreases 256 * top_place - (state.high - state.low)
+
+  if not (0 <= state.low <= state.high) or state.low / top_place != state.high / top_place {
+    return state
+  }
+
+  settled(State {
+    low: state.low % top_place * 256,
+    high: state.high % top_place * 256 + 255,
+    position: state.position + 1,
+  })
+}
+
+spec fn state_after(answers: [(Chance, Bool)], count: Int) -> State {
+  if count <= 0 or count > answers.size { return state_of(Range {}, 0) }
+  next_state(state_after(answers, count - 1), answers[count - 1].0, answers[count - 1].1)
+}
+
+spec fn digit(file: [u8], at: Int) -> Int {
+  if 0 <= at < file.size { file[at] } else { 0 }
+}
+
+spec fn window_at(file: [u8], at: Int) -> Int {
+  digit(file, at) * (1 << 40)
+    + digit(file, at + 1) * (1 << 32)
+    + digit(file, at + 2) * (1 << 24)
+    + digit(file, at + 3) * (1 << 16)
+    + digit(file, at + 4) * (1 << 8)
+    + digit(file, at + 5)
+}
+
+// Whether an encoder with this range and output could go on to write `file`.
+spec fn can_become(range: Range, output: [u8], file: [u8]) -> Bool {
+  range.low <= window_at(file, output.size) <= range.high
+    and every at in 0..output.size { digit(file, at) == output[at] }
+}
+
+spec fn says_yes(file: [u8], state: State, chance: Int) -> Bool {
+  window_at(file, state.position) <= split_of(state, chance)
+}
+
+// Whether `file` gives the first `count` answers.
+spec fn stores(file: [u8], answers: [(Chance, Bool)], count: Int) -> Bool {
+  every at in 0..min(count, answers.size) {
+    says_yes(file, state_after(answers, at), answers[at].0) == answers[at].1
+  }
+}
