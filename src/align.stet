@@ -57,6 +57,8 @@ type Reading {
 
 // Returns the role of each press. They have to be in time order.
 pub fn align(score: Score, presses: [Press]) -> List<Role> {
+  claim result.size == presses.size
+
   passages = Landmarks(score)
   var roles = List<Role>.filled(presses.size, :extra)
   var readings: List<Reading> = [Reading {}], beam = Beam {}

@@ -44,6 +44,14 @@ pub inline fn Guess.find(self, most: Int, is_at_least: fn(Int, Chance) -> Bool) 
   low
 }
 
+// True answers lead to the exact number, however bad the guess is.
+pub fn is_found_exactly(guess: Guess, most: Int, value: Int) -> Bool {
+  require 0 <= value <= most
+  claim result
+
+  value == guess.find(most, (least, _) => value >= least)
+}
+
 // Student's t distribution with four degrees of freedom. A player's errors are mostly small and
 // sometimes very large, which suits its long tails.
 fn Guess.share_below(self, value: F64) -> F64 {

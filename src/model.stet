@@ -60,6 +60,10 @@ pub fn Model.new(score: Score) -> Model {
 
 // Works out the next press. `score` has to be the one that the model was made with.
 pub fn Model.next(edit self, score: Score, ask: fn(Question, Chance) -> Bool) -> (Press, Role) {
+  // Whatever the answers, a matched note is one of the score's, and time never runs backward.
+  claim if result.1 is :note(matched) { matched < score.notes.size }
+  claim old @now <= result.0.time and @now == result.0.time
+
   @reaches.clear()
   @place.each_reach(score, reach => @reaches.push(reach))
 

@@ -27,7 +27,7 @@ pub type Score {
   pub readonly notes: List<Note>,  // by start, and then from the highest key down
   pub readonly chords: List<Chord>,
   pub readonly chord_of: List<Size>,  // for each note
-  pub readonly fingerprint: List<u8>,
+  pub readonly fingerprint: [u8; fingerprint_size],
 }
 
 pub fn Score.new(take notes: List<Note>, take repeats: List<Repeat>) -> Score {
@@ -60,7 +60,7 @@ fn add_jump(edit chords: [Chord], from: Ticks, to: Ticks) {
 }
 
 // Covers every note and repeat, but not the comments, spelling or order of the score's lines.
-fn fingerprint_of(notes: [Note], repeats: [Repeat]) -> List<u8> {
+fn fingerprint_of(notes: [Note], repeats: [Repeat]) -> [u8; fingerprint_size] {
   var bytes = List<u8>()
   bytes.put_le64(u64(notes.size))
   for note in notes {
@@ -76,7 +76,9 @@ fn fingerprint_of(notes: [Note], repeats: [Repeat]) -> List<u8> {
   }
 
   digest = sha256.sha256(bytes)
-  copy digest[..fingerprint_size]
+  var fingerprint = [u8(0); fingerprint_size]
+  fingerprint.copy_from(digest[..fingerprint_size])
+  fingerprint
 }
 
 pub fn parse(text: [u8]) -> Score {

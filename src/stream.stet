@@ -37,6 +37,8 @@ pub table Refusal | message: Str {
 // Aligns and codes a performance.
 pub fn encode(score: Score, presses: [Press]) -> List<u8> {
   require is_in_time_order(presses)
+  claim reads_back(score, result, presses)
+  claim names_score(result, score)
 
   coded = write_blocks(score, presses, align.align(score, presses))
 
@@ -50,7 +52,13 @@ fn reads_back(score: Score, coded: [u8], presses: [Press]) -> Bool {
   decoded == presses
 }
 
+spec fn names_score(coded: [u8], score: Score) -> Bool {
+  coded.size >= 20 and coded[4..20] == score.fingerprint[..]
+}
+
 fn write_blocks(score: Score, presses: [Press], roles: [Role]) -> List<u8> {
+  claim names_score(result, score)
+
   var coded = concat([magic.bytes, [version], score.fingerprint])
   var model = Model(score), checksum = crc.crc32(0, coded)
   var first = 0, capacity = first_block_presses
@@ -125,6 +133,11 @@ pub fn Decoder.add(edit self, bytes: [u8]) {
 
 // Returns the presses of the next block, or none if the bytes so far don't complete another.
 pub fn Decoder.next_block(edit self) -> List<Press>? fails Refusal {
+  // Against a different score, it never gets past the header.
+  claim if old @stage is :header and not names_score(old @input, @score) {
+    @stage is :header and (fails or result is none)
+  }
+
   if @stage is :header { @read_header() }
   match @stage {
     :header => none
@@ -136,6 +149,8 @@ pub fn Decoder.next_block(edit self) -> List<Press>? fails Refusal {
 
 // Call this once the input has ended and `next_block` has returned none.
 pub fn Decoder.finish(self) fails Refusal {
+  claim succeeds == (@stage is :done)
+
   if @stage is not :done { fail :cut_short }
 }
 
