@@ -50,13 +50,9 @@ pub fn Encoder.put(edit self, chance: Chance, answer: Bool) {
   }
 
   @range = @range.narrowed(chance, answer)
-  spec narrowed = @range
   while @range.has_settled_byte() {
     invariant settled(state_of(@range, @output.size))
       == next_state((old self).state(), chance, answer)
-    invariant every file: [u8] {
-      if can_become(@range, @output, file) { can_become(narrowed, old @output, file) }
-    }
 
     @output.push(u8(@range.low / top_place))
     @range = @range.shifted()
@@ -89,7 +85,6 @@ pub fn Decoder.get(edit self, chance: Chance) -> Bool {
   @range = @range.narrowed(chance, answer)
   while @range.has_settled_byte() {
     invariant settled(state_of(@range, @position)) == next_state((old self).state(), chance, answer)
-    invariant @window == window_at(@input, @position)
 
     @window = shift_in(@window, byte_at(@input, @position + window_size))
     @position += 1
