@@ -4,6 +4,7 @@
 - **Which files does the seller have?** The spec names no formats, so scores and performances are plain text lists. MIDI or MusicXML would need converting first, and pedals aren't stored.
 - **Is a "release" the time at which the key comes up?** It's taken to be, so a release before its own press is refused as a mistake in the list.
 - **Does the order of an unsorted list matter?** It's taken not to. Playback needs time order, so presses come back sorted by time, and those with the same time keep their order.
+- **Are there real recordings to tune on?** None were to hand, so the sizes in README.md are for a simulated player. The predictions are part of the file format, so it's best to tune them before files are sold.
 
 ## Rules that must always hold
 1. Every key press comes back with its exact key, time, strength and release, however badly it matches the score.
@@ -12,4 +13,13 @@
 4. Playback can begin before the rest of the file has arrived or been decoded.
 5. A damaged or unfinished file is reported, and never played as wrong notes.
 6. A performance that follows the score makes a small file, even with wrong notes, ornaments and skipped repeats.
-7. Encoding never destroys a score or a performance, and never leaves half a file.
+7. Encoding never overwrites the score or the performance that it's reading, and never leaves half a file.
+
+## Other rules
+- Two scores are the same if they have the same notes and repeats. Comments, the order of lines and the spelling of keys don't count, but voice numbers and the size of a tick do.
+- A written note may be matched once each time that its passage is played.
+- A wrong key is matched only if it's within two semitones of the written one, or an octave from it. Otherwise it's an extra.
+- In an ornament, one press stands for the written note, and the rest are extras.
+- An empty score and an empty performance are both allowed.
+- `encode` replaces an existing file at `--out`.
+- If a file goes wrong partway, `decode` prints the good blocks before that point, and then fails. Damage to the fingerprint is reported as a different score, and damage to a block's length may be reported as a file that's cut short.

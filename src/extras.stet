@@ -21,7 +21,7 @@ pub type Extras {
   last: Press = middle_c,
   partner: Press = middle_c,
   pub readonly is_trilling: Bool = false,
-  pub readonly is_latest_press: Bool = false,
+  is_latest_press: Bool = false,
 
   latest_by_voice: Map<u8, Press> = Map(),
   ornamented_voice: u8? = none,

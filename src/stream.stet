@@ -23,6 +23,8 @@ const header_size = 4 + fingerprint_size
 // The first block is short so that playback starts early, and the rest are long to save space.
 const first_block_presses = 64
 const block_presses = 1024
+
+// This leaves a block 2 KB for each press, and the wildest one takes a few hundred questions.
 const count_bits = 11
 
 pub table Refusal | message: Str {
