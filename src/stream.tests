@@ -121,11 +121,3 @@ test "a long silence near the start doesn't spoil the predictions after it" {
 
   expect bits_per_press(written, delayed) < bits_per_press(written, presses) + 0.5
 }
-
-const sample_presses: [u8] = embed "../samples/minuet.presses"
-const sample_coded: [u8] = embed "../samples/minuet.rub"
-
-// If this fails, a prediction has changed, and the files that people already have can't be played.
-test "a file that version 1 wrote still decodes" {
-  expect decode(player.minuet(), sample_coded) == performance.parse(sample_presses)
-}

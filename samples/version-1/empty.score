@@ -1,0 +1,1 @@
+# No notes, so every press is an extra.
