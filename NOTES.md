@@ -5,6 +5,7 @@
 - **Is a "release" the time at which the key comes up?** It's taken to be, so a release before its own press is refused as a mistake in the list.
 - **Does the order of an unsorted list matter?** It's taken not to. Playback needs time order, so presses come back sorted by time, and those with the same time keep their order.
 - **Are there real recordings to tune on?** None were to hand, so the sizes in README.md are for a simulated player. The predictions are part of the file format, so it's best to tune them before files are sold.
+- **Was anything encoded from text whose lines end in a carriage return alone?** A comment there used to swallow the lines after it. Such a performance was stored without those presses, and has to be encoded again. Such a score was taken to lack those notes, so its files now decode only against a copy without them.
 
 ## Rules that must always hold
 1. Every key press comes back with its exact key, time, strength and release, however badly it matches the score.
@@ -20,6 +21,7 @@
 - A written note may be matched once each time that its passage is played.
 - A wrong key is matched only if it's within two semitones of the written one, or an octave from it. Otherwise it's an extra.
 - In an ornament, one press stands for the written note, and the rest are extras.
+- A line of a score or a performance ends in LF, CR LF or a carriage return alone, and a comment ends with its line. No other character ends a line.
 - An empty score and an empty performance are both allowed.
 - `encode` replaces an existing file at `--out`.
 - If a file goes wrong partway, `decode` prints the good blocks before that point, and then fails. Damage to the fingerprint is reported as a different score, and damage to a block's length may be reported as a file that's cut short.

@@ -8,6 +8,16 @@ test "comments, blank lines, tabs, CR LF and a byte-order mark are passed over" 
   expect parse("").is_empty()
 }
 
+test "a comment ends at a carriage return, and doesn't swallow the presses after it" {
+  expect format(parse("# c\r0 60 64 10\r5 61 64 20\r")) == "0 60 64 10\n5 61 64 20\n"
+  expect format(parse("0 60 64 10 # c\r5 61 64 20\n")) == "0 60 64 10\n5 61 64 20\n"
+}
+
+test "lines are counted alike however they end" {
+  text = "# c\n\n0 60 64 10\n5 61\n".replace("\n", each("\n", "\r\n", "\r"))
+  expect parse(text) fails BadLine { line: 4, .. }
+}
+
 test "presses are sorted by time, and ties keep their order" {
   expect format(parse("9 60 1 9\n2 64 1 3\n2 62 1 3\n")) == "2 64 1 3\n2 62 1 3\n9 60 1 9\n"
 }

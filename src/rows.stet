@@ -6,21 +6,34 @@ pub data BadRow { problem: Text }
 
 pub data BadLine { line: Int, problem: Text }
 
+const line_ends = ascii_set("\r\n")
+
 // Calls `handle` with the words of each line that has any. A word that begins with # starts a
 // comment, so the sharp in F#4 doesn't.
 pub fn each_row(text: [u8], handle: fn([[u8]]) fails BadRow) fails BadLine {
-  var words = List<[u8]>(), line_number = 0
-  for line in (text.strip_prefix("\u{feff}") else text).split('\n') {
-    line_number += 1
+  body = text.strip_prefix("\u{feff}") else text
+  var words = List<[u8]>(), start = 0
+  while start <= body.size {
+    end = start + body[start..].find_in_or_end(line_ends)
     words.clear()
-    for word in line.words() {
+    for word in body[start..end].words() {
       if word.starts_with("#") { break }
       words.push(word)
     }
 
-    if words.is_empty() { continue }
-    handle(words) catch e { fail BadLine { line: line_number, problem: e.problem } }
+    if not words.is_empty() {
+      handle(words) catch e {
+        fail BadLine { line: line_number(body, start), problem: e.problem }
+      }
+    }
+
+    start = end + 1
   }
+}
+
+// A line ends in LF, in CR, or in the two together.
+fn line_number(text: [u8], at: Size) -> Int {
+  1 + text[..at].replace("\r\n", "\n").count(byte => line_ends.has(byte))
 }
 
 // Reads a whole number from 0 to `most`. `name` is what a message calls it.

@@ -40,7 +40,8 @@ const original = "0 2 C4 1\n2 2 D4 1\nrepeat 0 4"
 
 test "the fingerprint ignores how the score is typed" {
   retyped = "# the same\nrepeat 0 4\n2  2 62 1\n\n0 2 B#3 1\n"
-  expect parse(retyped).fingerprint == parse(original).fingerprint
+  line_end = each("\n", "\r\n", "\r")
+  expect parse(retyped.replace("\n", line_end)).fingerprint == parse(original).fingerprint
 }
 
 test "the fingerprint changes with any part of a note or a repeat" {
