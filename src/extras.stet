@@ -1,8 +1,7 @@
 // Predicts the presses that match no written note: trills, brushed keys and anything improvised.
 import ./learning { Average, Cues, Odds, Predictor }
 import ./performance { KeyNumber, Press, Time, max_key, max_strength }
-import ./question { Question }
-import ./range_coder { Chance }
+import ./question { Witness }
 
 const middle_c = Press { time: 0, key: 60, strength: 64, release: 100 }
 
@@ -48,14 +47,14 @@ pub fn Extras.trill_delay(self, now: Time) -> F64? {
 }
 
 // Finds an extra press, given the time of the press before it.
-pub fn Extras.find(edit self, now: Time, ask: fn(Question, Chance) -> Bool) -> Press {
+pub fn Extras.find(edit self, now: Time, edit witness: any Witness) -> Press {
   claim result.time >= now
 
   trill_delay = @trill_delay(now)
   partner_key = @partner.key
   @is_trilling = trill_delay is not none
-    and @goes_back[Int(@is_trilling)].decide(chance => ask(:key_is(partner_key), chance))
-  key = if @is_trilling { partner_key } else { @find_key(ask) }
+    and @goes_back[Int(@is_trilling)].decide(:key_is(partner_key), edit witness)
+  key = if @is_trilling { partner_key } else { @find_key(edit witness) }
   like = if @is_trilling { @partner } else { @attach_to_nearest(key) }
 
   // A trill keeps its own pulse, whatever the other hand plays in between.
@@ -64,14 +63,10 @@ pub fn Extras.find(edit self, now: Time, ask: fn(Question, Chance) -> Bool) -> P
   usual_delay = kind.usual_gap.value - elapsed
   pulse_hint = if @is_trilling and trill_delay is some(due) { due - usual_delay } else { 0.0 }
   delay_cues = Cues { base: usual_delay, hints: [pulse_hint] }
-  delay = kind.delay.find(delay_cues, Int.max_value() - now, (least, chance) => {
-    ask(:time_at_least(now + least), chance)
-  })
+  delay = kind.delay.find(delay_cues, Int.max_value() - now, :delay_after(now), edit witness)
 
   strength_cues = Cues { base: F64(like.strength), hints: [F64(@last.strength - like.strength)] }
-  strength = kind.strength.find(strength_cues, max_strength, (least, chance) => {
-    ask(:strength_at_least(least), chance)
-  })
+  strength = kind.strength.find(strength_cues, max_strength, :strength, edit witness)
 
   time = now + delay
   hold_cues = Cues {
@@ -79,9 +74,7 @@ pub fn Extras.find(edit self, now: Time, ask: fn(Question, Chance) -> Bool) -> P
     hints: [F64(like.hold()) - kind.usual_hold.value],
   }
 
-  hold = kind.hold.find(hold_cues, Int.max_value() - time, (least, chance) => {
-    ask(:hold_at_least(least), chance)
-  })
+  hold = kind.hold.find(hold_cues, Int.max_value() - time, :hold, edit witness)
 
   add_duration(edit kind.usual_gap, elapsed + F64(delay))
   add_duration(edit kind.usual_hold, F64(hold))
@@ -98,17 +91,13 @@ fn add_duration(edit usual: Average, duration: F64) {
 
 // A run of extras moves on from the last of them. A new one is likely to be in the same voice as
 // the last one was.
-fn Extras.find_key(edit self, ask: fn(Question, Chance) -> Bool) -> KeyNumber {
+fn Extras.find_key(edit self, edit witness: any Witness) -> KeyNumber {
   var near = @last.key
   if not @is_latest_press and @ornamented_voice is some(voice) {
     near = @latest_by_voice[voice].key
   }
 
-  @key[Int(@is_latest_press)].find(
-    Cues { base: F64(near), hints: [] },
-    max_key,
-    (least, chance) => { ask(:key_at_least(least), chance) },
-  )
+  @key[Int(@is_latest_press)].find(Cues { base: F64(near), hints: [] }, max_key, :key, edit witness)
 }
 
 // Returns the recent press that's nearest to `key`, and takes its voice to be the ornamented one.

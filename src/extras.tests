@@ -3,7 +3,8 @@ import ./meter { Meter }
 fn bits_for(presses: [Press]) -> F64 {
   var extras = Extras {}, meter = Meter {}, now = 0
   for press in presses {
-    expect extras.find(now, (asked, chance) => meter.answer(press, asked, chance)) == press
+    meter.press = press
+    expect extras.find(now, edit meter) == press
     now = press.time
   }
 

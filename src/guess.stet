@@ -3,6 +3,7 @@
 //
 // Like all of the predictions, this uses only + - * / and sqrt on floats. IEEE 754 fixes their
 // results exactly, so a file decodes the same way on any machine.
+import ./question { Quantity, Witness, Writer }
 import ./range_coder { Chance, certain }
 
 // `spread` is how far from `center` the number is on average.
@@ -14,9 +15,9 @@ const min_spread = 0.03
 // Below this share of the distribution, rounding would decide the chances, so they're made even.
 const negligible_share = 1e-12
 
-// Returns a number from 0 to `most`, and asks `is_at_least` about it until only one is left. The
+// Returns a number from 0 to `most`, and asks `witness` about it until only one is left. The
 // questions stride away from the center until they pass the number, and then halve what remains.
-pub inline fn Guess.find(self, most: Int, is_at_least: fn(Int, Chance) -> Bool) -> Int {
+pub inline fn Guess.find(self, most: Int, quantity: Quantity, edit witness: any Witness) -> Int {
   require most >= 0
   claim 0 <= result <= most
 
@@ -26,7 +27,8 @@ pub inline fn Guess.find(self, most: Int, is_at_least: fn(Int, Chance) -> Bool) 
   while low < high {
     split = next.clamp(low + 1, high)
     share = @share_below(F64(split) - 0.5)
-    if is_at_least(split, chance_of(share_to_high - share, share_to_high - share_below_low)) {
+    chance = chance_of(share_to_high - share, share_to_high - share_below_low)
+    if witness.ask(:at_least(quantity, split), chance) {
       low = split
       share_below_low = share
       stride = min(stride, (high - low + 1) / 2)
@@ -45,11 +47,11 @@ pub inline fn Guess.find(self, most: Int, is_at_least: fn(Int, Chance) -> Bool) 
 }
 
 // True answers lead to the exact number, however bad the guess is.
-pub fn is_found_exactly(guess: Guess, most: Int, value: Int) -> Bool {
-  require 0 <= value <= most
+pub fn is_found_exactly(guess: Guess, most: Int, quantity: Quantity, take writer: Writer) -> Bool {
+  require 0 <= quantity.value(writer.press, writer.role) <= most
   claim result
 
-  value == guess.find(most, (least, _) => value >= least)
+  quantity.value(writer.press, writer.role) == guess.find(most, quantity, edit writer)
 }
 
 // Student's t distribution with four degrees of freedom. A player's errors are mostly small and

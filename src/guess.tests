@@ -1,14 +1,10 @@
+import ./meter
+
 // Finds `value`, and returns how many bits a range coder would spend on the answers.
 fn bits_to_find(guess: Guess, most: Int, value: Int) -> F64 {
-  var bits = 0.0, questions = 0
-  found = guess.find(most, (split, chance) => {
-    questions += 1
-    bits -= (F64(if value >= split { chance } else { certain - chance }) / F64(certain)).log2()
-    value >= split
-  })
-
-  expect found == value and questions <= 128
-  bits
+  var witness = meter.holding(value)
+  expect guess.find(most, :hold, edit witness) == value and witness.questions <= 128
+  witness.bits
 }
 
 type Natural = Int where it >= 0

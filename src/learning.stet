@@ -1,7 +1,7 @@
 // Estimates that improve as a performance goes on. The decoder learns exactly as the encoder did,
 // so none of them is stored.
 import ./guess { Guess, chance_of }
-import ./range_coder { Chance }
+import ./question { Quantity, Question, Witness }
 
 // The mean of recent samples. A starting value counts as `count` samples.
 pub data Average { value: F64 = 0.0, count: F64 = 0.0 }
@@ -17,8 +17,8 @@ pub type Odds { share: Average }
 
 pub fn Odds.new(share: F64) -> Odds { Odds { share: Average { value: share, count: 4.0 } } }
 
-pub fn Odds.decide(edit self, ask: fn(Chance) -> Bool) -> Bool {
-  answer = ask(chance_of(@share.value, 1.0))
+pub fn Odds.decide(edit self, question: Question, edit witness: any Witness) -> Bool {
+  answer = witness.ask(question, chance_of(@share.value, 1.0))
   @share.add(if answer { 1.0 } else { 0.0 }, 512.0)
   answer
 }
@@ -60,13 +60,14 @@ pub fn Predictor.find(
   edit self,
   cues: Cues<n>,
   most: Int,
-  is_at_least: fn(Int, Chance) -> Bool,
+  quantity: Quantity,
+  edit witness: any Witness,
 ) -> Int {
   require most >= 0
   claim 0 <= result <= most
 
   expected = @predict(cues)
-  value = expected.find(most, is_at_least)
+  value = expected.find(most, quantity, edit witness)
   @learn(cues, expected, F64(value))
   value
 }

@@ -1,7 +1,9 @@
 import random
+import ./meter { Meter }
 
 fn Predictor.show(edit self, cues: Cues<n>, value: Int) {
-  expect @find(cues, Int.max_value(), (split, _) => value >= split) == value
+  var witness = meter.holding(value)
+  expect @find(cues, Int.max_value(), :hold, edit witness) == value
 }
 
 test "an average is the plain mean at first, and later forgets" {
@@ -14,7 +16,11 @@ test "an average is the plain mean at first, and later forgets" {
 
 test "odds move to the share of answers that were yes" {
   var odds = Odds(0.9)
-  for i in 0..400 { _ = odds.decide(_ => i % 4 == 0) }
+  for i in 0..400 {
+    var witness = Meter { role: if i % 4 == 0 { :extra } else { :note(0) } }
+    _ = odds.decide(:is_extra, edit witness)
+  }
+
   expect (odds.share.value - 0.25).abs() < 0.01
 }
 

@@ -8,8 +8,7 @@ import ./guess { Guess }
 import ./learning { Cues, Odds, Predictor }
 import ./performance { KeyNumber, Press, Time, max_key }
 import ./place { Move, NoteSet, Place, Reach }
-import ./question { Question }
-import ./range_coder { Chance }
+import ./question { Witness }
 import ./score { Score }
 import ./timing { Timing }
 import ./touch { Articulation, Dynamics }
@@ -59,7 +58,7 @@ pub fn Model.new(score: Score) -> Model {
 }
 
 // Works out the next press. `score` has to be the one that the model was made with.
-pub fn Model.next(edit self, score: Score, ask: fn(Question, Chance) -> Bool) -> (Press, Role) {
+pub fn Model.next(edit self, score: Score, edit witness: any Witness) -> (Press, Role) {
   // Whatever the answers, a matched note is one of the score's, and time never runs backward.
   claim if result.1 is :note(matched) { matched < score.notes.size }
   claim old @now <= result.0.time and @now == result.0.time
@@ -67,21 +66,20 @@ pub fn Model.next(edit self, score: Score, ask: fn(Question, Chance) -> Bool) ->
   @reaches.clear()
   @place.each_reach(score, reach => @reaches.push(reach))
 
-  is_extra =
-    score.notes.is_empty() or @extra_odds[Int(@outlook())].decide(chance => ask(:is_extra, chance))
+  is_extra = score.notes.is_empty() or @extra_odds[Int(@outlook())].decide(:is_extra, edit witness)
   if @last_note.take() is some(note) { @led_to_extra[note] = is_extra }
   if is_extra {
-    extra = @extras.find(@now, ask)
+    extra = @extras.find(@now, edit witness)
     @now = extra.time
     return (extra, :extra)
   }
 
-  (reach, index) = @find_note(score, ask)
+  (reach, index) = @find_note(score, edit witness)
   note = score.notes[index]
-  key = @find_key(note.key, ask)
-  time = @timing.find(reach, note.voice, @now, ask)
-  strength = @dynamics.find(score, index, ask)
-  release = @articulation.find(score, index, time, @timing, ask)
+  key = @find_key(note.key, edit witness)
+  time = @timing.find(reach, note.voice, @now, edit witness)
+  strength = @dynamics.find(score, index, edit witness)
+  release = @articulation.find(score, index, time, @timing, edit witness)
   press = Press { time, key, strength, release }
 
   @extras.observe(press, note.voice)
@@ -104,39 +102,37 @@ fn Model.outlook(self) -> Outlook {
 }
 
 // Finds which written note was played, and the move that led to it.
-fn Model.find_note(edit self, score: Score, ask: fn(Question, Chance) -> Bool) -> (Reach, Size) {
+fn Model.find_note(edit self, score: Score, edit witness: any Witness) -> (Reach, Size) {
   is_chord_done = @place.unplayed[0] == 0
   for at in 0..@reaches.size {
     reach = @reaches[at]
     edit odds = @move_odds[Int(reach.move)][Int(is_chord_done)]
-    if odds.decide(chance => ask(:note_among(reach.notes), chance)) {
-      return (reach, @find_in_chord(reach, ask))
+    if odds.decide(:note_among(reach.notes), edit witness) {
+      return (reach, @find_in_chord(reach, edit witness))
     }
   }
 
   here = score.chords[max(@place.chord, 0)].first
   anywhere = Guess { center: F64(here), spread: 200.0 }
-  note = anywhere.find(score.notes.size - 1, (least, chance) => ask(:note_at_least(least), chance))
+  note = anywhere.find(score.notes.size - 1, :note, edit witness)
   (place.leap_to(score, score.chord_of[note]), note)
 }
 
 // Goes through the open notes from the top down. The top note has its own odds, as a tune often
 // leads.
-fn Model.find_in_chord(edit self, reach: Reach, ask: fn(Question, Chance) -> Bool) -> Size {
+fn Model.find_in_chord(edit self, reach: Reach, edit witness: any Witness) -> Size {
   var open = copy reach.notes
   loop {
     note = open.next() else panic("a reach has at least one note")
     if open.size() == 0 { return note }
     is_top = note == reach.notes.first
     edit odds = @order_odds[min(open.size(), @order_odds.size) - 1][Int(is_top)]
-    if odds.decide(chance => ask(:note_among(NoteSet { first: note, bits: 1 }), chance)) {
-      return note
-    }
+    if odds.decide(:note_among(NoteSet { first: note, bits: 1 }), edit witness) { return note }
   }
 }
 
-fn Model.find_key(edit self, written: KeyNumber, ask: fn(Question, Chance) -> Bool) -> KeyNumber {
-  if @right_key_odds.decide(chance => ask(:key_is(written), chance)) { return written }
+fn Model.find_key(edit self, written: KeyNumber, edit witness: any Witness) -> KeyNumber {
+  if @right_key_odds.decide(:key_is(written), edit witness) { return written }
   cues: Cues<0> = Cues { base: F64(written), hints: [] }
-  @wrong_key.find(cues, max_key, (least, chance) => ask(:key_at_least(least), chance))
+  @wrong_key.find(cues, max_key, :key, edit witness)
 }

@@ -1,10 +1,14 @@
 import random
+import ./meter { Meter }
 import ./player
+import ./question { Question }
+import ./range_coder { Chance }
 
 fn expect_found(written: Score, played: [(Press, Role)]) {
   var model = Model(written)
   for (press, role) in played.sorted_by(((press, _)) => press.time) {
-    expect model.next(written, (asked, _) => asked.answer(press, role)) == (press, role)
+    var witness = Meter { press, role }
+    expect model.next(written, edit witness) == (press, role)
   }
 }
 
@@ -29,11 +33,17 @@ test "every note of a chord of 100 can be matched" {
   }))
 }
 
+type Guesser { rng: random.Rng, bias: u8 }
+
+Guesser is Witness {
+  fn ask(edit self, _question: Question, _chance: Chance) -> Bool { @rng.below(255) < @bias }
+}
+
 test "whatever the answers, presses come in time order and match real notes" (seed: u8, bias: u8) {
   written = player.minuet()
-  var model = Model(written), rng = random.new(seed), now = 0
+  var model = Model(written), witness = Guesser { rng: random.new(seed), bias }, now = 0
   for _ in 0..40 {
-    (press, role) = model.next(written, (_, _) => rng.below(255) < bias)
+    (press, role) = model.next(written, edit witness)
     expect press.time >= now
     if role is :note(note) { expect note < written.notes.size }
     now = press.time

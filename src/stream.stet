@@ -13,6 +13,7 @@ import crc
 import ./align { Role }
 import ./model { Model }
 import ./performance { Press, is_in_time_order }
+import ./question { Reader, Writer }
 import ./range_coder
 import ./score { Score, fingerprint_size }
 
@@ -82,11 +83,9 @@ fn write_blocks(score: Score, presses: [Press], roles: [Role]) -> List<u8> {
 fn write_answers(edit model: Model, score: Score, presses: [Press], roles: [Role]) -> List<u8> {
   var encoder = range_coder.Encoder()
   for at, press in presses {
-    _ = model.next(score, (question, chance) => {
-      answer = question.answer(press, roles[at])
-      encoder.put(chance, answer)
-      answer
-    })
+    var writer = Writer { encoder, press, role: roles[at] }
+    _ = model.next(score, edit writer)
+    encoder = take writer.encoder
   }
 
   encoder.finish()
@@ -174,9 +173,9 @@ fn Decoder.read_block(edit self, capacity: Size) -> List<Press>? fails Refusal {
   end = 4 + (sizes >> count_bits)
   stored_checksum = try rest.le32(end)
 
-  var answers = range_coder.Decoder(rest[4..end]), presses = List<Press>()
+  var reader = Reader { decoder: range_coder.Decoder(rest[4..end]) }, presses = List<Press>()
   for _ in 0..count {
-    (press, _) = @model.next(@score, (_, chance) => answers.get(chance))
+    (press, _) = @model.next(@score, edit reader)
     presses.push(press)
   }
 

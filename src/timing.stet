@@ -2,8 +2,7 @@
 import ./learning { Average, Cues, Predictor }
 import ./performance { Time }
 import ./place { Reach }
-import ./question { Question }
-import ./range_coder { Chance }
+import ./question { Quantity, Witness }
 import ./score { Score, voice_count }
 import ./tempo { Tempo }
 
@@ -54,12 +53,11 @@ pub fn Timing.find(
   reach: Reach,
   voice: u8,
   now: Time,
-  ask: fn(Question, Chance) -> Bool,
+  edit witness: any Witness,
 ) -> Time {
   claim result >= now
 
-  time = now
-    + @find_delay(reach, voice, now, (delay, chance) => ask(:time_at_least(now + delay), chance))
+  time = now + @find_delay(reach, voice, now, edit witness)
   if reach.move.changes_chord { @begin_chord(reach, time) }
   if reach.move is not :late and @chord_time is some(began) {
     lag = min(F64(time - began), @usual_gap())
@@ -75,20 +73,21 @@ fn Timing.find_delay(
   reach: Reach,
   voice: u8,
   now: Time,
-  is_at_least: fn(Int, Chance) -> Bool,
+  edit witness: any Witness,
 ) -> Int {
+  delay = Quantity.delay_after(now)
   most = Int.max_value() - now
   usual_gap = @usual_gap()
   elapsed = @time_in_chord(now)
 
   if reach.move is :same_chord {
     cues = Cues { base: 0.0, hints: [max(@lag_by_voice[voice].value - elapsed, 0.0)] }
-    return @same_chord[min(reach.notes.size(), 3) - 1].find(cues, most, is_at_least)
+    return @same_chord[min(reach.notes.size(), 3) - 1].find(cues, most, delay, edit witness)
   }
 
   if reach.move is :late | :leap or not @steady.is_known() {
     base = if reach.move is :late { 0.0 } else { usual_gap }
-    return @out_of_tempo.find(Cues { base, hints: [], scale: usual_gap }, most, is_at_least)
+    return @out_of_tempo.find(Cues { base, hints: [], scale: usual_gap }, most, delay, edit witness)
   }
 
   gap = @steady.time_for(reach.ticks)
@@ -101,7 +100,7 @@ fn Timing.find_delay(
   ]
 
   cues = Cues { base: gap - elapsed, hints, scale: (gap + usual_gap) / 2.0 }
-  @new_chord.find(cues, most, is_at_least)
+  @new_chord.find(cues, most, delay, edit witness)
 }
 
 fn Timing.begin_chord(edit self, reach: Reach, time: Time) {

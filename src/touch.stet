@@ -1,8 +1,7 @@
 // Predicts how hard a written note is struck and how long it's held, from its voice's recent notes.
 import ./learning { Average, Cues, Predictor }
 import ./performance { Strength, Time, max_strength }
-import ./question { Question }
-import ./range_coder { Chance }
+import ./question { Witness }
 import ./score { Note, Score, Ticks, voice_count }
 import ./timing { Timing }
 
@@ -28,12 +27,7 @@ pub fn Dynamics.new(score: Score) -> Dynamics {
   }
 }
 
-pub fn Dynamics.find(
-  edit self,
-  score: Score,
-  index: Size,
-  ask: fn(Question, Chance) -> Bool,
-) -> Strength {
+pub fn Dynamics.find(edit self, score: Score, index: Size, edit witness: any Witness) -> Strength {
   note = score.notes[index]
   edit voice = @voices[note.voice]
   level = if voice.last is none { @last_strength } else { voice.level.value }
@@ -50,9 +44,7 @@ pub fn Dynamics.find(
     rise,
     lengthening,
   ]
-  strength = @predictor.find(Cues { base: level, hints }, max_strength, (least, chance) => {
-    ask(:strength_at_least(least), chance)
-  })
+  strength = @predictor.find(Cues { base: level, hints }, max_strength, :strength, edit witness)
 
   accent = if voice.last is none { 0.0 } else { F64(strength) - level }
   voice.level.add(F64(strength), 6.0)
@@ -94,7 +86,7 @@ pub fn Articulation.find(
   index: Size,
   time: Time,
   timing: Timing,
-  ask: fn(Question, Chance) -> Bool,
+  edit witness: any Witness,
 ) -> Time {
   claim result >= time
 
@@ -124,9 +116,7 @@ pub fn Articulation.find(
   ]
 
   cues = Cues { base, hints, scale: base + timing.usual_gap() / 4.0 }
-  hold = @predictor.find(cues, Int.max_value() - time, (least, chance) => {
-    ask(:hold_at_least(least), chance)
-  })
+  hold = @predictor.find(cues, Int.max_value() - time, :hold, edit witness)
 
   if timing.current.is_known() {
     legato = min(F64(hold) / length, max_legato)

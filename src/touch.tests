@@ -24,15 +24,14 @@ fn bits_per_note(strength_of: fn(Note) -> Int, hold_of: fn(Note) -> Int) -> (F64
         ticks: F64(time - now) / 200.0,
       }
 
-      now = timing.find(reach, note.voice, now, (asked, _) => asked.answer(press, :extra))
+      var times = Meter { press }
+      now = timing.find(reach, note.voice, now, edit times)
     }
 
-    strength =
-      dynamics.find(written, index, (asked, chance) => strengths.answer(press, asked, chance))
-    release = articulation.find(written, index, time, timing, (asked, chance) => {
-      releases.answer(press, asked, chance)
-    })
-
+    strengths.press = press
+    releases.press = press
+    strength = dynamics.find(written, index, edit strengths)
+    release = articulation.find(written, index, time, timing, edit releases)
     expect strength == press.strength and release == press.release
   }
 
