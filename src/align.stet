@@ -13,6 +13,10 @@ import ./tempo { Tempo }
 // What a press is stored as. A matched note may have been played on the wrong key.
 pub type Role = note(Size) | extra
 
+pub spec fn Role.is_in(self, score: Score) -> Bool {
+  if self is :note(note) { note < score.notes.size } else { true }
+}
+
 const extra_cost = 9.0
 const trill_cost = 5.0
 const passed_note_cost = 3.0

@@ -49,6 +49,8 @@ pub fn Extras.trill_delay(self, now: Time) -> F64? {
 // Finds an extra press, given the time of the press before it.
 pub fn Extras.find(edit self, now: Time, edit witness: any Witness) -> Press {
   claim result.time >= now
+  claim witness.seen() == (old witness).seen()
+  claim if witness.seen() is some((press, _)) and press.time >= now { result == press }
 
   trill_delay = @trill_delay(now)
   partner_key = @partner.key

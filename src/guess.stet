@@ -3,7 +3,7 @@
 //
 // Like all of the predictions, this uses only + - * / and sqrt on floats. IEEE 754 fixes their
 // results exactly, so a file decodes the same way on any machine.
-import ./question { Quantity, Witness, Writer }
+import ./question { Quantity, Witness }
 import ./range_coder { Chance, certain }
 
 // `spread` is how far from `center` the number is on average.
@@ -21,10 +21,22 @@ pub inline fn Guess.find(self, most: Int, quantity: Quantity, edit witness: any 
   require most >= 0
   claim 0 <= result <= most
 
+  // True answers lead to the exact number, however bad the guess is.
+  claim witness.seen() == (old witness).seen()
+  claim if witness.seen() is some((press, role)) and 0 <= quantity.value(press, role) <= most {
+    result == quantity.value(press, role)
+  }
+
   var low = 0, high = most
   var share_below_low = @share_below(-0.5), share_to_high = @share_below(F64(most) + 0.5)
   var next = @center.ceil().to_int_clamped(0, most), stride = @spread.to_int_clamped(1)
   while low < high {
+    invariant witness.seen() == (old witness).seen()
+    invariant if witness.seen() is some((press, role))
+        and 0 <= quantity.value(press, role) <= most {
+      low <= quantity.value(press, role) <= high
+    }
+
     split = next.clamp(low + 1, high)
     share = @share_below(F64(split) - 0.5)
     chance = chance_of(share_to_high - share, share_to_high - share_below_low)
@@ -44,14 +56,6 @@ pub inline fn Guess.find(self, most: Int, quantity: Quantity, edit witness: any 
   }
 
   low
-}
-
-// True answers lead to the exact number, however bad the guess is.
-pub fn is_found_exactly(guess: Guess, most: Int, quantity: Quantity, take writer: Writer) -> Bool {
-  require 0 <= quantity.value(writer.press, writer.role) <= most
-  claim result
-
-  quantity.value(writer.press, writer.role) == guess.find(most, quantity, edit writer)
 }
 
 // Student's t distribution with four degrees of freedom. A player's errors are mostly small and

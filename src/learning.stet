@@ -65,6 +65,10 @@ pub fn Predictor.find(
 ) -> Int {
   require most >= 0
   claim 0 <= result <= most
+  claim witness.seen() == (old witness).seen()
+  claim if witness.seen() is some((press, role)) and 0 <= quantity.value(press, role) <= most {
+    result == quantity.value(press, role)
+  }
 
   expected = @predict(cues)
   value = expected.find(most, quantity, edit witness)

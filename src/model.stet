@@ -60,8 +60,13 @@ pub fn Model.new(score: Score) -> Model {
 // Works out the next press. `score` has to be the one that the model was made with.
 pub fn Model.next(edit self, score: Score, edit witness: any Witness) -> (Press, Role) {
   // Whatever the answers, a matched note is one of the score's, and time never runs backward.
-  claim if result.1 is :note(matched) { matched < score.notes.size }
+  claim result.1.is_in(score)
   claim old @now <= result.0.time and @now == result.0.time
+
+  // True answers lead to the press that was played, whichever note it's said to match.
+  claim if (old witness).seen() is some((press, role)) and press.time >= old @now {
+    if role.is_in(score) { result == (press, role) }
+  }
 
   @reaches.clear()
   @place.each_reach(score, reach => @reaches.push(reach))
@@ -103,6 +108,9 @@ fn Model.outlook(self) -> Outlook {
 
 // Finds which written note was played, and the move that led to it.
 fn Model.find_note(edit self, score: Score, edit witness: any Witness) -> (Reach, Size) {
+  claim witness.seen() == (old witness).seen()
+  claim if witness.seen() is some((_, :note(note))) and note < score.notes.size { result.1 == note }
+
   is_chord_done = @place.unplayed[0] == 0
   for at in 0..@reaches.size {
     reach = @reaches[at]
@@ -121,8 +129,18 @@ fn Model.find_note(edit self, score: Score, edit witness: any Witness) -> (Reach
 // Goes through the open notes from the top down. The top note has its own odds, as a tune often
 // leads.
 fn Model.find_in_chord(edit self, reach: Reach, edit witness: any Witness) -> Size {
+  claim witness.seen() == (old witness).seen()
+  claim if witness.seen() is some((_, :note(note))) and reach.notes.contains(note) {
+    result == note
+  }
+
   var open = copy reach.notes
   loop {
+    invariant witness.seen() == (old witness).seen()
+    invariant if witness.seen() is some((_, :note(played))) and reach.notes.contains(played) {
+      open.contains(played)
+    }
+
     note = open.next() else panic("a reach has at least one note")
     if open.size() == 0 { return note }
     is_top = note == reach.notes.first

@@ -31,7 +31,14 @@ pub fn Question.answer(self, press: Press, role: Role) -> Bool {
 }
 
 // Whoever answers the model's questions.
-pub trait Witness { ask(edit self, question: Question, chance: Chance) -> Bool }
+pub trait Witness {
+  ask(edit self, question: Question, chance: Chance) -> Bool
+    claim @seen() == (old self).seen()
+    claim if @seen() is some((press, role)) { result == question.answer(press, role) }
+
+  // The press that it answers truly about, if it has one.
+  spec seen(self) -> (Press, Role)? { none }
+}
 
 // Answers from a press, and stores the answers.
 pub data Writer { encoder: range_coder.Encoder, press: Press, role: Role }
@@ -42,6 +49,8 @@ pub Writer is Witness {
     @encoder.put(chance, answer)
     answer
   }
+
+  spec fn seen(self) -> (Press, Role)? { (@press, @role) }
 }
 
 // Gives the answers that were stored.

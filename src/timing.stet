@@ -56,6 +56,8 @@ pub fn Timing.find(
   edit witness: any Witness,
 ) -> Time {
   claim result >= now
+  claim witness.seen() == (old witness).seen()
+  claim if witness.seen() is some((press, _)) and press.time >= now { result == press.time }
 
   time = now + @find_delay(reach, voice, now, edit witness)
   if reach.move.changes_chord { @begin_chord(reach, time) }

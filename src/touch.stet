@@ -28,6 +28,9 @@ pub fn Dynamics.new(score: Score) -> Dynamics {
 }
 
 pub fn Dynamics.find(edit self, score: Score, index: Size, edit witness: any Witness) -> Strength {
+  claim witness.seen() == (old witness).seen()
+  claim if witness.seen() is some((press, _)) { result == press.strength }
+
   note = score.notes[index]
   edit voice = @voices[note.voice]
   level = if voice.last is none { @last_strength } else { voice.level.value }
@@ -89,6 +92,8 @@ pub fn Articulation.find(
   edit witness: any Witness,
 ) -> Time {
   claim result >= time
+  claim witness.seen() == (old witness).seen()
+  claim if witness.seen() is some((press, _)) and press.time == time { result == press.release }
 
   note = score.notes[index]
   edit voice = @voices[note.voice]
