@@ -52,38 +52,55 @@ pub fn Extras.find(edit self, now: Time, edit witness: any Witness) -> Press {
   claim witness.seen() == (old witness).seen()
   claim if witness.seen() is some((press, _)) and press.time >= now { result == press }
 
-  trill_delay = @trill_delay(now)
-  partner_key = @partner.key
-  @is_trilling = trill_delay is not none
-    and @goes_back[Int(@is_trilling)].decide(:key_is(partner_key), edit witness)
-  key = if @is_trilling { partner_key } else { @find_key(edit witness) }
+  key = @find_key(now, edit witness)
+  forecast = @forecast(key, now)
+  edit kind = @predictors[Int(@is_trilling)]
+  time =
+    now + kind.delay.find(forecast.delay, Int.max_value() - now, :delay_after(now), edit witness)
+  strength = kind.strength.find(forecast.strength, max_strength, :strength, edit witness)
+  hold = kind.hold.find(forecast.hold, Int.max_value() - time, :hold, edit witness)
+  press = Press { time, key, strength, release: time + hold }
+  @learn(forecast, now, press)
+  press
+}
+
+// Finds whether a trill goes on, and on which key the extra is.
+fn Extras.find_key(edit self, now: Time, edit witness: any Witness) -> KeyNumber {
+  @is_trilling = @trill_delay(now) is not none
+    and @goes_back[Int(@is_trilling)].decide(:key_is(@partner.key), edit witness)
+  if @is_trilling { return @partner.key }
+  cues = @key_cues()
+  @key[Int(@is_latest_press)].find(cues, max_key, :key, edit witness)
+}
+
+// What's known of an extra once its key is. `like` is the press that it should resemble, and
+// `elapsed` is how much of a trill's pulse has gone by.
+type Forecast { like: Press, elapsed: F64, delay: Cues<1>, strength: Cues<1>, hold: Cues<1> }
+
+fn Extras.forecast(edit self, key: KeyNumber, now: Time) -> Forecast {
   like = if @is_trilling { @partner } else { @attach_to_nearest(key) }
 
   // A trill keeps its own pulse, whatever the other hand plays in between.
-  edit kind = @predictors[Int(@is_trilling)]
+  kind = @predictors[Int(@is_trilling)]
   elapsed = if @is_trilling { F64(now - @last.time) } else { 0.0 }
   usual_delay = kind.usual_gap.value - elapsed
-  pulse_hint = if @is_trilling and trill_delay is some(due) { due - usual_delay } else { 0.0 }
-  delay_cues = Cues { base: usual_delay, hints: [pulse_hint] }
-  delay = kind.delay.find(delay_cues, Int.max_value() - now, :delay_after(now), edit witness)
-
-  strength_cues = Cues { base: F64(like.strength), hints: [F64(@last.strength - like.strength)] }
-  strength = kind.strength.find(strength_cues, max_strength, :strength, edit witness)
-
-  time = now + delay
-  hold_cues = Cues {
-    base: kind.usual_hold.value,
-    hints: [F64(like.hold()) - kind.usual_hold.value],
+  pulse_hint = if @is_trilling and @trill_delay(now) is some(due) { due - usual_delay } else { 0.0 }
+  Forecast {
+    like,
+    elapsed,
+    delay: Cues { base: usual_delay, hints: [pulse_hint] },
+    strength: Cues { base: F64(like.strength), hints: [F64(@last.strength - like.strength)] },
+    hold: Cues { base: kind.usual_hold.value, hints: [F64(like.hold()) - kind.usual_hold.value] },
   }
+}
 
-  hold = kind.hold.find(hold_cues, Int.max_value() - time, :hold, edit witness)
-
-  add_duration(edit kind.usual_gap, elapsed + F64(delay))
-  add_duration(edit kind.usual_hold, F64(hold))
-  @partner = if @is_trilling { @last } else { like }
-  @last = Press { time, key, strength, release: time + hold }
+fn Extras.learn(edit self, forecast: Forecast, now: Time, press: Press) {
+  edit kind = @predictors[Int(@is_trilling)]
+  add_duration(edit kind.usual_gap, forecast.elapsed + F64(press.time - now))
+  add_duration(edit kind.usual_hold, F64(press.hold()))
+  @partner = if @is_trilling { @last } else { forecast.like }
+  @last = press
   @is_latest_press = true
-  @last
 }
 
 // A long silence, or a key that's left down, counts for only so much.
@@ -93,13 +110,13 @@ fn add_duration(edit usual: Average, duration: F64) {
 
 // A run of extras moves on from the last of them. A new one is likely to be in the same voice as
 // the last one was.
-fn Extras.find_key(edit self, edit witness: any Witness) -> KeyNumber {
+fn Extras.key_cues(self) -> Cues<0> {
   var near = @last.key
   if not @is_latest_press and @ornamented_voice is some(voice) {
     near = @latest_by_voice[voice].key
   }
 
-  @key[Int(@is_latest_press)].find(Cues { base: F64(near), hints: [] }, max_key, :key, edit witness)
+  Cues { base: F64(near), hints: [] }
 }
 
 // Returns the recent press that's nearest to `key`, and takes its voice to be the ornamented one.

@@ -68,11 +68,9 @@ pub fn Model.next(edit self, score: Score, edit witness: any Witness) -> (Press,
     if role.is_in(score) { result == (press, role) }
   }
 
-  @reaches.clear()
-  @place.each_reach(score, reach => @reaches.push(reach))
-
+  @list_reaches(score)
   is_extra = score.notes.is_empty() or @extra_odds[Int(@outlook())].decide(:is_extra, edit witness)
-  if @last_note.take() is some(note) { @led_to_extra[note] = is_extra }
+  @learn_what_followed(is_extra)
   if is_extra {
     extra = @extras.find(@now, edit witness)
     @now = extra.time
@@ -86,12 +84,24 @@ pub fn Model.next(edit self, score: Score, edit witness: any Witness) -> (Press,
   strength = @dynamics.find(score, index, edit witness)
   release = @articulation.find(score, index, time, @timing, edit witness)
   press = Press { time, key, strength, release }
+  @learn_match(score, reach, index, press)
+  (press, :note(index))
+}
 
-  @extras.observe(press, note.voice)
+fn Model.list_reaches(edit self, score: Score) {
+  @reaches.clear()
+  @place.each_reach(score, reach => @reaches.push(reach))
+}
+
+fn Model.learn_what_followed(edit self, is_extra: Bool) {
+  if @last_note.take() is some(note) { @led_to_extra[note] = is_extra }
+}
+
+fn Model.learn_match(edit self, score: Score, reach: Reach, index: Size, press: Press) {
+  @extras.observe(press, score.notes[index].voice)
   @place = @place.after(score, reach, index)
   @last_note = index
-  @now = time
-  (press, :note(index))
+  @now = press.time
 }
 
 fn Model.outlook(self) -> Outlook {

@@ -2,7 +2,7 @@
 import ./learning { Average, Cues, Predictor }
 import ./performance { Time }
 import ./place { Reach }
-import ./question { Quantity, Witness }
+import ./question { Witness }
 import ./score { Score, voice_count }
 import ./tempo { Tempo }
 
@@ -59,37 +59,35 @@ pub fn Timing.find(
   claim witness.seen() == (old witness).seen()
   claim if witness.seen() is some((press, _)) and press.time >= now { result == press.time }
 
-  time = now + @find_delay(reach, voice, now, edit witness)
-  if reach.move.changes_chord { @begin_chord(reach, time) }
-  if reach.move is not :late and @chord_time is some(began) {
-    lag = min(F64(time - began), @usual_gap())
-    @chord_lag.add(lag, 16.0)
-    if reach.move is :same_chord or reach.notes.size() > 1 { @lag_by_voice[voice].add(lag, 24.0) }
+  most = Int.max_value() - now
+  delay = match @forecast(reach, voice, now) {
+    :same_chord(left, cues) => @same_chord[left].find(cues, most, :delay_after(now), edit witness)
+    :out_of_tempo(cues) => @out_of_tempo.find(cues, most, :delay_after(now), edit witness)
+    :new_chord(cues) => @new_chord.find(cues, most, :delay_after(now), edit witness)
   }
 
-  time
+  @learn(reach, voice, now + delay)
+  now + delay
 }
 
-fn Timing.find_delay(
-  edit self,
-  reach: Reach,
-  voice: u8,
-  now: Time,
-  edit witness: any Witness,
-) -> Int {
-  delay = Quantity.delay_after(now)
-  most = Int.max_value() - now
+// Which of the predictors suits a note, and what to tell it.
+type Forecast = same_chord(NotesLeft, Cues<1>) | out_of_tempo(Cues<0>) | new_chord(Cues<5>)
+
+// How many of a chord's notes are still to come, where 2 stands for any more as well.
+type NotesLeft = Int where 0 <= it <= 2
+
+fn Timing.forecast(self, reach: Reach, voice: u8, now: Time) -> Forecast {
   usual_gap = @usual_gap()
   elapsed = @time_in_chord(now)
 
   if reach.move is :same_chord {
     cues = Cues { base: 0.0, hints: [max(@lag_by_voice[voice].value - elapsed, 0.0)] }
-    return @same_chord[min(reach.notes.size(), 3) - 1].find(cues, most, delay, edit witness)
+    return :same_chord(min(reach.notes.size(), 3) - 1, cues)
   }
 
   if reach.move is :late | :leap or not @steady.is_known() {
     base = if reach.move is :late { 0.0 } else { usual_gap }
-    return @out_of_tempo.find(Cues { base, hints: [], scale: usual_gap }, most, delay, edit witness)
+    return :out_of_tempo(Cues { base, hints: [], scale: usual_gap })
   }
 
   gap = @steady.time_for(reach.ticks)
@@ -101,8 +99,16 @@ fn Timing.find_delay(
     @chord_lag.value,
   ]
 
-  cues = Cues { base: gap - elapsed, hints, scale: (gap + usual_gap) / 2.0 }
-  @new_chord.find(cues, most, delay, edit witness)
+  :new_chord(Cues { base: gap - elapsed, hints, scale: (gap + usual_gap) / 2.0 })
+}
+
+fn Timing.learn(edit self, reach: Reach, voice: u8, time: Time) {
+  if reach.move.changes_chord { @begin_chord(reach, time) }
+  if reach.move is not :late and @chord_time is some(began) {
+    lag = min(F64(time - began), @usual_gap())
+    @chord_lag.add(lag, 16.0)
+    if reach.move is :same_chord or reach.notes.size() > 1 { @lag_by_voice[voice].add(lag, 24.0) }
+  }
 }
 
 fn Timing.begin_chord(edit self, reach: Reach, time: Time) {

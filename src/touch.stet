@@ -31,8 +31,15 @@ pub fn Dynamics.find(edit self, score: Score, index: Size, edit witness: any Wit
   claim witness.seen() == (old witness).seen()
   claim if witness.seen() is some((press, _)) { result == press.strength }
 
+  cues = @cues(score, index)
+  strength = @predictor.find(cues, max_strength, :strength, edit witness)
+  @learn(score, index, cues.base, strength)
+  strength
+}
+
+fn Dynamics.cues(self, score: Score, index: Size) -> Cues<6> {
   note = score.notes[index]
-  edit voice = @voices[note.voice]
+  voice = @voices[note.voice]
   level = if voice.last is none { @last_strength } else { voice.level.value }
 
   // Players tend to lean on higher notes and on longer ones.
@@ -47,8 +54,13 @@ pub fn Dynamics.find(edit self, score: Score, index: Size, edit witness: any Wit
     rise,
     lengthening,
   ]
-  strength = @predictor.find(Cues { base: level, hints }, max_strength, :strength, edit witness)
 
+  Cues { base: level, hints }
+}
+
+fn Dynamics.learn(edit self, score: Score, index: Size, level: F64, strength: Strength) {
+  note = score.notes[index]
+  edit voice = @voices[note.voice]
   accent = if voice.last is none { 0.0 } else { F64(strength) - level }
   voice.level.add(F64(strength), 6.0)
   voice.accents = (accent, voice.accents.0)
@@ -56,7 +68,6 @@ pub fn Dynamics.find(edit self, score: Score, index: Size, edit witness: any Wit
   @accent_by_note[index] = accent
   @last_strength = F64(strength)
   @last_accent = accent
-  strength
 }
 
 // A note's legato is the time that it's held, over its written length at the current tempo.
@@ -95,16 +106,23 @@ pub fn Articulation.find(
   claim witness.seen() == (old witness).seen()
   claim if witness.seen() is some((press, _)) and press.time == time { result == press.release }
 
-  note = score.notes[index]
-  edit voice = @voices[note.voice]
-  edit habit = @legato_by_length.get_or_insert((note.voice, note.length), Average {
-    value: voice.usual.value,
-    count: 1.0,
-  })
+  cues = @cues(score, index, time, timing)
+  hold = @predictor.find(cues, Int.max_value() - time, :hold, edit witness)
+  @learn(score, index, time, hold, timing)
+  time + hold
+}
 
-  // A grace note has no written length, so it's measured against the usual gap.
+// A grace note has no written length, so it's measured against the usual gap.
+fn length_in_tempo(note: Note, timing: Timing) -> F64 {
   in_tempo = timing.current.time_for(F64(note.length))
-  length = if in_tempo > 0.0 { in_tempo } else { timing.usual_gap() }
+  if in_tempo > 0.0 { in_tempo } else { timing.usual_gap() }
+}
+
+fn Articulation.cues(self, score: Score, index: Size, time: Time, timing: Timing) -> Cues<4> {
+  note = score.notes[index]
+  voice = @voices[note.voice]
+  habit = @legato_by_length.get((note.voice, note.length)) else voice.usual
+  length = length_in_tempo(note, timing)
   base = length * habit.value
 
   // The keys of a chord tend to come up together.
@@ -120,11 +138,26 @@ pub fn Articulation.find(
     to_shared_release,
   ]
 
-  cues = Cues { base, hints, scale: base + timing.usual_gap() / 4.0 }
-  hold = @predictor.find(cues, Int.max_value() - time, :hold, edit witness)
+  Cues { base, hints, scale: base + timing.usual_gap() / 4.0 }
+}
+
+fn Articulation.learn(
+  edit self,
+  score: Score,
+  index: Size,
+  time: Time,
+  hold: Time,
+  timing: Timing,
+) {
+  note = score.notes[index]
+  edit voice = @voices[note.voice]
+  edit habit = @legato_by_length.get_or_insert((note.voice, note.length), Average {
+    value: voice.usual.value,
+    count: 1.0,
+  })
 
   if timing.current.is_known() {
-    legato = min(F64(hold) / length, max_legato)
+    legato = min(F64(hold) / length_in_tempo(note, timing), max_legato)
     voice.last_surprise = legato - habit.value
     @surprise_by_note[index] = voice.last_surprise
     voice.usual.add(legato, 16.0)
@@ -132,5 +165,4 @@ pub fn Articulation.find(
   }
 
   @last = (note, time + hold)
-  time + hold
 }
