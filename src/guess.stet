@@ -4,7 +4,7 @@
 // Like all of the predictions, this uses only + - * / and sqrt on floats. IEEE 754 fixes their
 // results exactly, so a file decodes the same way on any machine.
 import ./question { Quantity, Witness }
-import ./range_coder { Chance, certain }
+import ./range_coder { Chance, Tape, certain }
 
 // `spread` is how far from `center` the number is on average.
 pub data Guess { center: F64, spread: F64 }
@@ -27,6 +27,12 @@ pub inline fn Guess.find(self, most: Int, quantity: Quantity, edit witness: any 
     result == quantity.value(press, role)
   }
 
+  claim every file: [u8] {
+    if witness.tape(file) is some(rest) {
+      (old witness).tape(file) is some(tape) and identical((result, rest), @replay(most, tape))
+    }
+  }
+
   var low = 0, high = most
   var share_below_low = @share_below(-0.5), share_to_high = @share_below(F64(most) + 0.5)
   var next = @center.ceil().to_int_clamped(0, most), stride = @spread.to_int_clamped(1)
@@ -35,6 +41,16 @@ pub inline fn Guess.find(self, most: Int, quantity: Quantity, edit witness: any 
     invariant if witness.seen() is some((press, role))
         and 0 <= quantity.value(press, role) <= most {
       low <= quantity.value(press, role) <= high
+    }
+
+    invariant every file: [u8] {
+      if witness.tape(file) is some(rest) {
+        (old witness).tape(file) is some(tape)
+          and identical(
+            @replay(most, tape),
+            @replay_between((low, high), (share_below_low, share_to_high), next, stride, rest),
+          )
+      }
     }
 
     split = next.clamp(low + 1, high)
@@ -56,6 +72,42 @@ pub inline fn Guess.find(self, most: Int, quantity: Quantity, edit witness: any 
   }
 
   low
+}
+
+pub spec fn Guess.replay(self, most: Int, tape: Tape) -> (Int, Tape) {
+  opaque
+
+  require 0 <= most <= Int.max_value()
+  claim 0 <= result.0 <= most
+
+  shares = (@share_below(-0.5), @share_below(F64(most) + 0.5))
+  next = @center.ceil().to_int_clamped(0, most)
+  @replay_between((0, most), shares, next, @spread.to_int_clamped(1), tape)
+}
+
+spec fn Guess.replay_between(
+  self,
+  ends: (Int, Int),
+  shares: (F64, F64),
+  next: Int,
+  stride: Int,
+  tape: Tape,
+) -> (Int, Tape) {
+  decreases ends.1 - ends.0
+  claim ends.0 <= result.0 <= max(ends.0, ends.1)
+
+  (low, high) = ends
+  if not (0 <= low < high <= Int.max_value()) { return (low, tape) }
+  split = min(max(next, low + 1), high)
+  share = @share_below(F64(split) - 0.5)
+  (is_at_least, rest) = tape.answer(chance_of(shares.1 - share, shares.1 - shares.0))
+  if is_at_least {
+    step = min(stride, (high - split + 1) / 2)
+    @replay_between((split, high), (share, shares.1), split + step, 2 * step, rest)
+  } else {
+    step = min(stride, (split - low) / 2)
+    @replay_between((low, split - 1), (shares.0, share), split - step, 2 * step, rest)
+  }
 }
 
 // Student's t distribution with four degrees of freedom. A player's errors are mostly small and

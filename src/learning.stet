@@ -2,6 +2,7 @@
 // so none of them is stored.
 import ./guess { Guess, chance_of }
 import ./question { Quantity, Question, Witness }
+import ./range_coder { Tape }
 
 // The mean of recent samples. A starting value counts as `count` samples.
 pub data Average { value: F64 = 0.0, count: F64 = 0.0 }
@@ -15,12 +16,30 @@ pub fn Average.add(edit self, sample: F64, memory: F64) {
 // How often one kind of question is answered yes.
 pub type Odds { share: Average }
 
+const odds_memory = 512.0
+
 pub fn Odds.new(share: F64) -> Odds { Odds { share: Average { value: share, count: 4.0 } } }
 
 pub fn Odds.decide(edit self, question: Question, edit witness: any Witness) -> Bool {
+  claim every file: [u8] {
+    if witness.tape(file) is some(rest) {
+      (old witness).tape(file) is some(tape)
+        and identical((self, result, rest), (old self).replay(tape))
+    }
+  }
+
   answer = witness.ask(question, chance_of(@share.value, 1.0))
-  @share.add(if answer { 1.0 } else { 0.0 }, 512.0)
+  @share.add(if answer { 1.0 } else { 0.0 }, odds_memory)
   answer
+}
+
+pub spec fn Odds.replay(self, tape: Tape) -> (Odds, Bool, Tape) {
+  opaque
+
+  (answer, rest) = tape.answer(chance_of(@share.value, 1.0))
+  var share = @share
+  share.add(if answer { 1.0 } else { 0.0 }, odds_memory)
+  (Odds { share }, answer, rest)
 }
 
 // What's known about a number before it's coded. `base` is a first estimate, each hint is a
@@ -70,10 +89,35 @@ pub fn Predictor.find(
     result == quantity.value(press, role)
   }
 
+  claim every file: [u8] {
+    if witness.tape(file) is some(rest) {
+      (old witness).tape(file) is some(tape)
+        and identical((self, result, rest), (old self).replay(cues, most, tape))
+    }
+  }
+
   expected = @predict(cues)
   value = expected.find(most, quantity, edit witness)
   @learn(cues, expected, F64(value))
   value
+}
+
+pub spec fn Predictor.replay(
+  self,
+  cues: Cues<n>,
+  most: Int,
+  tape: Tape,
+) -> (Predictor<n>, Int, Tape) {
+  opaque
+
+  require 0 <= most <= Int.max_value()
+  claim 0 <= result.1 <= most
+
+  expected = @predict(cues)
+  (value, rest) = expected.replay(most, tape)
+  var after = self
+  after.learn(cues, expected, F64(value))
+  (after, value, rest)
 }
 
 fn Predictor.predict(self, cues: Cues<n>) -> Guess {

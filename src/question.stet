@@ -1,10 +1,14 @@
 // The model is never shown a press. It works each one out by asking these questions, each with the
 // chance of a yes. The encoder answers from the press and stores its answers, and the decoder
 // answers from the file, so both run the same model on the same knowledge.
+//
+// To prove that they stay in step, each function that asks questions has a `replay`: a spec
+// function that takes the answers from a tape. It claims to do just what its replay does, for any
+// file that its witness's answers agree with. That holds for the encoder and the decoder alike.
 import ./align { Role }
 import ./performance { Press, Time }
 import ./place
-import ./range_coder { Chance }
+import ./range_coder { Chance, Tape }
 
 pub type Question = is_extra | note_among(place.NoteSet) | key_is(Int) | at_least(Quantity, Int)
 
@@ -35,9 +39,17 @@ pub trait Witness {
   ask(edit self, question: Question, chance: Chance) -> Bool
     claim @seen() == (old self).seen()
     claim if @seen() is some((press, role)) { result == question.answer(press, role) }
+    claim every file: [u8] {
+      if @tape(file) is some(rest) {
+        (old self).tape(file) is some(tape) and identical((result, rest), tape.answer(chance))
+      }
+    }
 
   // The press that it answers truly about, if it has one.
   spec seen(self) -> (Press, Role)? { none }
+
+  // How far its answers have got in `file`, or none if they aren't that file's.
+  spec tape(self, _file: [u8]) -> Tape? { none }
 }
 
 // Answers from a press, and stores the answers.
@@ -51,6 +63,7 @@ pub Writer is Witness {
   }
 
   spec fn seen(self) -> (Press, Role)? { (@press, @role) }
+  spec fn tape(self, file: [u8]) -> Tape? { @encoder.tape(file) }
 }
 
 // Gives the answers that were stored.
@@ -58,4 +71,6 @@ pub data Reader { decoder: range_coder.Decoder }
 
 pub Reader is Witness {
   fn ask(edit self, _question: Question, chance: Chance) -> Bool { @decoder.get(chance) }
+
+  spec fn tape(self, file: [u8]) -> Tape? { @decoder.tape(file) }
 }

@@ -27,6 +27,28 @@ pub fn answers_read_back(answers: [(Chance, Bool)]) -> Bool {
   true
 }
 
+// A file, and how far a coder has got in it.
+pub spec type Tape { file: [u8], state: State }
+
+pub spec fn tape_of(file: [u8]) -> Tape { Tape { file, state: state_of(Range {}, 0) } }
+
+// The next answer that a file holds, and what's left of it.
+pub spec fn Tape.answer(self, chance: Chance) -> (Bool, Tape) {
+  opaque
+
+  answer = says_yes(@file, @state, chance)
+  (answer, Tape { file: @file, state: next_state(@state, chance, answer) })
+}
+
+// How far the encoder has got in `file`, or none if it can no longer go on to write that.
+pub spec fn Encoder.tape(self, file: [u8]) -> Tape? {
+  if can_become(@range, @output, file) { Tape { file, state: @state() } } else { none }
+}
+
+pub spec fn Decoder.tape(self, file: [u8]) -> Tape? {
+  if file == @input { Tape { file, state: @state() } } else { none }
+}
+
 // A range, and how many bytes come before its window.
 spec data State { low: Int, high: Int, position: Int }
 
