@@ -2,6 +2,7 @@
 import ./learning { Average, Cues, Odds, Predictor }
 import ./performance { KeyNumber, Press, Time, max_key, max_strength }
 import ./question { Witness }
+import ./range_coder { Tape }
 
 const middle_c = Press { time: 0, key: 60, strength: 64, release: 100 }
 
@@ -51,6 +52,12 @@ pub fn Extras.find(edit self, now: Time, edit witness: any Witness) -> Press {
   claim result.time >= now
   claim witness.seen() == (old witness).seen()
   claim if witness.seen() is some((press, _)) and press.time >= now { result == press }
+  claim every file: [u8] {
+    if witness.tape(file) is some(rest) {
+      (old witness).tape(file) is some(tape)
+        and identical((self, result, rest), (old self).replay(now, tape))
+    }
+  }
 
   key = @find_key(now, edit witness)
   forecast = @forecast(key, now)
@@ -64,13 +71,63 @@ pub fn Extras.find(edit self, now: Time, edit witness: any Witness) -> Press {
   press
 }
 
+pub spec fn Extras.replay(self, now: Time, tape: Tape) -> (Extras, Press, Tape) {
+  opaque
+
+  require now <= Int.max_value()
+
+  (keyed, key, at_delay) = @replay_key(now, tape)
+  var after = keyed
+  forecast = after.forecast(key, now)
+  kind = after.predictors[Int(after.is_trilling)]
+  (delays, delay, at_strength) = kind.delay.replay(forecast.delay, Int.max_value() - now, at_delay)
+  time = now + delay
+  (strengths, strength, at_hold) =
+    kind.strength.replay(forecast.strength, max_strength, at_strength)
+  (holds, hold, rest) = kind.hold.replay(forecast.hold, Int.max_value() - time, at_hold)
+  after.predictors[Int(after.is_trilling)] = Predictors {
+    ..kind,
+    delay: delays,
+    strength: strengths,
+    hold: holds,
+  }
+
+  press = Press { time, key, strength, release: time + hold }
+  after.learn(forecast, now, press)
+  (after, press, rest)
+}
+
 // Finds whether a trill goes on, and on which key the extra is.
 fn Extras.find_key(edit self, now: Time, edit witness: any Witness) -> KeyNumber {
+  claim witness.seen() == (old witness).seen()
+  claim if witness.seen() is some((press, _)) { result == press.key }
+  claim every file: [u8] {
+    if witness.tape(file) is some(rest) {
+      (old witness).tape(file) is some(tape)
+        and identical((self, result, rest), (old self).replay_key(now, tape))
+    }
+  }
+
   @is_trilling = @trill_delay(now) is not none
     and @goes_back[Int(@is_trilling)].decide(:key_is(@partner.key), edit witness)
   if @is_trilling { return @partner.key }
   cues = @key_cues()
   @key[Int(@is_latest_press)].find(cues, max_key, :key, edit witness)
+}
+
+spec fn Extras.replay_key(self, now: Time, tape: Tape) -> (Extras, KeyNumber, Tape) {
+  opaque
+
+  var after = Extras { ..self, is_trilling: false }, rest = tape
+  if @trill_delay(now) is not none {
+    was_trilling = Int(@is_trilling)
+    (after.goes_back[was_trilling], after.is_trilling, rest) = @goes_back[was_trilling].replay(tape)
+  }
+
+  if after.is_trilling { return (after, @partner.key, rest) }
+  (keys, key, last) = @key[Int(@is_latest_press)].replay(after.key_cues(), max_key, rest)
+  after.key[Int(@is_latest_press)] = keys
+  (after, key, last)
 }
 
 // What's known of an extra once its key is. `like` is the press that it should resemble, and

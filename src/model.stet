@@ -9,6 +9,7 @@ import ./learning { Cues, Odds, Predictor }
 import ./performance { KeyNumber, Press, Time, max_key }
 import ./place { Move, NoteSet, Place, Reach }
 import ./question { Witness }
+import ./range_coder { Tape }
 import ./score { Score }
 import ./timing { Timing }
 import ./touch { Articulation, Dynamics }

@@ -3,6 +3,7 @@ import ./learning { Average, Cues, Predictor }
 import ./performance { Time }
 import ./place { Reach }
 import ./question { Witness }
+import ./range_coder { Tape }
 import ./score { Score, voice_count }
 import ./tempo { Tempo }
 
@@ -58,6 +59,12 @@ pub fn Timing.find(
   claim result >= now
   claim witness.seen() == (old witness).seen()
   claim if witness.seen() is some((press, _)) and press.time >= now { result == press.time }
+  claim every file: [u8] {
+    if witness.tape(file) is some(rest) {
+      (old witness).tape(file) is some(tape)
+        and identical((self, result, rest), (old self).replay(reach, voice, now, tape))
+    }
+  }
 
   most = Int.max_value() - now
   delay = match @forecast(reach, voice, now) {
@@ -68,6 +75,37 @@ pub fn Timing.find(
 
   @learn(reach, voice, now + delay)
   now + delay
+}
+
+pub spec fn Timing.replay(
+  self,
+  reach: Reach,
+  voice: u8,
+  now: Time,
+  tape: Tape,
+) -> (Timing, Time, Tape) {
+  opaque
+
+  require now <= Int.max_value()
+  claim now <= result.1 <= Int.max_value()
+
+  most = Int.max_value() - now
+  var after = self, delay = 0, rest = tape
+  match @forecast(reach, voice, now) {
+    :same_chord(left, cues) =>
+      (after.same_chord[left], delay, rest) = @same_chord[left].replay(cues, most, tape)
+    :out_of_tempo(cues) =>
+      (after.out_of_tempo, delay, rest) = @out_of_tempo.replay(cues, most, tape)
+    :new_chord(cues) => (after.new_chord, delay, rest) = @new_chord.replay(cues, most, tape)
+  }
+
+  (after.having_learned(reach, voice, now + delay), now + delay, rest)
+}
+
+// A spec function can't itself make an edit that might panic.
+fn Timing.having_learned(take self, reach: Reach, voice: u8, time: Time) -> Timing {
+  @learn(reach, voice, time)
+  self
 }
 
 // Which of the predictors suits a note, and what to tell it.

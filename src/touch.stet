@@ -2,6 +2,7 @@
 import ./learning { Average, Cues, Predictor }
 import ./performance { Strength, Time, max_strength }
 import ./question { Witness }
+import ./range_coder { Tape }
 import ./score { Note, Score, Ticks, voice_count }
 import ./timing { Timing }
 
@@ -30,11 +31,32 @@ pub fn Dynamics.new(score: Score) -> Dynamics {
 pub fn Dynamics.find(edit self, score: Score, index: Size, edit witness: any Witness) -> Strength {
   claim witness.seen() == (old witness).seen()
   claim if witness.seen() is some((press, _)) { result == press.strength }
+  claim every file: [u8] {
+    if witness.tape(file) is some(rest) {
+      (old witness).tape(file) is some(tape)
+        and identical((self, result, rest), (old self).replay(score, index, tape))
+    }
+  }
 
   cues = @cues(score, index)
   strength = @predictor.find(cues, max_strength, :strength, edit witness)
   @learn(score, index, cues.base, strength)
   strength
+}
+
+pub spec fn Dynamics.replay(
+  self,
+  score: Score,
+  index: Size,
+  tape: Tape,
+) -> (Dynamics, Strength, Tape) {
+  opaque
+
+  cues = @cues(score, index)
+  (predictor, strength, rest) = @predictor.replay(cues, max_strength, tape)
+  var after = Dynamics { ..self, predictor }
+  after.learn(score, index, cues.base, strength)
+  (after, strength, rest)
 }
 
 fn Dynamics.cues(self, score: Score, index: Size) -> Cues<6> {
@@ -105,11 +127,49 @@ pub fn Articulation.find(
   claim result >= time
   claim witness.seen() == (old witness).seen()
   claim if witness.seen() is some((press, _)) and press.time == time { result == press.release }
+  claim every file: [u8] {
+    if witness.tape(file) is some(rest) {
+      (old witness).tape(file) is some(tape)
+        and identical((self, result, rest), (old self).replay(score, index, time, timing, tape))
+    }
+  }
 
   cues = @cues(score, index, time, timing)
   hold = @predictor.find(cues, Int.max_value() - time, :hold, edit witness)
   @learn(score, index, time, hold, timing)
   time + hold
+}
+
+pub spec fn Articulation.replay(
+  self,
+  score: Score,
+  index: Size,
+  time: Time,
+  timing: Timing,
+  tape: Tape,
+) -> (Articulation, Time, Tape) {
+  opaque
+
+  require time <= Int.max_value()
+  claim time <= result.1 <= Int.max_value()
+
+  cues = @cues(score, index, time, timing)
+  (predictor, hold, rest) = @predictor.replay(cues, Int.max_value() - time, tape)
+  after = Articulation { ..self, predictor }.having_learned(score, index, time, hold, timing)
+  (after, time + hold, rest)
+}
+
+// A spec function can't itself make an edit that might panic.
+fn Articulation.having_learned(
+  take self,
+  score: Score,
+  index: Size,
+  time: Time,
+  hold: Time,
+  timing: Timing,
+) -> Articulation {
+  @learn(score, index, time, hold, timing)
+  self
 }
 
 // A grace note has no written length, so it's measured against the usual gap.
