@@ -29,19 +29,47 @@ pub type Score {
   pub readonly chord_of: List<Size>,  // for each note
   pub readonly fingerprint: [u8; fingerprint_size],
 }
+  // Every note is in just one chord, which is the one that `chord_of` gives.
+  claim divides_notes(@chords, @chord_of) and @chord_of.size == @notes.size
+  claim jumps_land(@chords)
+
+spec fn divides_notes(chords: [Chord], chord_of: [Size]) -> Bool {
+  (every note, at in chord_of {
+    at < chords.size and chords[at].first <= note < chords[at].end
+  })
+    and every at, chord in chords {
+      chord.first < chord.end <= chord_of.size
+        and every note in chord.first..chord.end { chord_of[note] == at }
+    }
+}
+
+spec fn jumps_land(chords: [Chord]) -> Bool {
+  every chord in chords {
+    every jump in chord.jumps { jump.chord < chords.size }
+  }
+}
 
 pub fn Score.new(take notes: List<Note>, take repeats: List<Repeat>) -> Score {
   notes.sort_by(note => (note.start, -note.key, note.voice, note.length))
   repeats.sort_by(repeat => (repeat.start, repeat.end, repeat.first_ending else repeat.end))
 
-  var chords = List<Chord>(), chord_of = List<Size>(), first = 0
-  for together in notes.chunks_by(note => note.start) {
-    chord_of.grow_by(together.size, chords.size)
-    chords.push(Chord { start: together[0].start, first, end: first + together.size })
-    first += together.size
+  var chords = List<Chord>(), chord_of = List<Size>()
+  for at, note in notes {
+    invariant divides_notes(chords, chord_of) and chord_of.size == at and jumps_land(chords)
+    invariant if chords.last() is some(last) { last.end == at }
+
+    if edit chords.last() is some(last) and last.start == note.start {
+      last.end += 1
+    } else {
+      chords.push(Chord { start: note.start, first: at, end: at + 1 })
+    }
+
+    chord_of.push(chords.size - 1)
   }
 
   for repeat in repeats {
+    invariant divides_notes(chords, chord_of) and jumps_land(chords)
+
     add_jump(edit chords, repeat.end, repeat.start)
     if repeat.first_ending is some(ending) { add_jump(edit chords, ending, repeat.end) }
   }
@@ -52,6 +80,11 @@ pub fn Score.new(take notes: List<Note>, take repeats: List<Repeat>) -> Score {
 
 // Links the last chord before `from` to the first one at or after `to`, if there are such chords.
 fn add_jump(edit chords: [Chord], from: Ticks, to: Ticks) {
+  claim if jumps_land(old chords) { jumps_land(chords) }
+  claim every at, chord in chords {
+    chord.first == (old chords)[at].first and chord.end == (old chords)[at].end
+  }
+
   source = chords.partition_point(chord => chord.start < from) - 1
   target = chords.partition_point(chord => chord.start < to)
   if source < 0 or target == chords.size { return }
