@@ -75,6 +75,7 @@ pub spec fn Extras.replay(self, now: Time, tape: Tape) -> (Extras, Press, Tape) 
   opaque
 
   require now <= Int.max_value()
+  claim result.1.time >= now
 
   (keyed, key, at_delay) = @replay_key(now, tape)
   var after = keyed
@@ -117,6 +118,8 @@ fn Extras.find_key(edit self, now: Time, edit witness: any Witness) -> KeyNumber
 
 spec fn Extras.replay_key(self, now: Time, tape: Tape) -> (Extras, KeyNumber, Tape) {
   opaque
+
+  claim 0 <= result.1 <= max_key
 
   var after = Extras { ..self, is_trilling: false }, rest = tape
   if @trill_delay(now) is not none {

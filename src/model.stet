@@ -2,6 +2,7 @@
 //
 // Every prediction and starting value here, and in the modules that this uses, is part of the file
 // format. Changing one needs a new format version.
+import arrays
 import ./align { Role }
 import ./extras { Extras }
 import ./guess { Guess }
@@ -10,9 +11,11 @@ import ./performance { KeyNumber, Press, Time, max_key }
 import ./place { Move, NoteSet, Place, Reach }
 import ./question { Witness }
 import ./range_coder { Tape }
-import ./score { Score }
+import ./score { Chord, Score }
 import ./timing { Timing }
 import ./touch { Articulation, Dynamics }
+
+part model_replay
 
 // What makes an extra more or less likely next.
 table Outlook      | extra_share: F64 {
@@ -30,9 +33,11 @@ pub type Model {
   last_note: Size? = none,
   led_to_extra: List<Bool>,  // for each note, when it was last played
 
-  extra_odds: List<Odds> = Outlook.all.map(outlook => Odds(outlook.extra_share)),
-  move_odds: List<[Odds; 2]> = Move.all.map(move => [Odds(first_share(move)); 2]),
-  order_odds: List<[Odds; 2]> = List.filled_by(6, i => [Odds(1.0 / F64(i + 2)); 2]),
+  extra_odds: [Odds; Outlook.all.size] =
+    arrays.map(Outlook.all, outlook => Odds(outlook.extra_share)),
+  move_odds: [[Odds; 2]; Move.all.size] =
+    arrays.map(Move.all, move => [Odds(first_share(move)); 2]),
+  order_odds: [[Odds; 2]; 6] = arrays.filled_by(i => [Odds(1.0 / F64(i + 2)); 2]),
   right_key_odds: Odds = Odds(0.97),
   wrong_key: Predictor<0> = Predictor.new([], 2.0),
 
@@ -69,6 +74,14 @@ pub fn Model.next(edit self, score: Score, edit witness: any Witness) -> (Press,
     if role.is_in(score) { result == (press, role) }
   }
 
+  // What it finds, and what it learns, depend only on the answers.
+  claim every file: [u8] {
+    if witness.tape(file) is some(rest) {
+      (old witness).tape(file) is some(tape)
+        and identical((self, result, rest), (old self).replay(score, tape))
+    }
+  }
+
   @list_reaches(score)
   is_extra = score.notes.is_empty() or @extra_odds[Int(@outlook())].decide(:is_extra, edit witness)
   @learn_what_followed(is_extra)
@@ -76,6 +89,25 @@ pub fn Model.next(edit self, score: Score, edit witness: any Witness) -> (Press,
     extra = @extras.find(@now, edit witness)
     @now = extra.time
     return (extra, :extra)
+  }
+
+  (press, note) = @find_match(score, edit witness)
+  (press, :note(note))
+}
+
+// Finds a press that's matched to a written note, and which note that is.
+fn Model.find_match(edit self, score: Score, edit witness: any Witness) -> (Press, Size) {
+  require not score.notes.is_empty()
+  claim result.1 < score.notes.size and old @now <= result.0.time and @now == result.0.time
+  claim if (old witness).seen() is some((press, :note(note))) and press.time >= old @now {
+    if note < score.notes.size { result == (press, note) }
+  }
+
+  claim every file: [u8] {
+    if witness.tape(file) is some(rest) {
+      (old witness).tape(file) is some(tape)
+        and identical((self, result, rest), (old self).replay_match(score, tape))
+    }
   }
 
   (reach, index) = @find_note(score, edit witness)
@@ -86,7 +118,7 @@ pub fn Model.next(edit self, score: Score, edit witness: any Witness) -> (Press,
   release = @articulation.find(score, index, time, @timing, edit witness)
   press = Press { time, key, strength, release }
   @learn_match(score, reach, index, press)
-  (press, :note(index))
+  (press, index)
 }
 
 fn Model.list_reaches(edit self, score: Score) {
@@ -119,23 +151,59 @@ fn Model.outlook(self) -> Outlook {
 
 // Finds which written note was played, and the move that led to it.
 fn Model.find_note(edit self, score: Score, edit witness: any Witness) -> (Reach, Size) {
+  require not score.notes.is_empty()
   claim witness.seen() == (old witness).seen()
   claim if witness.seen() is some((_, :note(note))) and note < score.notes.size { result.1 == note }
-
-  is_chord_done = @place.unplayed[0] == 0
-  for at in 0..@reaches.size {
-    reach = @reaches[at]
-    edit odds = @move_odds[Int(reach.move)][Int(is_chord_done)]
-    if odds.decide(:note_among(reach.notes), edit witness) {
-      return (reach, @find_in_chord(reach, edit witness))
+  claim every file: [u8] {
+    if witness.tape(file) is some(rest) {
+      (old witness).tape(file) is some(tape)
+        and identical((self, result, rest), (old self).replay_note(score, tape))
     }
   }
 
-  here = score.chords[max(@place.chord, 0)].first
-  anywhere = Guess { center: F64(here), spread: 200.0 }
-  note = anywhere.find(score.notes.size - 1, :note, edit witness)
-  (place.leap_to(score, score.chord_of[note]), note)
+  if @find_reach(edit witness) is some(reach) {
+    return (reach, @find_in_chord(reach, edit witness))
+  }
+
+  here = score.chords[max(@place.chord, 0)]
+  note = guess_at_leap(here).find(score.notes.size - 1, :note, edit witness)
+  (leap_to_note(score, note), note)
 }
+
+// Finds the likeliest move that reaches the note, or none if that takes a leap.
+fn Model.find_reach(edit self, edit witness: any Witness) -> Reach? {
+  claim witness.seen() == (old witness).seen()
+  claim if witness.seen() is some((_, :note(note))) and result is some(reach) {
+    reach.notes.contains(note)
+  }
+
+  claim every file: [u8] {
+    if witness.tape(file) is some(rest) {
+      (old witness).tape(file) is some(tape)
+        and identical((self, result, rest), (old self).replay_reach(0, tape))
+    }
+  }
+
+  is_chord_done = @place.unplayed[0] == 0
+  for at in 0..@reaches.size {
+    invariant every file: [u8] {
+      if witness.tape(file) is some(rest) {
+        (old witness).tape(file) is some(tape)
+          and identical((old self).replay_reach(0, tape), @replay_reach(at, rest))
+      }
+    }
+
+    reach = @reaches[at]
+    edit odds = @move_odds[Int(reach.move)][Int(is_chord_done)]
+    if odds.decide(:note_among(reach.notes), edit witness) { return reach }
+  }
+
+  none
+}
+
+fn guess_at_leap(from: Chord) -> Guess { Guess { center: F64(from.first), spread: 200.0 } }
+
+fn leap_to_note(score: Score, note: Size) -> Reach { place.leap_to(score, score.chord_of[note]) }
 
 // Goes through the open notes from the top down. The top note has its own odds, as a tune often
 // leads.
@@ -145,11 +213,32 @@ fn Model.find_in_chord(edit self, reach: Reach, edit witness: any Witness) -> Si
     result == note
   }
 
+  claim every file: [u8] {
+    if witness.tape(file) is some(rest) {
+      (old witness).tape(file) is some(tape)
+        and identical(
+          (self, result, rest),
+          (old self).replay_in_chord(reach.notes.first, reach.notes.bits, tape),
+        )
+    }
+  }
+
   var open = copy reach.notes
   loop {
     invariant witness.seen() == (old witness).seen()
     invariant if witness.seen() is some((_, :note(played))) and reach.notes.contains(played) {
       open.contains(played)
+    }
+
+    invariant open.first == reach.notes.first
+    invariant every file: [u8] {
+      if witness.tape(file) is some(rest) {
+        (old witness).tape(file) is some(tape)
+          and identical(
+            (old self).replay_in_chord(open.first, reach.notes.bits, tape),
+            @replay_in_chord(open.first, open.bits, rest),
+          )
+      }
     }
 
     note = open.next() else panic("a reach has at least one note")
@@ -161,6 +250,15 @@ fn Model.find_in_chord(edit self, reach: Reach, edit witness: any Witness) -> Si
 }
 
 fn Model.find_key(edit self, written: KeyNumber, edit witness: any Witness) -> KeyNumber {
+  claim witness.seen() == (old witness).seen()
+  claim if witness.seen() is some((press, _)) { result == press.key }
+  claim every file: [u8] {
+    if witness.tape(file) is some(rest) {
+      (old witness).tape(file) is some(tape)
+        and identical((self, result, rest), (old self).replay_key(written, tape))
+    }
+  }
+
   if @right_key_odds.decide(:key_is(written), edit witness) { return written }
   cues: Cues<0> = Cues { base: F64(written), hints: [] }
   @wrong_key.find(cues, max_key, :key, edit witness)

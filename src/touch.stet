@@ -52,11 +52,24 @@ pub spec fn Dynamics.replay(
 ) -> (Dynamics, Strength, Tape) {
   opaque
 
+  claim 0 <= result.1 <= max_strength
+
   cues = @cues(score, index)
   (predictor, strength, rest) = @predictor.replay(cues, max_strength, tape)
-  var after = Dynamics { ..self, predictor }
-  after.learn(score, index, cues.base, strength)
+  after = Dynamics { ..self, predictor }.having_learned(score, index, cues.base, strength)
   (after, strength, rest)
+}
+
+// A spec function can't itself make an edit that might panic.
+fn Dynamics.having_learned(
+  take self,
+  score: Score,
+  index: Size,
+  level: F64,
+  strength: Strength,
+) -> Dynamics {
+  @learn(score, index, level, strength)
+  self
 }
 
 fn Dynamics.cues(self, score: Score, index: Size) -> Cues<6> {
@@ -159,7 +172,6 @@ pub spec fn Articulation.replay(
   (after, time + hold, rest)
 }
 
-// A spec function can't itself make an edit that might panic.
 fn Articulation.having_learned(
   take self,
   score: Score,
