@@ -23,6 +23,14 @@ pub data NoteSet { first: Size, bits: u32 }
 
 pub NoteSet is Iterator {
   fn next(edit self) -> Size? {
+    claim @first == old @first
+    claim if result is some(note) { (old self).contains(note) }
+    claim every note: Size {
+      if result != note { @contains(note) == (old self).contains(note) }
+    }
+
+    claim if result is some(note) { not @contains(note) }
+
     if @bits == 0 { return none }
     note = @first + @bits.trailing_zeros()
     @bits &= @bits - 1
@@ -53,6 +61,38 @@ pub fn leap_to(score: Score, chord: Size) -> Reach { whole_chord(score, :leap, c
 pub data Place {
   chord: Int = -1,                                  // -1 before the first note
   unplayed: [u32; chords_kept] = [0; chords_kept],  // in this chord, the one before, and so on
+}
+
+// Whether all that it lists as unplayed are notes of the right chords.
+pub spec fn Place.is_in(self, score: Score) -> Bool {
+  -1 <= @chord < score.chords.size and every steps in 0..chords_kept {
+    @unplayed[steps]
+      <= if score.chords.get(@chord - steps) is some(chord) { bits_of(chord) } else { 0 }
+  }
+}
+
+// Whether a note can still be played without a repeat or a leap.
+pub spec fn Place.awaits(self, score: Score, note: Size) -> Bool {
+  chord = score.chord_of.get(note) else return false
+  if chord > @chord { return true }
+  @chord - chord < chords_kept
+    and NoteSet { first: score.chords[chord].first, bits: @unplayed[@chord - chord] }.contains(note)
+}
+
+pub spec fn has_repeat(score: Score, from: Int, to: Int) -> Bool {
+  score.chords.get(from) is some(chord) and any jump in chord.jumps { jump.chord == to }
+}
+
+// Whether a reach holds notes of its own chord, and its move does lead there.
+pub spec fn Place.allows(self, score: Score, reach: Reach) -> Bool {
+  chord = score.chords.get(reach.chord) else return false
+  steps = @chord - reach.chord
+  reach.notes.first == chord.first and reach.notes.bits <= bits_of(chord) and match reach.move {
+    :same_chord | :late => 0 <= steps < chords_kept and reach.notes.bits == @unplayed[steps]
+    :next_chord | :skip => steps < 0
+    :repeat => has_repeat(score, @chord, reach.chord)
+    :leap => true
+  }
 }
 
 // Visits each move but a leap, likeliest first.
@@ -87,8 +127,16 @@ fn Place.ahead(self, score: Score, steps: Int) -> Reach {
 
 // The place once `note` has been played, by way of `reach`.
 pub fn Place.after(self, score: Score, reach: Reach, note: Size) -> Place {
+  claim if @is_in(score) and @allows(score, reach) and reach.notes.contains(note) {
+    result.is_in(score) and @moves_to(score, reach, note, result)
+  }
+
   var next = if reach.move is :repeat | :leap { Place { chord: reach.chord - 1 } } else { self }
   while next.chord < reach.chord {
+    invariant if @is_in(score) and @allows(score, reach) {
+      next.is_in(score) and (reach.move is :repeat | :leap or @includes(score, next))
+    }
+
     next.chord += 1
     for i in reverse 1..chords_kept { next.unplayed[i] = next.unplayed[i - 1] }
     next.unplayed[0] = bits_of(score.chords[next.chord])
@@ -99,6 +147,20 @@ pub fn Place.after(self, score: Score, reach: Reach, note: Size) -> Place {
   }
 
   next
+}
+
+// The note is used up, and only a repeat or a leap makes any note playable again.
+pub spec fn Place.moves_to(self, score: Score, reach: Reach, note: Size, next: Place) -> Bool {
+  score.chord_of.get(note) == reach.chord
+    and 0 <= next.chord - reach.chord < chords_kept
+    and not next.awaits(score, note)
+    and (reach.move is :repeat | :leap or (@awaits(score, note) and @includes(score, next)))
+}
+
+pub spec fn Place.includes(self, score: Score, next: Place) -> Bool {
+  every note in 0..score.notes.size {
+    if next.awaits(score, note) { @awaits(score, note) }
+  }
 }
 
 // How many notes a move leaves unplayed behind it, not counting a section that it jumps over.
