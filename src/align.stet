@@ -76,7 +76,7 @@ pub fn align(score: Score, presses: [Press]) -> List<Role> {
       for rank, reading in readings { beam.extend(score, presses, at, reading, rank) }
       leader = readings[0]
       if beam.readings[0].cost - leader.cost > lost_cost {
-        passages.each_match(presses[at..], max(leader.place.chord, 0), chord => {
+        passages.each_match(score, presses[at..], max(leader.place.chord, 0), chord => {
           beam.offer_matches(score, presses[at], leader, 0, place.leap_to(score, chord))
         })
       }
