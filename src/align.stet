@@ -10,6 +10,8 @@ import ./place { Move, Place, Reach }
 import ./score { Score }
 import ./tempo { Tempo }
 
+part align_proof
+
 // What a press is stored as. A matched note may have been played on the wrong key.
 pub type Role = note(Size) | extra
 
@@ -62,6 +64,18 @@ type Reading {
 // Returns the role of each press. They have to be in time order.
 pub fn align(score: Score, presses: [Press]) -> List<Role> {
   claim result.size == presses.size
+  claim every at, role in result {
+    if role is :note(note) { may_stand_for(score, presses[at], note) }
+  }
+
+  // A note is only matched again once the player has started a passage afresh.
+  claim every later in 0..result.size {
+    every earlier in 0..later {
+      if result[earlier] is :note(_) and result[earlier] == result[later] {
+        any at in earlier + 1..=later { starts_afresh(score, presses, result, at) }
+      }
+    }
+  }
 
   passages = Landmarks(score)
   var roles = List<Role>.filled(presses.size, :extra)
@@ -69,41 +83,135 @@ pub fn align(score: Score, presses: [Press]) -> List<Role> {
   var trail =
     List<(Role, Size)>.filled(min(presses.size, presses_per_batch) * beam_width, (:extra, 0))
 
-  for first in 0..presses.size by presses_per_batch {
+  // The place before each press, and after the last.
+  spec var places = range_list(0, presses.size + 1).map(_ => Place {})
+  var first = 0
+  while first < presses.size {
+    invariant readings.size == 1 and readings[0].place.is_in(score)
+    invariant 0 <= first <= presses.size
+      and places.size == presses.size + 1
+      and roles.size == presses.size
+    invariant places[0].chord == -1 and places[first] == readings[0].place
+    invariant is_route(score, presses, roles, places, 0, first)
+
+    // The readings before each of this batch's presses, and after the latest.
+    spec var rounds = [readings][..]
     end = min(first + presses_per_batch, presses.size)
     for at in first..end {
-      beam.clear()
-      for rank, reading in readings { beam.extend(score, presses, at, reading, rank) }
-      leader = readings[0]
-      if beam.readings[0].cost - leader.cost > lost_cost {
-        passages.each_match(score, presses[at..], max(leader.place.chord, 0), chord => {
-          beam.offer_matches(score, presses[at], leader, 0, place.leap_to(score, chord))
-        })
+      invariant rounds.size == at - first + 1 and identical(rounds[at - first], readings)
+      invariant rounds[0].size == 1 and rounds[0][0].place == places[first]
+      invariant every reading in readings { reading.place.is_in(score) }
+      invariant every round in 0..at - first {
+        all_follow(score, presses[first + round..], rounds[round], rounds[round + 1])
+          and is_recorded(trail, round, rounds[round + 1])
       }
 
+      beam.advance(score, passages, presses, at, readings)
       swap(edit readings, edit beam.readings)
-      for rank, reading in readings {
-        trail[(at - first) * beam_width + rank] = (reading.role, reading.parent)
-      }
+      spec rounds = rounds + [readings]
+      record(edit trail, at - first, readings)
     }
 
-    readings.truncate(1)
+    readings = [readings[0]]
     var rank: Size = 0
-    for at in reverse first..end { (roles[at], rank) = trail[(at - first) * beam_width + rank] }
+    spec places = places.with_item_at(end, readings[0].place)
+    for at in reverse first..end {
+      invariant places.size == presses.size + 1 and roles.size == presses.size
+      invariant rank < rounds[at - first].size and places[at] == rounds[at - first][rank].place
+      invariant places[0].chord == -1
+        and places[first] == rounds[0][0].place
+        and places[end] == readings[0].place
+      invariant is_route(score, presses, roles, places, 0, first)
+      invariant is_route(score, presses, roles, places, at, end)
+
+      (roles[at], rank) = trail[(at - first) * beam_width + rank]
+      spec places = places.with_item_at(at, rounds[at - first][rank].place)
+    }
+
+    first = end
   }
 
+  proof route_is_fair(score, presses, roles, places)
   roles
+}
+
+// The note is in the score, and the key is its own, within two semitones of it or an octave away.
+spec fn may_stand_for(score: Score, press: Press, note: Size) -> Bool {
+  score.notes.get(note) is some(written) and (written.key - press.key).abs() is 0 | 1 | 2 | 12
+}
+
+// The press `at` takes a written repeat, or else it and the next few spell out a passage. The note
+// before a repeat may be a late one, from one of the three chords before its last.
+spec fn starts_afresh(score: Score, presses: [Press], roles: [Role], at: Int) -> Bool {
+  opaque
+
+  if not (0 <= at < presses.size) { return false }
+  chord = matched_chord(score, roles, at) else return false
+  landmarks.opens_passage(score, chord, presses[at..])
+    or (last_matched_chord(score, roles, at) is some(last)
+      and any from in last..=last + 3 { place.has_repeat(score, from, chord) })
+}
+
+spec fn matched_chord(score: Score, roles: [Role], at: Int) -> Size? {
+  if roles.get(at) is some(:note(note)) { score.chord_of.get(note) } else { none }
+}
+
+spec fn last_matched_chord(score: Score, roles: [Role], before: Int) -> Size? {
+  if before <= 0 { return none }
+  matched_chord(score, roles, before - 1) else last_matched_chord(score, roles, before - 1)
+}
+
+// Notes each reading's role and parent, so that the best one can be traced back.
+fn record(edit trail: [(Role, Size)], round: Size, readings: [Reading]) {
+  proved require readings.size <= beam_width
+  claim is_recorded(trail, round, readings)
+  claim every at in 0..min(round * beam_width, trail.size) { trail[at] == (old trail)[at] }
+
+  for rank, reading in readings {
+    trail[round * beam_width + rank] = (reading.role, reading.parent)
+  }
 }
 
 // The best readings so far, cheapest first, with at most one for each place.
 type Beam { readings: List<Reading> = [], cost_limit: F64 = F64.infinity() }
 
-fn Beam.clear(edit self) {
+// Fills the beam with the best ways in which `parents` could account for the press `at`.
+fn Beam.advance(
+  edit self,
+  score: Score,
+  passages: Landmarks,
+  presses: [Press],
+  at: Size,
+  parents: [Reading],
+) {
+  require at < presses.size
+  proved require every parent in parents { parent.place.is_in(score) }
+  claim all_follow(score, presses[at..], parents, @readings)
+
   @readings.clear()
   @cost_limit = F64.infinity()
+  for rank in 0..parents.size {
+    invariant all_follow(score, presses[at..], parents, @readings)
+
+    @extend(score, presses, at, parents, rank)
+  }
+
+  leader = parents[0]
+  if @readings[0].cost - leader.cost > lost_cost {
+    passages.each_match(score, presses[at..], max(leader.place.chord, 0), chord => {
+      invariant all_follow(score, presses[at..], parents, @readings)
+
+      @offer_matches(score, presses[at..], parents, 0, place.leap_to(score, chord))
+    })
+  }
 }
 
 fn Beam.offer(edit self, reading: Reading) {
+  claim @readings.size <= max(beam_width, old @readings.size)
+  claim every kept in @readings {
+    identical(kept, reading) or any rival in old @readings { identical(kept, rival) }
+  }
+
   if reading.cost >= @cost_limit { return }
   if @readings.find_where(rival => rival.place == reading.place) is some(at) {
     if @readings[at].cost <= reading.cost { return }
@@ -116,9 +224,27 @@ fn Beam.offer(edit self, reading: Reading) {
   if @readings.size == beam_width { @cost_limit = @readings[beam_width - 1].cost }
 }
 
-// Offers each way in which `from` could account for the press `at`, short of a leap.
-fn Beam.extend(edit self, score: Score, presses: [Press], at: Size, from: Reading, parent: Size) {
-  from.place.each_reach(score, reach => @offer_matches(score, presses[at], from, parent, reach))
+// Offers each way in which one parent could account for the press `at`, short of a leap.
+fn Beam.extend(
+  edit self,
+  score: Score,
+  presses: [Press],
+  at: Size,
+  parents: [Reading],
+  parent: Size,
+) {
+  require at < presses.size and parent < parents.size
+  proved require parents[parent].place.is_in(score)
+  proved require all_follow(score, presses[at..], parents, @readings)
+  claim all_follow(score, presses[at..], parents, @readings)
+
+  from = parents[parent]
+  from.place.each_reach(score, reach => {
+    invariant all_follow(score, presses[at..], parents, @readings)
+
+    @offer_matches(score, presses[at..], parents, parent, reach)
+  })
+
   cost = from.cost + if is_like_trill(presses, at) { trill_cost } else { extra_cost }
   @offer(Reading { ..from, cost, role: :extra, parent })
 }
@@ -126,12 +252,25 @@ fn Beam.extend(edit self, score: Score, presses: [Press], at: Size, from: Readin
 inline fn Beam.offer_matches(
   edit self,
   score: Score,
-  press: Press,
-  from: Reading,
+  upcoming: [Press],
+  parents: [Reading],
   parent: Size,
   reach: Reach,
 ) {
+  require parent < parents.size
+  proved require parents[parent].place.is_in(score) and parents[parent].place.allows(score, reach)
+  proved require reach.move is not :leap or landmarks.opens_passage(score, reach.chord, upcoming)
+  proved require all_follow(score, upcoming, parents, @readings)
+  claim all_follow(score, upcoming, parents, @readings)
+
+  press = upcoming[0]
+  from = parents[parent]
   for note in copy reach.notes {
+    invariant all_follow(score, upcoming, parents, @readings)
+    invariant every open: Size {
+      if _rest.contains(open) { reach.notes.contains(open) }
+    }
+
     key_cost = wrong_key_cost((score.notes[note].key - press.key).abs()) else continue
     elapsed = F64(press.time - from.chord_time)
     cost = from.cost
@@ -148,6 +287,7 @@ inline fn Beam.offer_matches(
       next.chord_time = press.time
     }
 
+    prove follows(score, upcoming, from.place, next.role, next.place)
     @offer(next)
   }
 }

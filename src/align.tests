@@ -18,6 +18,16 @@ test "a wrong key is matched to the note that it stands for" {
   expect against_scale("0:60 500:62 1000:64 1500:66 2000:67 2500:69") == "0 1 2 3 4 5"
 }
 
+test "a key that's a tone or an octave off is matched, and any other is an extra" {
+  (off, role) = each((-2, "4"), (12, "4"), (-12, "4"), (5, "x"), (11, "x"), (13, "x"), (24, "x"))
+  expect against_scale("0:60 500:62 1000:64 1500:65 2000:{67 + off} 2500:69") == "0 1 2 3 {role} 5"
+}
+
+test "a key that's struck again doesn't match its note again" {
+  roles = against_scale("0:60 500:62 1000:64 1500:65 2000:67 2500:69 3000:69 3500:69")
+  expect roles == "0 1 2 3 4 5 x x"
+}
+
 test "a missed note is passed over" {
   expect against_scale("0:60 500:62 1500:65 2000:67 2500:69") == "0 1 3 4 5"
 }
