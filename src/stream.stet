@@ -17,6 +17,8 @@ import ./question { Reader, Writer }
 import ./range_coder
 import ./score { Score, fingerprint_size }
 
+part stream_format
+
 const magic = "RUB"
 const version: u8 = 1
 const header_size = 4 + fingerprint_size
@@ -93,8 +95,12 @@ fn write_answers(edit model: Model, score: Score, presses: [Press], roles: [Role
 
 // It covers the presses too, so a decoder whose model has somehow drifted can't play wrong notes.
 fn checksum_after(checksum: u32, block: [u8], presses: [Press]) -> u32 {
+  claim result == checksum_of(checksum, block, presses)
+
   var fields = List<u8>()
-  for press in presses {
+  for at, press in presses {
+    invariant fields == presses[..at].flat_map(fields_of)
+
     fields.put_le64(u64(press.time))
     fields.push(u8(press.key))
     fields.put_le16(u16(press.strength))
@@ -123,6 +129,7 @@ pub type Decoder {
   input: List<u8> = [],
   used: Size = 0,  // bytes of `input`
 }
+  claim @used <= @input.size and (@stage is not :header or @used == 0)
 
 pub fn Decoder.new(score: Score) -> Decoder { Decoder { score, model: Model(score) } }
 
@@ -137,6 +144,17 @@ pub fn Decoder.next_block(edit self) -> List<Press>? fails Refusal {
   // Against a different score, it never gets past the header.
   claim if old @stage is :header and not names_score(old @input, @score) {
     @stage is :header and (fails or result is none)
+  }
+
+  // Presses are only given out if the checksum that ends their block is right for them.
+  claim if succeeds and result is some(presses) {
+    is_first = old @stage is :header
+    start = if is_first { header_size } else { old @used }
+    before = if is_first { crc.crc32_of(0, @input.first_items(start)) } else { old @checksum }
+    @input == old @input
+      and start + 8 <= @used <= @input.size
+      and @checksum == checksum_of(before, @input[start..@used - 4], presses)
+      and @input.le32(@used - 4) == @checksum
   }
 
   if @stage is :header { @read_header() }
@@ -173,15 +191,20 @@ fn Decoder.read_block(edit self, capacity: Size) -> List<Press>? fails Refusal {
   end = 4 + (sizes >> count_bits)
   stored_checksum = try rest.le32(end)
 
-  var reader = Reader { decoder: range_coder.Decoder(rest[4..end]) }, presses = List<Press>()
-  for _ in 0..count {
-    (press, _) = @model.next(@score, edit reader)
-    presses.push(press)
-  }
-
+  presses = read_answers(edit @model, @score, rest[4..end], count)
   @checksum = checksum_after(@checksum, rest[..end], presses)
   if @checksum != stored_checksum { fail :damaged }
   @used += end + 4
   @stage = if count < capacity { :done } else { :later_block }
+  presses
+}
+
+fn read_answers(edit model: Model, score: Score, answers: [u8], count: Size) -> List<Press> {
+  var reader = Reader { decoder: range_coder.Decoder(answers) }, presses = List<Press>()
+  for _ in 0..count {
+    (press, _) = model.next(score, edit reader)
+    presses.push(press)
+  }
+
   presses
 }
