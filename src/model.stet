@@ -31,7 +31,8 @@ pub type Model {
   place: Place = Place {},
   reaches: List<Reach> = [],  // from `place`
   last_note: Size? = none,
-  led_to_extra: List<Bool>,  // for each note, when it was last played
+  last_led_to_extra: Bool = false,  // the time before
+  led_to_extra: List<Bool>,         // for each note, when it was last played
 
   extra_odds: [Odds; Outlook.all.size] =
     arrays.map(Outlook.all, outlook => Odds(outlook.extra_share)),
@@ -128,12 +129,14 @@ fn Model.list_reaches(edit self, score: Score) {
 
 fn Model.learn_what_followed(edit self, is_extra: Bool) {
   if @last_note.take() is some(note) { @led_to_extra[note] = is_extra }
+  @last_led_to_extra = false
 }
 
 fn Model.learn_match(edit self, score: Score, reach: Reach, index: Size, press: Press) {
   @extras.observe(press, score.notes[index].voice)
   @place = @place.after(score, reach, index)
   @last_note = index
+  @last_led_to_extra = @led_to_extra[index]
   @now = press.time
 }
 
@@ -146,7 +149,7 @@ fn Model.outlook(self) -> Outlook {
     return if @extras.is_trilling { :trill_is_due } else { :trill_may_start }
   }
 
-  if @last_note is some(note) and @led_to_extra[note] { :ornament_before } else { :plain }
+  if @last_led_to_extra { :ornament_before } else { :plain }
 }
 
 // Finds which written note was played, and the move that led to it.

@@ -4,6 +4,8 @@ part of model
 pub spec fn Model.replay(self, score: Score, tape: Tape) -> (Model, (Press, Role), Tape) {
   opaque
 
+  claim result.1.0.time >= 0
+
   var model = @with_reaches(score), is_extra = true, rest = tape
   if not score.notes.is_empty() {
     outlook = Int(model.outlook())

@@ -14,7 +14,7 @@ import ./align { Role }
 import ./model { Model }
 import ./performance { Press, is_in_time_order }
 import ./question { Reader, Writer }
-import ./range_coder
+import ./range_coder { Tape }
 import ./score { Score, fingerprint_size }
 
 part stream_format
@@ -111,9 +111,16 @@ fn checksum_after(checksum: u32, block: [u8], presses: [Press]) -> u32 {
 }
 
 pub fn decode(score: Score, coded: [u8]) -> List<Press> fails Refusal {
+  claim if succeeds { presses_in(score, coded) == result } else { presses_in(score, coded) is none }
+
   var decoder = Decoder(score), presses = List<Press>()
   decoder.add(coded)
-  while decoder.next_block() is some(block) { presses.extend(block) }
+  while decoder.next_block() is some(block) {
+    invariant presses_in(score, coded) == followed_by(presses, decoder.presses_to_come([]))
+
+    presses.extend(block)
+  }
+
   decoder.finish()
   presses
 }
@@ -131,9 +138,30 @@ pub type Decoder {
 }
   claim @used <= @input.size and (@stage is not :header or @used == 0)
 
-pub fn Decoder.new(score: Score) -> Decoder { Decoder { score, model: Model(score) } }
+pub fn Decoder.new(score: Score) -> Decoder {
+  claim every file: [u8] { result.presses_to_come(file) == presses_in(score, file) }
+
+  Decoder { score, model: Model(score) }
+}
+
+// What it has yet to give out, if `more` is all the bytes that it's yet to be given.
+pub spec fn Decoder.presses_to_come(self, more: [u8]) -> [Press]? {
+  rest = @input[@used..] + more
+  match @stage {
+    :header => presses_from_header(@score, @model, rest)
+    :first_block => presses_in_blocks(@score, @model, @checksum, first_block_presses, rest)
+    :later_block => presses_in_blocks(@score, @model, @checksum, block_presses, rest)
+    :done => if rest.is_empty() { some([]) } else { none }
+  }
+}
+
+pub spec fn followed_by(presses: [Press], rest: [Press]?) -> [Press]? { presses + (try rest) }
 
 pub fn Decoder.add(edit self, bytes: [u8]) {
+  claim every more: [u8] {
+    @presses_to_come(more) == (old self).presses_to_come(bytes + more)
+  }
+
   @input.remove_range(0, @used)
   @used = 0
   @input.extend(bytes)
@@ -157,6 +185,19 @@ pub fn Decoder.next_block(edit self) -> List<Press>? fails Refusal {
       and @input.le32(@used - 4) == @checksum
   }
 
+  // It gives out what the file holds, and refuses only a file that no more bytes could make sound.
+  claim every more: [u8] {
+    if succeeds {
+      (old self).presses_to_come(more) == followed_by(result else [], @presses_to_come(more))
+    } else {
+      (old self).presses_to_come(more) is none
+    }
+  }
+
+  claim if succeeds and result is none {
+    @presses_to_come([]) == if @stage is :done { some([]) } else { none }
+  }
+
   if @stage is :header { @read_header() }
   match @stage {
     :header => none
@@ -174,6 +215,11 @@ pub fn Decoder.finish(self) fails Refusal {
 }
 
 fn Decoder.read_header(edit self) fails Refusal {
+  proved require @stage is :header
+  claim every more: [u8] {
+    (old self).presses_to_come(more) == if succeeds { @presses_to_come(more) } else { none }
+  }
+
   if not magic.bytes.starts_with(@input.first_items(magic.size)) { fail :not_coded }
   header = @input.slice(0, header_size) else return
   if header[magic.size] != version { fail :other_version }
@@ -184,6 +230,16 @@ fn Decoder.read_header(edit self) fails Refusal {
 }
 
 fn Decoder.read_block(edit self, capacity: Size) -> List<Press>? fails Refusal {
+  proved require (@stage is :first_block and capacity == first_block_presses)
+    or (@stage is :later_block and capacity == block_presses)
+  claim every more: [u8] {
+    if succeeds {
+      (old self).presses_to_come(more) == followed_by(result else [], @presses_to_come(more))
+    } else {
+      (old self).presses_to_come(more) is none
+    }
+  }
+
   rest = @input[@used..]
   sizes = Int(try rest.le32(0))
   count = sizes % (1 << count_bits)
@@ -200,8 +256,15 @@ fn Decoder.read_block(edit self, capacity: Size) -> List<Press>? fails Refusal {
 }
 
 fn read_answers(edit model: Model, score: Score, answers: [u8], count: Size) -> List<Press> {
+  spec tape = range_coder.tape_of(answers)
+  claim identical(model, replay_presses(score, old model, count, tape).0)
+  claim result == replay_presses(score, old model, count, tape).1
+
   var reader = Reader { decoder: range_coder.Decoder(answers) }, presses = List<Press>()
-  for _ in 0..count {
+  for done in 0..count {
+    invariant reader.tape(answers) is some(rest)
+      and identical((model, presses[..], rest), replay_presses(score, old model, done, tape))
+
     (press, _) = model.next(score, edit reader)
     presses.push(press)
   }

@@ -2,6 +2,85 @@
 // terms, and none of this is built.
 part of stream
 
+// The presses that a file holds for a score, or none if it isn't a whole, sound file for that
+// score.
+pub spec fn presses_in(score: Score, file: [u8]) -> [Press]? {
+  presses_from_header(score, Model(score), file)
+}
+
+spec fn presses_from_header(score: Score, model: Model, file: [u8]) -> [Press]? {
+  if file.size < header_size or file[..header_size] != header_of(score) { return none }
+  presses_in_blocks(
+    score,
+    model,
+    crc.crc32_of(0, header_of(score)),
+    first_block_presses,
+    file[header_size..],
+  )
+}
+
+spec fn header_of(score: Score) -> [u8] { ['R', 'U', 'B', version] + score.fingerprint }
+
+// The presses in the rest of a file, whose next block has room for `capacity`.
+spec fn presses_in_blocks(
+  score: Score,
+  model: Model,
+  checksum: u32,
+  capacity: Int,
+  rest: [u8],
+) -> [Press]? {
+  opaque
+
+  decreases rest.size
+
+  (count, size) = try block_sizes(rest)
+  if count > capacity or size > rest.size { return none }
+  (after, next_checksum, presses) = try replay_block(score, model, checksum, count, rest[..size])
+  if count < capacity {
+    return if size == rest.size { presses } else { none }
+  }
+
+  presses + (try presses_in_blocks(score, after, next_checksum, block_presses, rest[size..]))
+}
+
+// How many presses and bytes the first block says that it has.
+spec fn block_sizes(rest: [u8]) -> (Int, Int)? {
+  sizes = try rest.le32(0)
+  (sizes % (1 << count_bits), 8 + sizes / (1 << count_bits))
+}
+
+// The model and the checksum after a block, and its presses, or none if its checksum is wrong.
+spec fn replay_block(
+  score: Score,
+  model: Model,
+  before: u32,
+  count: Int,
+  block: [u8],
+) -> (Model, u32, [Press])? {
+  opaque
+
+  require block.size >= 8
+
+  end = block.size - 4
+  (after, presses, _) = replay_presses(score, model, count, range_coder.tape_of(block[4..end]))
+  checksum = checksum_of(before, block[..end], presses)
+  if block.le32(end) == checksum { (after, checksum, presses) } else { none }
+}
+
+spec fn replay_presses(
+  score: Score,
+  model: Model,
+  count: Int,
+  tape: Tape,
+) -> (Model, [Press], Tape) {
+  decreases count
+
+  if count <= 0 { return (model, [], tape) }
+  (before, presses, at_last) = replay_presses(score, model, count - 1, tape)
+  (after, (press, _), rest) = before.replay(score, at_last)
+  (after, presses + [press], rest)
+}
+
 // The checksum that ends a block, given the one before it.
 spec fn checksum_of(before: u32, block: [u8], presses: [Press]) -> u32 {
   opaque
