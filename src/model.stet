@@ -27,7 +27,7 @@ table Outlook      | extra_share: F64 {
 }
 
 pub type Model {
-  now: Time = 0,
+  pub readonly now: Time = 0,
   place: Place = Place {},
   reaches: List<Reach> = [],  // from `place`
   last_note: Size? = none,

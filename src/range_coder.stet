@@ -62,6 +62,7 @@ pub fn Encoder.put(edit self, chance: Chance, answer: Bool) {
 // The two ends differ in their first byte, so one more byte is enough to land between them.
 pub fn Encoder.finish(take self) -> List<u8> {
   claim can_become(old @range, old @output, result)
+  claim (old self).tape(result) is not none
 
   @output.push(u8(@range.high / top_place))
   take @output

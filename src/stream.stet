@@ -43,11 +43,13 @@ pub table Refusal | message: Str {
 pub fn encode(score: Score, presses: [Press]) -> List<u8> {
   require is_in_time_order(presses)
   claim reads_back(score, result, presses)
+  claim presses_in(score, result) == presses
   claim names_score(result, score)
 
-  coded = write_blocks(score, presses, align.align(score, presses))
+  coded = write_file(score, presses, align.align(score, presses))
 
-  // The original may be thrown away on the strength of this file, so read it back first.
+  // The proof doesn't rest on this. But the original may be thrown away on the strength of this
+  // file, and a proof can't rule out a fault in the machine.
   if not reads_back(score, coded, presses) { panic("the coded performance doesn't read back") }
   coded
 }
@@ -61,30 +63,103 @@ spec fn names_score(coded: [u8], score: Score) -> Bool {
   coded.size >= 20 and coded[4..20] == score.fingerprint[..]
 }
 
-fn write_blocks(score: Score, presses: [Press], roles: [Role]) -> List<u8> {
+// Every press comes back exactly, whichever notes the presses are said to match.
+fn write_file(score: Score, presses: [Press], roles: [Role]) -> List<u8> {
+  proved require can_be_coded(score, 0, presses, roles)
+  claim presses_in(score, result) == presses
+  claim if decode(score, result) returns decoded { decoded == presses }
   claim names_score(result, score)
 
   var coded = concat([magic.bytes, [version], score.fingerprint])
   var model = Model(score), checksum = crc.crc32(0, coded)
   var first = 0, capacity = first_block_presses
   loop {
-    block = presses[first..].first_items(capacity)
-    answers = write_answers(edit model, score, block, roles[first..])
-    block_start = coded.size
-    coded.put_le32(u32((answers.size << count_bits) | block.size))
-    coded.extend(answers)
-    checksum = checksum_after(checksum, coded[block_start..], block)
-    coded.put_le32(checksum)
+    invariant 0 <= first <= presses.size
+      and 0 < capacity <= block_presses
+      and names_score(coded, score)
+    invariant first == presses.size or model.now <= presses[first].time
+    invariant every file: [u8] {
+      if coded.is_prefix_of(file)
+          and presses_in_blocks(score, model, checksum, capacity, file[coded.size..])
+            == presses[first..] {
+        presses_in(score, file) == presses
+      }
+    }
 
-    if block.size < capacity { return coded }
-    first += capacity
+    end = min(first + capacity, presses.size)
+    spec (model_before, checksum_before, start) = (model, checksum, coded.size)
+    block = write_block(edit model, edit checksum, score, presses[first..end], roles[first..end])
+    coded.extend(block)
+    prove every file: [u8] {
+      if coded.is_prefix_of(file)
+          and presses_after(score, model, checksum, end - first < capacity, file[coded.size..])
+            == presses[end..] {
+        presses_in(score, file) == presses
+      }
+    } by {
+      prove file[start..] == block + file[coded.size..]
+      block_comes_first(score, model_before, checksum_before, capacity, block, file[coded.size..])
+      prove presses[first..end] + presses[end..] == presses[first..]
+    }
+
+    if end - first < capacity { return coded }
+    first = end
     capacity = block_presses
   }
 }
 
+// The presses are in order from `now` on, and each has a role that the score allows.
+spec fn can_be_coded(score: Score, now: Int, presses: [Press], roles: [Role]) -> Bool {
+  roles.size == presses.size and every at, press in presses {
+    roles[at].is_in(score) and press.time >= if at == 0 { now } else { presses[at - 1].time }
+  }
+}
+
+fn write_block(
+  edit model: Model,
+  edit checksum: u32,
+  score: Score,
+  presses: [Press],
+  roles: [Role],
+) -> List<u8> {
+  proved require can_be_coded(score, model.now, presses, roles) and presses.size <= block_presses
+  claim if presses.last() is some(last) { model.now == last.time }
+  claim block_sizes(result) == (presses.size, result.size)
+  claim identical(
+    replay_block(score, old model, old checksum, presses.size, result),
+    some((model, checksum, presses)),
+  )
+
+  answers = write_answers(edit model, score, presses, roles)
+  var block = List<u8>()
+  block.put_le32(u32(answers.size * (1 << count_bits) + presses.size))
+  block.extend(answers)
+  checksum = checksum_after(checksum, block, presses)
+  block.put_le32(checksum)
+  block
+}
+
 fn write_answers(edit model: Model, score: Score, presses: [Press], roles: [Role]) -> List<u8> {
+  proved require can_be_coded(score, model.now, presses, roles)
+  claim if presses.last() is some(last) { model.now == last.time }
+  claim identical(
+    model,
+    replay_presses(score, old model, presses.size, range_coder.tape_of(result)).0,
+  )
+  claim presses == replay_presses(score, old model, presses.size, range_coder.tape_of(result)).1
+
   var encoder = range_coder.Encoder()
   for at, press in presses {
+    invariant model.now == if at == 0 { old model.now } else { presses[at - 1].time }
+    invariant every file: [u8] {
+      if encoder.tape(file) is some(rest) {
+        identical(
+          (model, presses[..at], rest),
+          replay_presses(score, old model, at, range_coder.tape_of(file)),
+        )
+      }
+    }
+
     var writer = Writer { encoder, press, role: roles[at] }
     _ = model.next(score, edit writer)
     encoder = take writer.encoder

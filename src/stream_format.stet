@@ -98,3 +98,39 @@ spec fn fields_of(press: Press) -> [u8] {
 spec fn low_bytes(number: Int, count: Int) -> [u8] {
   range_list(0, count).map(at => u8.wrap(number >> (8 * at)))
 }
+
+// The presses in what follows a block. Nothing may follow the last one.
+spec fn presses_after(
+  score: Score,
+  model: Model,
+  checksum: u32,
+  is_last: Bool,
+  rest: [u8],
+) -> [Press]? {
+  if not is_last {
+    return presses_in_blocks(score, model, checksum, block_presses, rest)
+  }
+
+  if rest.is_empty() { some([]) } else { none }
+}
+
+// A block means the same whatever follows it.
+proof fn block_comes_first(
+  score: Score,
+  model: Model,
+  checksum: u32,
+  capacity: Int,
+  block: [u8],
+  rest: [u8],
+) {
+  claim if block_sizes(block) is some((count, size)) and count <= capacity and size == block.size {
+    if replay_block(score, model, checksum, count, block) is some((after, next_checksum, presses)) {
+      presses_in_blocks(score, model, checksum, capacity, block + rest)
+        == followed_by(presses, presses_after(score, after, next_checksum, count < capacity, rest))
+    }
+  }
+
+  prove (block + rest)[..block.size] == block and (block + rest)[block.size..] == rest
+
+  unfold presses_in_blocks(score, model, checksum, capacity, block + rest)
+}
