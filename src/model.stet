@@ -2,7 +2,6 @@
 //
 // Every prediction and starting value here, and in the modules that this uses, is part of the file
 // format. Changing one needs a new format version.
-import arrays
 import ./align { Role }
 import ./extras { Extras }
 import ./guess { Guess }
@@ -34,11 +33,9 @@ pub type Model {
   last_led_to_extra: Bool = false,  // the time before
   led_to_extra: List<Bool>,         // for each note, when it was last played
 
-  extra_odds: [Odds; Outlook.all.size] =
-    arrays.map(Outlook.all, outlook => Odds(outlook.extra_share)),
-  move_odds: [[Odds; 2]; Move.all.size] =
-    arrays.map(Move.all, move => [Odds(first_share(move)); 2]),
-  order_odds: [[Odds; 2]; 6] = arrays.filled_by(i => [Odds(1.0 / F64(i + 2)); 2]),
+  extra_odds: [Odds; Outlook.all.size] = first_extra_odds(),
+  move_odds: [[Odds; 2]; Move.all.size] = first_move_odds(),
+  order_odds: [[Odds; 2]; 6] = first_order_odds(),
   right_key_odds: Odds = Odds(0.97),
   wrong_key: Predictor<0> = Predictor.new([], 2.0),
 
@@ -53,6 +50,25 @@ pub type Model {
 table first_share(move: Move) -> F64 {
   :same_chord or :next_chord         => 0.95
   :repeat or :late or :skip or :leap => 0.7
+}
+
+fn first_extra_odds() -> [Odds; Outlook.all.size] {
+  var odds = [Odds(0.5); Outlook.all.size]
+  for outlook in Outlook.all { odds[Int(outlook)] = Odds(outlook.extra_share) }
+  odds
+}
+
+fn first_move_odds() -> [[Odds; 2]; Move.all.size] {
+  var odds = [[Odds(0.5); 2]; Move.all.size]
+  for move in Move.all { odds[Int(move)] = [Odds(first_share(move)); 2] }
+  odds
+}
+
+// Each of a chord's open notes is as likely as the others.
+fn first_order_odds() -> [[Odds; 2]; 6] {
+  var odds = [[Odds(0.5); 2]; 6]
+  for i in 0..odds.size { odds[i] = [Odds(1.0 / F64(i + 2)); 2] }
+  odds
 }
 
 pub fn Model.new(score: Score) -> Model {
