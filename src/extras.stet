@@ -33,6 +33,10 @@ pub type Extras {
 
 pub fn Extras.new() -> Extras { Extras {} }
 
+pub spec fn Extras.is_sound(self) -> Bool {
+  if @ornamented_voice is some(voice) { @latest_by_voice.has(voice) } else { true }
+}
+
 // Tells it of a press that was matched to a written note.
 pub fn Extras.observe(edit self, press: Press, voice: u8) {
   @latest_by_voice[voice] = press
@@ -49,6 +53,8 @@ pub fn Extras.trill_delay(self, now: Time) -> F64? {
 
 // Finds an extra press, given the time of the press before it.
 pub fn Extras.find(edit self, now: Time, edit witness: any Witness) -> Press {
+  proved require @is_sound()
+  claim @is_sound()
   claim result.time >= now
   claim witness.seen() == (old witness).seen()
   claim if witness.seen() is some((press, _)) and press.time >= now { result == press }
@@ -100,6 +106,8 @@ pub spec fn Extras.replay(self, now: Time, tape: Tape) -> (Extras, Press, Tape) 
 
 // Finds whether a trill goes on, and on which key the extra is.
 fn Extras.find_key(edit self, now: Time, edit witness: any Witness) -> KeyNumber {
+  proved require @is_sound()
+  claim @is_sound()
   claim witness.seen() == (old witness).seen()
   claim if witness.seen() is some((press, _)) { result == press.key }
   claim every file: [u8] {
@@ -181,6 +189,8 @@ fn Extras.key_cues(self) -> Cues<0> {
 
 // Returns the recent press that's nearest to `key`, and takes its voice to be the ornamented one.
 fn Extras.attach_to_nearest(edit self, key: KeyNumber) -> Press {
+  claim if (old self).is_sound() { @is_sound() }
+
   var nearest = @last
   var distance = if @is_latest_press { (@last.key - key).abs() } else { max_key + 1 }
   for voice, press in @latest_by_voice {

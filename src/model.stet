@@ -72,6 +72,8 @@ fn first_order_odds() -> [[Odds; 2]; 6] {
 }
 
 pub fn Model.new(score: Score) -> Model {
+  claim result.is_for(score)
+
   Model {
     led_to_extra: List.filled(score.notes.size, false),
     timing: Timing(score),
@@ -80,8 +82,26 @@ pub fn Model.new(score: Score) -> Model {
   }
 }
 
-// Works out the next press. `score` has to be the one that the model was made with.
+// Whether its lists and its place fit this score.
+pub spec fn Model.is_for(self, score: Score) -> Bool {
+  @led_to_extra.size == score.notes.size
+    and (@last_note else -1) < score.notes.size
+    and @place.is_in(score)
+    and @timing.chord_count() == score.chords.size
+    and @dynamics.is_for(score)
+    and @articulation.is_for(score)
+    and @extras.is_sound()
+}
+
+spec fn Model.knows_reaches(self, score: Score) -> Bool {
+  every reach in @reaches { @place.allows(score, reach) and reach.notes.bits != 0 }
+}
+
+// Works out the next press.
 pub fn Model.next(edit self, score: Score, edit witness: any Witness) -> (Press, Role) {
+  proved require @is_for(score)
+  claim @is_for(score)
+
   // Whatever the answers, a matched note is one of the score's, and time never runs backward.
   claim result.1.is_in(score)
   claim old @now <= result.0.time and @now == result.0.time
@@ -115,6 +135,8 @@ pub fn Model.next(edit self, score: Score, edit witness: any Witness) -> (Press,
 // Finds a press that's matched to a written note, and which note that is.
 fn Model.find_match(edit self, score: Score, edit witness: any Witness) -> (Press, Size) {
   require not score.notes.is_empty()
+  proved require @is_for(score) and @knows_reaches(score)
+  claim @is_for(score)
   claim result.1 < score.notes.size and old @now <= result.0.time and @now == result.0.time
   claim if (old witness).seen() is some((press, :note(note))) and press.time >= old @now {
     if note < score.notes.size { result == (press, note) }
@@ -138,17 +160,23 @@ fn Model.find_match(edit self, score: Score, edit witness: any Witness) -> (Pres
   (press, index)
 }
 
-fn Model.list_reaches(edit self, score: Score) {
+inline fn Model.list_reaches(edit self, score: Score) {
+  claim if @place.is_in(score) { @knows_reaches(score) }
+
   @reaches.clear()
-  @place.each_reach(score, reach => @reaches.push(reach))
+  @place.each_reach(score, reach => {
+    invariant if @place.is_in(score) { @knows_reaches(score) }
+
+    @reaches.push(reach)
+  })
 }
 
-fn Model.learn_what_followed(edit self, is_extra: Bool) {
+inline fn Model.learn_what_followed(edit self, is_extra: Bool) {
   if @last_note.take() is some(note) { @led_to_extra[note] = is_extra }
   @last_led_to_extra = false
 }
 
-fn Model.learn_match(edit self, score: Score, reach: Reach, index: Size, press: Press) {
+inline fn Model.learn_match(edit self, score: Score, reach: Reach, index: Size, press: Press) {
   @extras.observe(press, score.notes[index].voice)
   @place = @place.after(score, reach, index)
   @last_note = index
@@ -171,6 +199,10 @@ fn Model.outlook(self) -> Outlook {
 // Finds which written note was played, and the move that led to it.
 fn Model.find_note(edit self, score: Score, edit witness: any Witness) -> (Reach, Size) {
   require not score.notes.is_empty()
+  proved require @place.is_in(score) and @knows_reaches(score)
+  claim @place.allows(score, result.0) and result.0.notes.bits != 0
+  claim result.0.move is :leap or result.0.notes.contains(result.1)
+  claim result.1 < score.notes.size
   claim witness.seen() == (old witness).seen()
   claim if witness.seen() is some((_, :note(note))) and note < score.notes.size { result.1 == note }
   claim every file: [u8] {
@@ -191,6 +223,10 @@ fn Model.find_note(edit self, score: Score, edit witness: any Witness) -> (Reach
 
 // Finds the likeliest move that reaches the note, or none if that takes a leap.
 fn Model.find_reach(edit self, edit witness: any Witness) -> Reach? {
+  claim if result is some(reach) {
+    any listed in @reaches { identical(listed, reach) }
+  }
+
   claim witness.seen() == (old witness).seen()
   claim if witness.seen() is some((_, :note(note))) and result is some(reach) {
     reach.notes.contains(note)
@@ -222,11 +258,15 @@ fn Model.find_reach(edit self, edit witness: any Witness) -> Reach? {
 
 fn guess_at_leap(from: Chord) -> Guess { Guess { center: F64(from.first), spread: 200.0 } }
 
-fn leap_to_note(score: Score, note: Size) -> Reach { place.leap_to(score, score.chord_of[note]) }
+inline fn leap_to_note(score: Score, note: Size) -> Reach {
+  place.leap_to(score, score.chord_of[note])
+}
 
 // Goes through the open notes from the top down. The top note has its own odds, as a tune often
 // leads.
 fn Model.find_in_chord(edit self, reach: Reach, edit witness: any Witness) -> Size {
+  proved require reach.notes.bits != 0 and reach.notes.first < 1 << 48
+  claim reach.notes.contains(result)
   claim witness.seen() == (old witness).seen()
   claim if witness.seen() is some((_, :note(note))) and reach.notes.contains(note) {
     result == note
@@ -244,12 +284,17 @@ fn Model.find_in_chord(edit self, reach: Reach, edit witness: any Witness) -> Si
 
   var open = copy reach.notes
   loop {
+    decreases open.bits
     invariant witness.seen() == (old witness).seen()
     invariant if witness.seen() is some((_, :note(played))) and reach.notes.contains(played) {
       open.contains(played)
     }
 
-    invariant open.first == reach.notes.first
+    invariant open.first == reach.notes.first and open.bits != 0
+    invariant every note: Size {
+      if open.contains(note) { reach.notes.contains(note) }
+    }
+
     invariant every file: [u8] {
       if witness.tape(file) is some(rest) {
         (old witness).tape(file) is some(tape)

@@ -51,12 +51,12 @@ fn bits_of(chord: Chord) -> u32 {
 // A move to one chord, with the notes that are open there and the written time until it.
 pub data Reach { move: Move, chord: Size, notes: NoteSet, ticks: F64 = 0.0 }
 
-fn whole_chord(score: Score, move: Move, chord: Size, ticks: F64) -> Reach {
+inline fn whole_chord(score: Score, move: Move, chord: Size, ticks: F64) -> Reach {
   written = score.chords[chord]
   Reach { move, chord, notes: NoteSet { first: written.first, bits: bits_of(written) }, ticks }
 }
 
-pub fn leap_to(score: Score, chord: Size) -> Reach { whole_chord(score, :leap, chord, 0.0) }
+pub inline fn leap_to(score: Score, chord: Size) -> Reach { whole_chord(score, :leap, chord, 0.0) }
 
 pub data Place {
   chord: Int = -1,                                  // -1 before the first note
@@ -114,21 +114,22 @@ pub inline fn Place.each_reach(self, score: Score, visit: fn(Reach)) {
   }
 }
 
-fn Place.back(self, score: Score, steps: Int) -> Reach {
+inline fn Place.back(self, score: Score, steps: Int) -> Reach {
   chord = @chord - steps
   notes = NoteSet { first: score.chords[chord].first, bits: @unplayed[steps] }
   Reach { move: if steps == 0 { :same_chord } else { :late }, chord, notes }
 }
 
-fn Place.ahead(self, score: Score, steps: Int) -> Reach {
+inline fn Place.ahead(self, score: Score, steps: Int) -> Reach {
   ticks = score.chords[@chord + steps].start - score.chords[max(@chord, 0)].start
   whole_chord(score, if steps == 1 { :next_chord } else { :skip }, @chord + steps, F64(ticks))
 }
 
 // The place once `note` has been played, by way of `reach`.
-pub fn Place.after(self, score: Score, reach: Reach, note: Size) -> Place {
+pub inline fn Place.after(self, score: Score, reach: Reach, note: Size) -> Place {
+  claim if @is_in(score) and @allows(score, reach) { result.is_in(score) }
   claim if @is_in(score) and @allows(score, reach) and reach.notes.contains(note) {
-    result.is_in(score) and @moves_to(score, reach, note, result)
+    @moves_to(score, reach, note, result)
   }
 
   var next = if reach.move is :repeat | :leap { Place { chord: reach.chord - 1 } } else { self }

@@ -51,6 +51,7 @@ pub fn Encoder.put(edit self, chance: Chance, answer: Bool) {
 
   @range = @range.narrowed(chance, answer)
   while @range.has_settled_byte() {
+    decreases 256 * top_place - (@range.high - @range.low)
     invariant settled(state_of(@range, @output.size))
       == next_state((old self).state(), chance, answer)
 
@@ -70,6 +71,7 @@ pub fn Encoder.finish(take self) -> List<u8> {
 
 pub type Decoder { range: Range, input: [u8], position: Int, window: Window }
   claim @window == window_at(@input, @position)
+  claim not @range.has_settled_byte()
 
 pub fn Decoder.new(input: [u8]) -> Decoder {
   var window: Window = 0
@@ -85,6 +87,7 @@ pub fn Decoder.get(edit self, chance: Chance) -> Bool {
   answer = @window <= @range.split(chance)
   @range = @range.narrowed(chance, answer)
   while @range.has_settled_byte() {
+    decreases 256 * top_place - (@range.high - @range.low)
     invariant settled(state_of(@range, @position)) == next_state((old self).state(), chance, answer)
 
     @window = shift_in(@window, byte_at(@input, @position + window_size))

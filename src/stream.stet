@@ -122,6 +122,8 @@ fn write_block(
   presses: [Press],
   roles: [Role],
 ) -> List<u8> {
+  proved require model.is_for(score)
+  claim model.is_for(score)
   proved require can_be_coded(score, model.now, presses, roles) and presses.size <= block_presses
   claim if presses.last() is some(last) { model.now == last.time }
   claim block_sizes(result) == (presses.size, result.size)
@@ -140,6 +142,8 @@ fn write_block(
 }
 
 fn write_answers(edit model: Model, score: Score, presses: [Press], roles: [Role]) -> List<u8> {
+  proved require model.is_for(score)
+  claim model.is_for(score)
   proved require can_be_coded(score, model.now, presses, roles)
   claim if presses.last() is some(last) { model.now == last.time }
   claim identical(
@@ -212,6 +216,7 @@ pub type Decoder {
   used: Size = 0,  // bytes of `input`
 }
   claim @used <= @input.size and (@stage is not :header or @used == 0)
+  claim @model.is_for(@score)
 
 pub fn Decoder.new(score: Score) -> Decoder {
   claim every file: [u8] { result.presses_to_come(file) == presses_in(score, file) }
@@ -244,6 +249,11 @@ pub fn Decoder.add(edit self, bytes: [u8]) {
 
 // Returns the presses of the next block, or none if the bytes so far don't complete another.
 pub fn Decoder.next_block(edit self) -> List<Press>? fails Refusal {
+  // No bytes can crash it or hang it. `get` counts the bytes that it has passed, and that count
+  // isn't proved to stay below 2^63.
+  claim never panics except [range_coder.Decoder.get]
+  claim terminates
+
   // Against a different score, it never gets past the header.
   claim if old @stage is :header and not names_score(old @input, @score) {
     @stage is :header and (fails or result is none)
@@ -331,6 +341,8 @@ fn Decoder.read_block(edit self, capacity: Size) -> List<Press>? fails Refusal {
 }
 
 fn read_answers(edit model: Model, score: Score, answers: [u8], count: Size) -> List<Press> {
+  proved require model.is_for(score)
+  claim model.is_for(score)
   spec tape = range_coder.tape_of(answers)
   claim identical(model, replay_presses(score, old model, count, tape).0)
   claim result == replay_presses(score, old model, count, tape).1

@@ -1,3 +1,4 @@
+import random
 import ./player { Style, bar_ticks }
 import ./score { Note, Repeat }
 
@@ -34,6 +35,22 @@ test "extreme numbers come back exactly" (
 
   presses.sort_by(press => press.time)
   expect decode(written, encode(written, presses)) == presses
+}
+
+// A block's header leaves it 2 KB for each press, and nothing proves that that's enough.
+test "a full block of the wildest presses fits with room to spare" {
+  period = each(1, 8)
+  var rng = random.new(1), time = 0
+  presses = List.filled_by(first_block_presses + block_presses, at => {
+    // The model gets used to exact guesses, so that each miss costs all that it can.
+    is_wild = at % period == 0
+    time += if is_wild { rng.below(1 << 52) } else { 0 }
+    hold = if is_wild { rng.below(1 << 62) } else { 0 }
+    Press { time, key: rng.below(128), strength: rng.below(65_536), release: time + hold }
+  })
+
+  coded = encode(player.minuet(), presses)
+  expect decode(player.minuet(), coded) == presses and coded.size < 200 * presses.size
 }
 
 test "a performance may end at, or either side of, a block's edge" {

@@ -123,6 +123,7 @@ proof fn block_comes_first(
   block: [u8],
   rest: [u8],
 ) {
+  require model.is_for(score)
   claim if block_sizes(block) is some((count, size)) and count <= capacity and size == block.size {
     if replay_block(score, model, checksum, count, block) is some((after, next_checksum, presses)) {
       presses_in_blocks(score, model, checksum, capacity, block + rest)

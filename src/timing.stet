@@ -18,7 +18,7 @@ pub type Timing {
   // When the first note of the latest chord went down, and how far its notes lag that on average.
   chord_time: Time? = none,
   chord_lag: Average = Average {},
-  lag_by_voice: List<Average>,
+  lag_by_voice: [Average; voice_count] = [Average {}; voice_count],
 
   // A stretch is how much longer than the steady tempo a gap took, as a fraction. The list has the
   // one that led to each chord when it was last played, since a repeat tends to be shaped alike.
@@ -31,11 +31,10 @@ pub type Timing {
 }
 
 pub fn Timing.new(score: Score) -> Timing {
-  Timing {
-    lag_by_voice: List.filled(voice_count, Average {}),
-    stretch_by_chord: List.filled(score.chords.size, 0.0),
-  }
+  Timing { stretch_by_chord: List.filled(score.chords.size, 0.0) }
 }
+
+pub spec fn Timing.chord_count(self) -> Int { @stretch_by_chord.size }
 
 pub fn Timing.usual_gap(self) -> F64 {
   if @steady.is_known() { @steady.usual_gap() } else { first_gap }
@@ -56,6 +55,8 @@ pub fn Timing.find(
   now: Time,
   edit witness: any Witness,
 ) -> Time {
+  proved require reach.chord < @chord_count() and reach.notes.bits != 0
+  claim @chord_count() == (old self).chord_count()
   claim result >= now
   claim witness.seen() == (old witness).seen()
   claim if witness.seen() is some((press, _)) and press.time >= now { result == press.time }
@@ -114,7 +115,7 @@ type Forecast = same_chord(NotesLeft, Cues<1>) | out_of_tempo(Cues<0>) | new_cho
 // How many of a chord's notes are still to come, where 2 stands for any more as well.
 type NotesLeft = Int where 0 <= it <= 2
 
-fn Timing.forecast(self, reach: Reach, voice: u8, now: Time) -> Forecast {
+inline fn Timing.forecast(self, reach: Reach, voice: u8, now: Time) -> Forecast {
   usual_gap = @usual_gap()
   elapsed = @time_in_chord(now)
 
@@ -140,7 +141,7 @@ fn Timing.forecast(self, reach: Reach, voice: u8, now: Time) -> Forecast {
   :new_chord(Cues { base: gap - elapsed, hints, scale: (gap + usual_gap) / 2.0 })
 }
 
-fn Timing.learn(edit self, reach: Reach, voice: u8, time: Time) {
+inline fn Timing.learn(edit self, reach: Reach, voice: u8, time: Time) {
   if reach.move.changes_chord { @begin_chord(reach, time) }
   if reach.move is not :late and @chord_time is some(began) {
     lag = min(F64(time - began), @usual_gap())
@@ -149,7 +150,7 @@ fn Timing.learn(edit self, reach: Reach, voice: u8, time: Time) {
   }
 }
 
-fn Timing.begin_chord(edit self, reach: Reach, time: Time) {
+inline fn Timing.begin_chord(edit self, reach: Reach, time: Time) {
   if @chord_time is some(began) {
     gap = F64(time - began)
     expected = @steady.time_for(reach.ticks)

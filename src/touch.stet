@@ -28,7 +28,13 @@ pub fn Dynamics.new(score: Score) -> Dynamics {
   }
 }
 
+pub spec fn Dynamics.is_for(self, score: Score) -> Bool {
+  @voices.size == voice_count and @accent_by_note.size == score.notes.size
+}
+
 pub fn Dynamics.find(edit self, score: Score, index: Size, edit witness: any Witness) -> Strength {
+  proved require @is_for(score) and index < score.notes.size
+  claim @is_for(score)
   claim witness.seen() == (old witness).seen()
   claim if witness.seen() is some((press, _)) { result == press.strength }
   claim every file: [u8] {
@@ -128,6 +134,10 @@ pub fn Articulation.new(score: Score) -> Articulation {
   }
 }
 
+pub spec fn Articulation.is_for(self, score: Score) -> Bool {
+  @voices.size == voice_count and @surprise_by_note.size == score.notes.size
+}
+
 // Finds the release of a note that was pressed at `time`.
 pub fn Articulation.find(
   edit self,
@@ -137,6 +147,8 @@ pub fn Articulation.find(
   timing: Timing,
   edit witness: any Witness,
 ) -> Time {
+  proved require @is_for(score) and index < score.notes.size
+  claim @is_for(score)
   claim result >= time
   claim witness.seen() == (old witness).seen()
   claim if witness.seen() is some((press, _)) and press.time == time { result == press.release }
