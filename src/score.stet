@@ -4,7 +4,7 @@
 //   repeat START END [FIRST_ENDING]
 import sha256
 import ./performance { KeyNumber, max_key }
-import ./rows { BadRow }
+import ./rows { BadRow, Rows, rows_in }
 
 // Written time, in any unit that makes every note a whole number.
 pub type Ticks = Int where it >= 0
@@ -115,17 +115,32 @@ fn fingerprint_of(notes: [Note], repeats: [Repeat]) -> [u8; fingerprint_size] {
 }
 
 pub fn parse(text: [u8]) -> Score {
-  var notes = List<Note>(), repeats = List<Repeat>()
-  rows.each_row(text, words => {
-    if words[0] == "repeat".bytes {
-      repeats.push(parse_repeat(words[1..]))
-    } else {
-      notes.push(parse_note(words))
+  // No note is passed over, which would let a different score pass for this one.
+  claim if succeeds {
+    result.notes.size == rows_in(text).count(row => not is_repeat(row))
+  }
+
+  var notes = List<Note>(), repeats = List<Repeat>(), lines = Rows(text)
+  while lines.advance() {
+    invariant notes.size + lines.remaining().count(row => not is_repeat(row))
+      == rows_in(text).count(row => not is_repeat(row))
+
+    words = lines.words
+    {
+      if words[0] == "repeat".bytes {
+        repeats.push(parse_repeat(words[1..]))
+      } else {
+        notes.push(parse_note(words))
+      }
+    } catch mistake {
+      fail lines.locate(mistake)
     }
-  })
+  }
 
   Score(notes, repeats)
 }
+
+spec fn is_repeat(row: [[u8]]) -> Bool { row.first() == "repeat".bytes }
 
 fn parse_note(words: [[u8]]) -> Note {
   if words.size != 4 { fail BadRow { problem: "expected START LENGTH KEY VOICE" } }
