@@ -53,12 +53,38 @@ fn check_not_output(input: system.Stat?, out: Path?) {
 }
 
 fn encode(score_file: cli.File, performance_file: cli.FileOrDash, out: Path) {
+  // What's saved is the coding of the score and the presses that were read, and nothing else.
+  claim before stream.encode(written, presses) {
+    (last score.parse returned parsed and identical(parsed, written))
+      and (last performance.parse returned listed and listed == presses)
+  }
+
+  claim before save(path, bytes) {
+    path == out and last stream.encode returned coded and coded == bytes
+  }
+
+  claim if succeeds { save returned _ }
+  claim never uses files except [files.read, save]
+
   check_not_output(io.stat(score_file.path()), out)
   coded = stream.encode(read_score(score_file), read_performance(performance_file, out))
-  io.save_or_print(out, add => add(coded))
+  save(out, coded)
 }
 
+fn save(out: Path, coded: [u8]) { io.save_or_print(out, add => add(coded)) }
+
 fn decode(score_file: cli.File, coded_file: cli.FileOrDash) {
+  // It prints only what the decoder gives out, and succeeds only once the file has ended properly.
+  claim before io.write_stdout(text) {
+    last stream.Decoder.next_block returned some(presses)
+      and text == performance.format(presses).bytes
+  }
+
+  claim never uses Stdout except [io.write_stdout]
+  claim if succeeds {
+    stream.Decoder.finish returned _ and stream.Decoder.next_block never failed
+  }
+
   written = read_score(score_file)
   var decoder = stream.Decoder(written), input = io.reader_or_stdin(coded_file.path())
   while input.next() is some(bytes) {

@@ -26,6 +26,28 @@ test "decode prints what encode was given" with scenarios {
   })
 }
 
+test "no press is lost, however the lines end" with scenarios {
+  text = "# c\n0 60 64 10\n5 61 64 20\n".replace("\n", each("\n", "\r\n", "\r"))
+  with_tool(() => {
+    expect run_command("encode scale - -o take", input: text) == CommandResult {}
+    expect run_command("decode scale take") == CommandResult { stdout: "0 60 64 10\n5 61 64 20\n" }
+  })
+}
+
+test "the blocks before a damaged one are printed, and nothing after" with scenarios {
+  lines = List.filled_by(100, i => "{100 * i} {60 + i % 8} 64 {100 * i + 90}\n")
+  with_tool(() => {
+    expect run_command("encode scale - -o long", input: lines.join("")) == CommandResult {}
+    var coded = read_file_bytes("long") else panic("it was just saved")
+    coded[coded.size - each(1, 8)] ^= 1
+    write_file("long", coded)
+    expect run_command("decode scale long") == CommandResult {
+      ..failure(1, "the coded performance is damaged"),
+      stdout: lines[..64].join(""),
+    }
+  })
+}
+
 test "align gives each press one note, or calls it an extra" with scenarios {
   with_tool(() => {
     expect run_command("align scale -", input: played).stdout == """

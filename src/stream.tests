@@ -98,6 +98,26 @@ test "damage to any byte is reported, and no wrong press is let out first" {
   }
 }
 
+test "a block that's dropped, repeated or taken from another performance is reported" {
+  written = player.minuet()
+  presses = List.filled_by(1100, at => Press { time: at, key: 60, strength: 64, release: at })
+  coded = encode(written, presses)
+  other = encode(written, [Press { ..presses[0], strength: 65 }] + presses[1..])
+  second = end_of_block(coded, header_size)
+  third = end_of_block(coded, second)
+  spliced = each(
+    concat([coded[..second], coded[third..]]),
+    concat([coded[..third], coded[second..]]),
+    concat([coded[..second], other[end_of_block(other, header_size)..]]),
+  )
+
+  expect decode(written, spliced) fails :damaged
+}
+
+fn end_of_block(coded: [u8], start: Size) -> Size {
+  start + 8 + Int((coded.le32(start) else panic("a block begins with its sizes")) >> count_bits)
+}
+
 test "other files, other versions and trailing bytes are refused" {
   written = player.minuet()
   var coded = encode(written, [])

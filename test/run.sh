@@ -24,6 +24,12 @@ cmp played decoded
 sed 's/^12 2 E5 1/12 2 Eb5 1/' "$score" > other
 expect_refusal 1 'different score' decode other coded
 expect_refusal 2 'names an input' encode "$score" - -o played < played
+ln played hard-link
+ln -s played soft-link
+for link in hard-link soft-link; do
+  expect_refusal 2 'names an input' encode "$score" played -o $link
+  expect_refusal 2 'names an input' encode "$score" $link -o played
+done
 cmp played decoded
 
 # The first presses come out of a pipe before the end of the file has gone into it.
