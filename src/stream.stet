@@ -270,6 +270,16 @@ pub fn Decoder.next_block(edit self) -> List<Press>? fails Refusal {
       and @input.le32(@used - 4) == @checksum
   }
 
+  // It never holds back a block that has arrived, so playback needn't wait for the rest.
+  claim if succeeds and result is none and @stage is not :done {
+    rest = @input[@used..]
+    if @stage is :header {
+      rest.size < header_size
+    } else {
+      not (block_sizes(rest) is some((_, size)) and size <= rest.size)
+    }
+  }
+
   // It gives out what the file holds, and refuses only a file that no more bytes could make sound.
   claim every more: [u8] {
     if succeeds {

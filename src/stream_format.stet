@@ -135,3 +135,47 @@ proof fn block_comes_first(
 
   unfold presses_in_blocks(score, model, checksum, capacity, block + rest)
 }
+
+// Wherever a sound file is cut, what's left isn't sound, so it can't pass for a shorter
+// performance.
+pub proof fn no_part_is_whole(score: Score, file: [u8], cut: Int) {
+  require 0 <= cut < file.size
+  claim presses_in(score, file) is none or presses_in(score, file[..cut]) is none
+
+  if cut >= header_size {
+    checksum = crc.crc32_of(0, header_of(score))
+    prove file[..cut][header_size..] == file[header_size..][..cut - header_size]
+    no_blocks_are_whole(
+      score,
+      Model(score),
+      checksum,
+      first_block_presses,
+      file[header_size..],
+      cut - header_size,
+    )
+  }
+}
+
+proof fn no_blocks_are_whole(
+  score: Score,
+  model: Model,
+  checksum: u32,
+  capacity: Int,
+  rest: [u8],
+  cut: Int,
+) {
+  require 0 <= cut < rest.size
+  decreases rest.size
+  claim presses_in_blocks(score, model, checksum, capacity, rest) is none
+    or presses_in_blocks(score, model, checksum, capacity, rest[..cut]) is none
+
+  unfold presses_in_blocks(score, model, checksum, capacity, rest)
+  unfold presses_in_blocks(score, model, checksum, capacity, rest[..cut])
+  if block_sizes(rest) is some((count, size)) and size <= cut {
+    prove rest[..cut][..size] == rest[..size] and rest[..cut][size..] == rest[size..][..cut - size]
+    if replay_block(score, model, checksum, count, rest[..size])
+        is some((after, next_checksum, _)) {
+      no_blocks_are_whole(score, after, next_checksum, block_presses, rest[size..], cut - size)
+    }
+  }
+}
