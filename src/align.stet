@@ -87,10 +87,6 @@ pub fn align(score: Score, presses: [Press]) -> List<Role> {
   spec var places = range_list(0, presses.size + 1).map(_ => Place {})
   var first = 0
   while first < presses.size {
-    invariant readings.size == 1 and readings[0].place.is_in(score)
-    invariant 0 <= first <= presses.size
-      and places.size == presses.size + 1
-      and roles.size == presses.size
     invariant places[0].chord == -1 and places[first] == readings[0].place
     invariant is_route(score, presses, roles, places, 0, first)
 
@@ -116,7 +112,6 @@ pub fn align(score: Score, presses: [Press]) -> List<Role> {
     var rank: Size = 0
     spec places = places.with_item_at(end, readings[0].place)
     for at in reverse first..end {
-      invariant places.size == presses.size + 1 and roles.size == presses.size
       invariant rank < rounds[at - first].size and places[at] == rounds[at - first][rank].place
       invariant places[0].chord == -1
         and places[first] == rounds[0][0].place
@@ -190,17 +185,11 @@ fn Beam.advance(
 
   @readings.clear()
   @cost_limit = F64.infinity()
-  for rank in 0..parents.size {
-    invariant all_follow(score, presses[at..], parents, @readings)
-
-    @extend(score, presses, at, parents, rank)
-  }
+  for rank in 0..parents.size { @extend(score, presses, at, parents, rank) }
 
   leader = parents[0]
   if @readings[0].cost - leader.cost > lost_cost {
     passages.each_match(score, presses[at..], max(leader.place.chord, 0), chord => {
-      invariant all_follow(score, presses[at..], parents, @readings)
-
       @offer_matches(score, presses[at..], parents, 0, place.leap_to(score, chord))
     })
   }
@@ -240,8 +229,6 @@ fn Beam.extend(
 
   from = parents[parent]
   from.place.each_reach(score, reach => {
-    invariant all_follow(score, presses[at..], parents, @readings)
-
     @offer_matches(score, presses[at..], parents, parent, reach)
   })
 
@@ -266,7 +253,6 @@ inline fn Beam.offer_matches(
   press = upcoming[0]
   from = parents[parent]
   for note in copy reach.notes {
-    invariant all_follow(score, upcoming, parents, @readings)
     invariant every open: Size {
       if _rest.contains(open) { reach.notes.contains(open) }
     }
@@ -287,6 +273,7 @@ inline fn Beam.offer_matches(
       next.chord_time = press.time
     }
 
+    // Each match is fair, and the claims of `align` are built from this.
     prove follows(score, upcoming, from.place, next.role, next.place)
     @offer(next)
   }

@@ -108,7 +108,6 @@ proof fn moves_on_or_starts_afresh(
   }
 
   is_near_last_match(score, presses, roles, places, at)
-  unfold starts_afresh(score, presses, roles, at)
 }
 
 proof fn is_near_last_match(

@@ -37,7 +37,6 @@ pub inline fn Guess.find(self, most: Int, quantity: Quantity, edit witness: any 
   var share_below_low = @share_below(-0.5), share_to_high = @share_below(F64(most) + 0.5)
   var next = @center.ceil().to_int_clamped(0, most), stride = @spread.to_int_clamped(1)
   while low < high {
-    invariant witness.seen() == (old witness).seen()
     invariant if witness.seen() is some((press, role))
         and 0 <= quantity.value(press, role) <= most {
       low <= quantity.value(press, role) <= high

@@ -101,6 +101,5 @@ fn has_same_keys(score: Score, chord: Size, upcoming: [Press], size: PassageSize
     surplus[presses[at].key] -= 1
   }
 
-  prove if surplus.all(count => count == 0) { are_same_keys(notes, presses) }
   surplus.all(count => count == 0)
 }

@@ -164,11 +164,7 @@ inline fn Model.list_reaches(edit self, score: Score) {
   claim if @place.is_in(score) { @knows_reaches(score) }
 
   @reaches.clear()
-  @place.each_reach(score, reach => {
-    invariant if @place.is_in(score) { @knows_reaches(score) }
-
-    @reaches.push(reach)
-  })
+  @place.each_reach(score, reach => @reaches.push(reach))
 }
 
 inline fn Model.learn_what_followed(edit self, is_extra: Bool) {

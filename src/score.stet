@@ -68,8 +68,6 @@ pub fn Score.new(take notes: List<Note>, take repeats: List<Repeat>) -> Score {
   }
 
   for repeat in repeats {
-    invariant divides_notes(chords, chord_of) and jumps_land(chords)
-
     add_jump(edit chords, repeat.end, repeat.start)
     if repeat.first_ending is some(ending) { add_jump(edit chords, ending, repeat.end) }
   }

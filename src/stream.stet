@@ -74,9 +74,6 @@ fn write_file(score: Score, presses: [Press], roles: [Role]) -> List<u8> {
   var model = Model(score), checksum = crc.crc32(0, coded)
   var first = 0, capacity = first_block_presses
   loop {
-    invariant 0 <= first <= presses.size
-      and 0 < capacity <= block_presses
-      and names_score(coded, score)
     invariant first == presses.size or model.now <= presses[first].time
     invariant every file: [u8] {
       if coded.is_prefix_of(file)
@@ -97,9 +94,7 @@ fn write_file(score: Score, presses: [Press], roles: [Role]) -> List<u8> {
         presses_in(score, file) == presses
       }
     } by {
-      prove file[start..] == block + file[coded.size..]
       block_comes_first(score, model_before, checksum_before, capacity, block, file[coded.size..])
-      prove presses[first..end] + presses[end..] == presses[first..]
     }
 
     if end - first < capacity { return coded }

@@ -130,10 +130,6 @@ proof fn block_comes_first(
         == followed_by(presses, presses_after(score, after, next_checksum, count < capacity, rest))
     }
   }
-
-  prove (block + rest)[..block.size] == block and (block + rest)[block.size..] == rest
-
-  unfold presses_in_blocks(score, model, checksum, capacity, block + rest)
 }
 
 // Wherever a sound file is cut, what's left isn't sound, so it can't pass for a shorter
@@ -144,7 +140,6 @@ pub proof fn no_part_is_whole(score: Score, file: [u8], cut: Int) {
 
   if cut >= header_size {
     checksum = crc.crc32_of(0, header_of(score))
-    prove file[..cut][header_size..] == file[header_size..][..cut - header_size]
     no_blocks_are_whole(
       score,
       Model(score),
@@ -169,10 +164,7 @@ proof fn no_blocks_are_whole(
   claim presses_in_blocks(score, model, checksum, capacity, rest) is none
     or presses_in_blocks(score, model, checksum, capacity, rest[..cut]) is none
 
-  unfold presses_in_blocks(score, model, checksum, capacity, rest)
-  unfold presses_in_blocks(score, model, checksum, capacity, rest[..cut])
   if block_sizes(rest) is some((count, size)) and size <= cut {
-    prove rest[..cut][..size] == rest[..size] and rest[..cut][size..] == rest[size..][..cut - size]
     if replay_block(score, model, checksum, count, rest[..size])
         is some((after, next_checksum, _)) {
       no_blocks_are_whole(score, after, next_checksum, block_presses, rest[size..], cut - size)
