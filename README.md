@@ -35,16 +35,23 @@ A million presses take about 5 seconds and 170 MB to encode, and 1 second to dec
 
 ## What's proved, checked and tested
 **Proved**
-- The range coder reads back any answers that it stored, given the same chances.
-- True answers lead to the exact number, however bad its prediction was.
-- Each step of the model gives one press, no earlier than the last, that's either an extra or matched to one of the score's notes.
-- A coded file carries its score's fingerprint, and the decoder gives no presses if its own score's differs. That different scores have different fingerprints rests on 128 bits of SHA-256, and is only tested.
+- **Every press comes back.** If encoding finishes, its file holds exactly the presses that it was given, whatever the score and however they were aligned. The decoder gives out just what a file holds, however its bytes are cut up as they arrive, and never refuses a sound one. Neither proof rests on the read-back check below.
+- **No press is lost in reading.** Each line of a performance that isn't blank or a comment gives one press, with the numbers written there. A list is refused only if one of those lines isn't a valid press. Sorting loses none, and keeps ties in order. Each press is printed as a line of its four numbers.
+- **Each press is an extra or matches one note of the score,** whose key is the same, within two semitones or an octave away. A note is matched again only after the player takes a written repeat, or plays six or more keys that spell out a passage. Calling every press an extra would meet this, so that presses are matched at all is only tested.
+- **A different score is refused.** A coded file carries its score's fingerprint, and the decoder gives no presses if its own score's differs. A score has a note for each of its note lines. That those notes and the repeats are read rightly, and that different scores have different fingerprints (128 bits of SHA-256), is only tested.
+- **Playback can start early.** The decoder never holds back a block whose bytes have all arrived.
+- **A block's presses are given out only once its checksum has matched.** That's a CRC-32 of the file so far and of the decoded presses. Random damage has about one chance in four billion of passing it, and it doesn't stop forgery. A file that's cut short, wherever that is, is never taken for a whole one.
+- **No bytes can crash or hang the decoding of a block,** short of running out of memory. One count of bytes is assumed to stay below 2^63.
+- `encode` saves only the coding of the score and presses that it parsed, and writes no other file. `decode` prints only what the decoder gave out, and succeeds only once the file has ended properly.
+
+The proofs cover calls that return, and take the standard library's claims as given. They're about one build reading its own files, and not about files from an earlier one. src/stream_format.stet says what it means for a file to hold some presses, and `stet prove --list-claims` lists the claims.
 
 **Checked on every run**
-- The whole round trip isn't proved, so `encode` decodes its own output and compares every press before it saves anything.
-- `decode` checks a CRC of each block, and of the presses that it holds, before it prints them.
+- `encode` also decodes its own output and compares every press before it saves anything, in case of a fault in the machine.
 
 **Only tested**
-- Reading and printing the text files, how well presses are aligned, and how small the files are.
-- That playback starts early, that damage is reported, and that no input crashes the program.
+- That files which were already written still decode. samples/version-1 has files that reach each part of the model, and they must never be written again.
+- That encoding always finishes without a crash. It would stop, and save nothing, if a block took over 2 KB a press. The wildest that we could make take under 200 bytes.
+- That the commands pass on all of their input, and that `decode` prints every block as it gets it.
+- How well presses are aligned, what `align` prints, how small the files are, and the line numbers in messages.
 - That saving is all or nothing, and never overwrites an input.

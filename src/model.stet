@@ -1,7 +1,7 @@
 // Follows a performance through the score, and works out each press by asking questions about it.
 //
 // Every prediction and starting value here, and in the modules that this uses, is part of the file
-// format. Changing one needs a new format version.
+// format. Changing one needs a new format version, and version_1.tests is there to notice.
 import ./align { Role }
 import ./extras { Extras }
 import ./guess { Guess }

@@ -5,6 +5,8 @@
 // To prove that they stay in step, each function that asks questions has a `replay`: a spec
 // function that takes the answers from a tape. It claims to do just what its replay does, for any
 // file that its witness's answers agree with. That holds for the encoder and the decoder alike.
+// A change to the questions has to be made in both. Keep each replay's claim about its result,
+// however obvious, since the prover needs one to use a replay that calls ordinary code.
 import ./align { Role }
 import ./performance { Press, Time }
 import ./place

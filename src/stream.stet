@@ -75,6 +75,8 @@ fn write_file(score: Score, presses: [Press], roles: [Role]) -> List<u8> {
   var first = 0, capacity = first_block_presses
   loop {
     invariant first == presses.size or model.now <= presses[first].time
+
+    // Any file that goes on to hold the remaining presses holds them all.
     invariant every file: [u8] {
       if coded.is_prefix_of(file)
           and presses_in_blocks(score, model, checksum, capacity, file[coded.size..])
@@ -84,7 +86,7 @@ fn write_file(score: Score, presses: [Press], roles: [Role]) -> List<u8> {
     }
 
     end = min(first + capacity, presses.size)
-    spec (model_before, checksum_before, start) = (model, checksum, coded.size)
+    spec (model_before, checksum_before) = (model, checksum)
     block = write_block(edit model, edit checksum, score, presses[first..end], roles[first..end])
     coded.extend(block)
     prove every file: [u8] {
@@ -117,9 +119,9 @@ fn write_block(
   presses: [Press],
   roles: [Role],
 ) -> List<u8> {
-  proved require model.is_for(score)
+  proved require model.is_for(score) and can_be_coded(score, model.now, presses, roles)
+  proved require presses.size <= block_presses
   claim model.is_for(score)
-  proved require can_be_coded(score, model.now, presses, roles) and presses.size <= block_presses
   claim if presses.last() is some(last) { model.now == last.time }
   claim block_sizes(result) == (presses.size, result.size)
   claim identical(
@@ -137,9 +139,8 @@ fn write_block(
 }
 
 fn write_answers(edit model: Model, score: Score, presses: [Press], roles: [Role]) -> List<u8> {
-  proved require model.is_for(score)
+  proved require model.is_for(score) and can_be_coded(score, model.now, presses, roles)
   claim model.is_for(score)
-  proved require can_be_coded(score, model.now, presses, roles)
   claim if presses.last() is some(last) { model.now == last.time }
   claim identical(
     model,
