@@ -89,3 +89,10 @@ test "a cut, a fresh start and a beginning in the middle are followed" {
   spans = bars.map(((from, to)) => (from * bar_ticks, to * bar_ticks))
   expect accuracy(written, player.play(written, spans, Style {}, seed)) > 0.97
 }
+
+test "a cut is followed in a piece of full chords" {
+  (size, seed, slips) = each((4, 20, 0.02), (8, 2, 0.0))
+  written = player.compose_chords(seed, 32, size)
+  spans = [(0, 4 * bar_ticks), (18 * bar_ticks, 32 * bar_ticks)]
+  expect accuracy(written, player.play(written, spans, Style { slips }, seed)) > 0.97
+}

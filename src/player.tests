@@ -35,6 +35,21 @@ pub fn compose(seed: Int, bars: Int) -> Score {
   Score(notes, [Repeat { start: 0, end, first_ending: end - bar_ticks }])
 }
 
+// A block chord of `size` keys on every beat. It moves up a tritone halfway through.
+pub fn compose_chords(seed: Int, bars: Int, size: Int) -> Score {
+  var rng = random.new(seed), notes = List<Note>()
+  for start in 0..bars * bar_ticks by 12 {
+    shift = if start < bars / 2 * bar_ticks { 0 } else { 6 }
+    var degree = 21 + rng.below(7)
+    for voice in reverse 1..=size {
+      notes.push(Note { start, length: 12, key: white_key(degree) + shift, voice: u8(voice) })
+      degree += 2 + rng.below(2)
+    }
+  }
+
+  Score(notes, [])
+}
+
 fn white_key(degree: Int) -> Int { degree / 7 * 12 + [0, 2, 4, 5, 7, 9, 11][degree % 7] }
 
 pub data Style {
