@@ -45,15 +45,19 @@ test "presses that are nothing like the score are extras" {
   expect against_scale("") == ""
 }
 
-// The share of presses whose role is the one that the player meant.
 fn accuracy(written: Score, played: Take) -> F64 {
+  share_as_meant(align(written, played.presses), played.meant)
+}
+
+// The share of presses whose role is the one that the player meant.
+fn share_as_meant(roles: [Role], notes: [Size?]) -> F64 {
   var right = 0
-  for at, role in align(written, played.presses) {
-    meant: Role = if played.meant[at] is some(note) { :note(note) } else { :extra }
+  for at, role in roles {
+    meant: Role = if notes[at] is some(note) { :note(note) } else { :extra }
     if role == meant { right += 1 }
   }
 
-  F64(right) / F64(played.presses.size)
+  F64(right) / F64(roles.size)
 }
 
 // The spans of a composed piece of 16 bars, with its repeat or without.
@@ -95,4 +99,37 @@ test "a cut is followed in a piece of full chords" {
   written = player.compose_chords(seed, 32, size)
   spans = [(0, 4 * bar_ticks), (18 * bar_ticks, 32 * bar_ticks)]
   expect accuracy(written, player.play(written, spans, Style { slips }, seed)) > 0.97
+}
+
+type ChordSize = Int where 1 <= it <= 10
+type Bar = Int where 0 <= it < 24
+type SlipPercent = Int where 0 <= it <= 20
+
+// What comes first may be rough, and may be from another piece altogether. The same key in the
+// next chord is sometimes taken for a note, so this doesn't ask that every one is right.
+test "whatever came before, the player is found again after a jump" (
+  chord_size: ChordSize?,
+  seed: u8,
+  was_same_piece: Bool,
+  slip_percent: SlipPercent,
+  from: Bar,
+  to: Bar,
+) {
+  written = compose_either(seed, chord_size)
+  earlier = compose_either(if was_same_piece { seed } else { 256 }, chord_size)
+  style = Style { slips: F64(slip_percent) / 100.0 }
+  before = player.play(earlier, [(0, from * bar_ticks)], style, seed).presses
+  after = player.play(written, [(to * bar_ticks, (to + 8) * bar_ticks)], Style {}, seed)
+  delay = before.last()?.time else 0
+  delayed = after.presses.map(press => {
+    Press { ..press, time: press.time + delay, release: press.release + delay }
+  })
+
+  expect share_as_meant(align(written, before + delayed)[before.size..], after.meant) > 0.7
+}
+
+// A piece of 32 bars, which is a tune and its accompaniment unless it has a size of chord.
+fn compose_either(seed: Int, chord_size: ChordSize?) -> Score {
+  size = chord_size else return player.compose(seed, 32)
+  player.compose_chords(seed, 32, size)
 }
