@@ -24,14 +24,14 @@ const trill_cost = 5.0
 const passed_note_cost = 3.0
 
 // A late note was charged for when it was passed, and gets some of that back. A leap is only tried
-// where the next presses bear it out, and if it cost more, near misses would crowd it from the
-// beam.
+// where the next presses bear it out. In all it has to cost less than an extra, or the readings
+// that have lost the player, and call every press an extra, could crowd it from the beam for good.
 table move_cost(move: Move) -> F64 {
   :same_chord or :next_chord => 0.0
   :repeat                    => 1.0
   :late                      => -1.0
   :skip                      => 2.0
-  :leap                      => 10.0
+  :leap                      => extra_cost - 0.5
 }
 
 // A finger lands on a neighboring key, or a hand in the wrong octave. Anything else is an extra.

@@ -164,12 +164,13 @@ pub spec fn Place.includes(self, score: Score, next: Place) -> Bool {
   }
 }
 
-// How many notes a move leaves unplayed behind it, not counting a section that it jumps over.
+// How many notes a move leaves unplayed behind it, not counting a section that it jumps over. A
+// leap leaves none, since the player may never have been at this place.
 pub fn Place.notes_passed(self, score: Score, reach: Reach) -> Int {
   left = @unplayed[0].count_ones()
   match reach.move {
-    :same_chord | :late => 0
-    :next_chord | :repeat | :leap => left
+    :same_chord | :late | :leap => 0
+    :next_chord | :repeat => left
     :skip => left + reach.notes.first - score.chords[@chord + 1].first
   }
 }
