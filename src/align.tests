@@ -133,3 +133,10 @@ fn compose_either(seed: Int, chord_size: ChordSize?) -> Score {
   size = chord_size else return player.compose(seed, 32)
   player.compose_chords(seed, 32, size)
 }
+
+// The first few presses happen to fit the opening chords, a few milliseconds apart.
+test "a tempo that came from chance matches doesn't outlast them" {
+  written = player.compose_chords(4, 32, 10)
+  played = player.play(written, [(5 * bar_ticks, 13 * bar_ticks)], Style {}, 4)
+  expect share_as_meant(align(written, played.presses)[20..], played.meant[20..]) == 1.0
+}
