@@ -49,6 +49,10 @@ const beam_width = 16
 // A press that costs more than this suggests that the player has gone somewhere else.
 const lost_cost = 4.5
 
+// A leap that comes this many usual gaps after the last chord starts the tempo afresh. The old one
+// may have come from chance matches, and one that's far too fast keeps finding more to bear it out.
+const stale_tempo_gaps = 8.0
+
 // The search settles on its best reading this often, which bounds its memory.
 const presses_per_batch = 4096
 
@@ -268,6 +272,10 @@ inline fn Beam.offer_matches(
 
     place = from.place.after(score, reach, note)
     var next = Reading { ..from, place, cost, role: :note(note), parent }
+    if reach.move is :leap and elapsed > stale_tempo_gaps * from.tempo.usual_gap() {
+      next.tempo = Tempo {}
+    }
+
     if reach.move.changes_chord {
       if from.place.chord >= 0 { next.tempo.observe(reach.ticks, elapsed, 6.0) }
       next.chord_time = press.time
