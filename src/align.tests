@@ -1,4 +1,5 @@
 import ./player { Style, Take, bar_ticks }
+import ./score { Note }
 
 // Aligns presses such as "0:60 500:62", which are times and keys, to a scale of six even notes.
 fn against_scale(played: Str) -> Text {
@@ -139,4 +140,16 @@ test "a tempo that came from chance matches doesn't outlast them" {
   written = player.compose_chords(4, 32, 10)
   played = player.play(written, [(5 * bar_ticks, 13 * bar_ticks)], Style {}, 4)
   expect share_as_meant(align(written, played.presses)[20..], played.meant[20..]) == 1.0
+}
+
+test "a tune that several voices have in unison is matched, with one press for each key" {
+  voices = each(2, 4)
+  tune = player.compose(1, 16).notes.filter(note => note.voice == 1)
+  written = Score(tune.flat_map(note => in_unison(note, voices)), [])
+  played = player.play(Score(tune, []), [(0, 16 * bar_ticks)], Style {}, 1)
+  expect align(written, played.presses) == List.filled_by(tune.size, at => Role.note(at * voices))
+}
+
+fn in_unison(note: Note, voices: Int) -> List<Note> {
+  List.filled_by(voices, at => Note { ..note, voice: note.voice + u8(16 * at) })
 }
