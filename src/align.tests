@@ -153,3 +153,43 @@ test "a tune that several voices have in unison is matched, with one press for e
 fn in_unison(note: Note, voices: Int) -> List<Note> {
   List.filled_by(voices, at => Note { ..note, voice: note.voice + u8(16 * at) })
 }
+
+type VoiceCount = Int where 1 <= it <= 3
+
+test "the player is followed, however many voices share each note" (
+  chord_size: ChordSize?,
+  seed: u8,
+  counts: [VoiceCount; 3],
+  is_sequenced: Bool,
+  from: Bar,
+) {
+  voices = counts.map(count => Int(count))
+  expect unison_accuracy(compose_either(seed, chord_size), voices, is_sequenced, from, seed) > 0.7
+}
+
+test "spare voices don't crowd the beam, or set a false tempo" {
+  (size, seed, voices, is_sequenced, from) =
+    each((4, 0, [2, 2, 2], false, 0), (6, 0, [2, 2, 1], false, 0), (3, 79, [3, 2, 2], true, 14))
+
+  expect unison_accuracy(compose_either(seed, size), voices, is_sequenced, from, seed) > 0.9
+}
+
+// Gives each note to as many voices as `voices` says in turn, and plays eight bars. A sequencer
+// presses a key once for each voice. A press is right if it's matched to any of them.
+fn unison_accuracy(plain: Score, voices: [Int], is_sequenced: Bool, from: Bar, seed: Int) -> F64 {
+  var notes = List<Note>()
+  for at, note in plain.notes { notes.extend(in_unison(note, voices[at % voices.size])) }
+  written = Score(notes, [])
+  source = if is_sequenced { written } else { plain }
+  played = player.play(source, [(from * bar_ticks, (from + 8) * bar_ticks)], Style {}, seed)
+
+  var right = 0
+  for at, role in align(written, played.presses) {
+    :note(index) = role else continue
+    found = written.notes[index]
+    meant = source.notes[played.meant[at] else panic("clean playing has no extras")]
+    if found.start == meant.start and found.key == meant.key { right += 1 }
+  }
+
+  F64(right) / F64(played.presses.size)
+}
