@@ -21,7 +21,7 @@ pub spec fn Role.is_in(self, score: Score) -> Bool {
 
 const extra_cost = 9.0
 const trill_cost = 5.0
-const passed_note_cost = 3.0
+const passed_key_cost = 3.0
 
 // A late note was charged for when it was passed, and gets some of that back. A leap is only tried
 // where the next presses bear it out. In all it has to cost less than an extra, or the readings
@@ -262,12 +262,13 @@ inline fn Beam.offer_matches(
     }
 
     key_cost = wrong_key_cost((score.notes[note].key - press.key).abs()) else continue
+    if not is_worth_trying(score, reach, note) { continue }
     elapsed = F64(press.time - from.chord_time)
     cost = from.cost
       + key_cost
       + move_cost(reach.move)
       + timing_cost(from.tempo, reach, elapsed)
-      + passed_note_cost * F64(from.place.notes_passed(score, reach))
+      + passed_key_cost * F64(from.place.keys_passed(score, reach))
     if cost >= @cost_limit { continue }
 
     place = from.place.after(score, reach, note)
@@ -285,6 +286,13 @@ inline fn Beam.offer_matches(
     prove follows(score, upcoming, from.place, next.role, next.place)
     @offer(next)
   }
+}
+
+// Nothing tells the voices of a unison apart, so they're only tried in order. And a doubling is
+// never late: it cost nothing to pass, so it would be a free match for the same key in later
+// chords.
+fn is_worth_trying(score: Score, reach: Reach, note: Size) -> Bool {
+  not score.is_doubling(note) or (reach.move is not :late and not reach.notes.contains(note - 1))
 }
 
 // How odd it is to make a move `elapsed` after the current chord began. It levels off, so that the

@@ -1,15 +1,16 @@
 // Finds where in the score a passage is, so that the aligner can follow a cut or a fresh start.
 //
 // Each chord is filed under the keys of the shortest run of whole chords that begins with it and is
-// long enough to be distinctive. The hash is a sum, as a chord's keys may go down in any order.
+// long enough to be distinctive. The hash is a sum, as a chord's keys may go down in any order. A
+// player presses a doubled key once and a sequencer may press it twice, so both ways are filed.
 import random
 import ./performance { Press, max_key }
-import ./score { Note, Score }
+import ./score { Score }
 
-const min_passage_notes = 6
-const max_passage_notes = 24
+const min_passage_presses = 6
+const max_passage_notes = 48
 
-type PassageSize = Int where min_passage_notes <= it <= max_passage_notes
+type PassageSize = Int where min_passage_presses <= it <= max_passage_notes
 
 // Music repeats itself, so only this many places before the player's are tried, and as many after.
 const nearest_count = 3
@@ -21,28 +22,45 @@ fn random_words(count: Size) -> List<u64> {
   List.filled_by(count, _ => rng.next())
 }
 
+// It runs from the start of `chord` up to the note `end`.
+type Passage { hash: u64, chord: Size, end: Size }
+
 pub type Landmarks {
-  chords_by_hash: List<(u64, Size)>,  // sorted
-  passage_sizes: List<PassageSize>,
+  passages: List<Passage> = [],           // by hash, and then by chord
+  passage_sizes: List<PassageSize> = [],  // in presses
 }
 
 pub fn Landmarks.new(score: Score) -> Landmarks {
-  var chords_by_hash = List<(u64, Size)>(), passage_sizes = List<PassageSize>()
-  for index, chord in score.chords {
-    last_chord = score.chord_of.get(chord.first + min_passage_notes - 1) else break
-    passage = score.notes[chord.first..score.chords[last_chord].end]
-    if passage.size > max_passage_notes { continue }
-    chords_by_hash.push((hash_of(passage, note => note.key), index))
-    passage_sizes.push_unique(passage.size)
+  var landmarks = Landmarks {}
+  for chord in 0..score.chords.size {
+    for presses_doublings in [false, true] { landmarks.file(score, chord, presses_doublings) }
   }
 
-  chords_by_hash.sort()
-  Landmarks { chords_by_hash, passage_sizes }
+  landmarks.passages.sort_by(passage => (passage.hash, passage.chord))
+  landmarks
 }
 
-fn hash_of<T>(passage: [T], key_of: fn(T) -> Int) -> u64 {
+fn Landmarks.file(edit self, score: Score, chord: Size, presses_doublings: Bool) {
+  first = score.chords[chord].first
+  var hash = u64(0), size = 0
+  for note in first..min(first + max_passage_notes, score.notes.size) {
+    if presses_doublings or not score.is_doubling(note) {
+      hash = hash +% key_hashes[score.notes[note].key]
+      size += 1
+    }
+
+    end = score.chords[score.chord_of[note]].end
+    if size < min_passage_presses or note + 1 < end { continue }
+    passage = Passage { hash, chord, end }
+    if @passages.last() != passage { @passages.push(passage) }
+    @passage_sizes.push_unique(size)
+    return
+  }
+}
+
+fn hash_of(presses: [Press]) -> u64 {
   var hash = u64(0)
-  for item in passage { hash = hash +% key_hashes[key_of(item)] }
+  for press in presses { hash = hash +% key_hashes[press.key] }
   hash
 }
 
@@ -57,11 +75,13 @@ pub inline fn Landmarks.each_match(
 ) {
   for size in @passage_sizes {
     if size > upcoming.size { continue }
-    hash = hash_of(upcoming[..size], press => press.key)
-    middle = @chords_by_hash.partition_point(entry => entry < (hash, chord))
-    for at in max(middle - nearest_count, 0)..min(middle + nearest_count, @chords_by_hash.size) {
-      (filed_under, found) = @chords_by_hash[at]
-      if filed_under == hash and has_same_keys(score, found, upcoming, size) { visit(found) }
+    hash = hash_of(upcoming[..size])
+    middle = @passages.partition_point(passage => (passage.hash, passage.chord) < (hash, chord))
+    for at in max(middle - nearest_count, 0)..min(middle + nearest_count, @passages.size) {
+      passage = @passages[at]
+      if passage.hash == hash and has_its_keys(score, passage, upcoming, size) {
+        visit(passage.chord)
+      }
     }
   }
 }
@@ -70,36 +90,52 @@ pub inline fn Landmarks.each_match(
 pub spec fn opens_passage(score: Score, chord: Int, upcoming: [Press]) -> Bool {
   opaque
 
-  score.chords.get(chord) is some(written)
-    and any size in 6..=min(upcoming.size, score.notes.size - written.first) {
-      are_same_keys(score.notes[written.first..written.first + size], upcoming[..size])
+  score.chords.get(chord) is some(written) and any size in 6..=upcoming.size {
+    any end in written.first..=score.notes.size {
+      are_same_keys(score, written.first, end, upcoming[..size])
     }
+  }
 }
 
-spec fn are_same_keys(notes: [Note], presses: [Press]) -> Bool {
+// Each of the notes `first..end` has a press, though a doubling needn't, and no press is left over.
+spec fn are_same_keys(score: Score, first: Int, end: Int, presses: [Press]) -> Bool {
   every key in 0..=max_key {
-    notes.count(note => note.key == key) == presses.count(press => press.key == key)
+    times_needed(score, first, end, key)
+      <= presses.count(press => press.key == key)
+      <= score.notes[first..end].count(note => note.key == key)
   }
+}
+
+spec fn times_needed(score: Score, first: Int, end: Int, key: Int) -> Int {
+  range_list(first, end).count(note => score.notes[note].key == key and not score.is_doubling(note))
 }
 
 // Different keys may have the same hash.
-fn has_same_keys(score: Score, chord: Size, upcoming: [Press], size: PassageSize) -> Bool {
-  claim if result { opens_passage(score, chord, upcoming) }
+fn has_its_keys(score: Score, passage: Passage, upcoming: [Press], size: PassageSize) -> Bool {
+  claim if result { opens_passage(score, passage.chord, upcoming) }
 
-  first = score.chords[chord].first
-  notes = score.notes.slice(first, first + size) else return false
-  presses = upcoming[..size]
-  var surplus = [i8(0); max_key + 1]
-  for at in 0..size {
+  first = score.chords[passage.chord].first
+  notes = score.notes[first..passage.end]
+  var needed = [u8(0); max_key + 1], written = [u8(0); max_key + 1]
+  for at, note in notes {
     invariant every key in 0..=max_key {
-      surplus[key]
-        == notes[..at].count(note => note.key == key)
-          - presses[..at].count(press => press.key == key)
+      needed[key] == times_needed(score, first, first + at, key)
+        and written[key] == notes[..at].count(each => each.key == key)
     }
 
-    surplus[notes[at].key] += 1
-    surplus[presses[at].key] -= 1
+    written[note.key] += 1
+    if not score.is_doubling(first + at) { needed[note.key] += 1 }
   }
 
-  surplus.all(count => count == 0)
+  presses = upcoming[..size]
+  var played = [u8(0); max_key + 1]
+  for at, press in presses {
+    invariant every key in 0..=max_key {
+      played[key] == presses[..at].count(each => each.key == key)
+    }
+
+    played[press.key] += 1
+  }
+
+  every key in 0..=max_key { needed[key] <= played[key] <= written[key] }
 }

@@ -164,13 +164,23 @@ pub spec fn Place.includes(self, score: Score, next: Place) -> Bool {
   }
 }
 
-// How many notes a move leaves unplayed behind it, not counting a section that it jumps over. A
-// leap leaves none, since the player may never have been at this place.
-pub fn Place.notes_passed(self, score: Score, reach: Reach) -> Int {
-  left = @unplayed[0].count_ones()
-  match reach.move {
-    :same_chord | :late | :leap => 0
-    :next_chord | :repeat => left
-    :skip => left + reach.notes.first - score.chords[@chord + 1].first
+// How many keys a move leaves unplayed behind it, not counting a section that it jumps over. A leap
+// leaves none, since the player may never have been at this place.
+pub fn Place.keys_passed(self, score: Score, reach: Reach) -> Int {
+  if reach.move is :same_chord | :late | :leap { return 0 }
+  var passed = if @chord < 0 { 0 } else { keys_in(score, @back(score, 0).notes) }
+  if reach.move is :skip {
+    for steps in 1..reach.chord - @chord { passed += keys_in(score, @ahead(score, steps).notes) }
   }
+
+  passed
+}
+
+fn keys_in(score: Score, notes: NoteSet) -> Int {
+  var keys = 0
+  for note in copy notes {
+    if not score.is_doubling(note) { keys += 1 }
+  }
+
+  keys
 }

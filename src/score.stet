@@ -76,6 +76,14 @@ pub fn Score.new(take notes: List<Note>, take repeats: List<Repeat>) -> Score {
   Score { notes, chords, chord_of, fingerprint }
 }
 
+// Whether a note has the start and the key of the one before it, as when two voices meet. There's
+// only the one key to press, so such a note usually has no press of its own.
+pub fn Score.is_doubling(self, note: Size) -> Bool {
+  note > 0
+    and @notes[note].key == @notes[note - 1].key
+    and @notes[note].start == @notes[note - 1].start
+}
+
 // Links the last chord before `from` to the first one at or after `to`, if there are such chords.
 fn add_jump(edit chords: [Chord], from: Ticks, to: Ticks) {
   claim if jumps_land(old chords) { jumps_land(chords) }
