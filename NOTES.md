@@ -19,7 +19,7 @@
 
 ## Other rules
 - Two scores are the same if they have the same notes and repeats. Comments, the order of lines and the spelling of keys don't count, but voice numbers and the size of a tick do.
-- A written note may be matched once each time that its passage is played. A passage counts as played again once the player takes a written repeat, or plays six or more keys that are just those written from some chord on.
+- A written note may be matched once each time that its passage is played. It counts as played again once the player goes back to its chord or an earlier one, by a written repeat or by playing six or more keys that are just those written from there on.
 - Where voices share a note, one press is enough for them all, and it's matched to the lowest-numbered voice. A further press in the same chord is matched to the next.
 - A wrong key is matched only if it's within two semitones of the written one, or an octave from it. Otherwise it's an extra.
 - In an ornament, one press stands for the written note, and the rest are extras.

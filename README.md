@@ -37,7 +37,7 @@ A million presses take about 5 seconds and 170 MB to encode, and 1 second to dec
 **Proved**
 - **Every press comes back.** If encoding finishes, its file holds exactly the presses that it was given, whatever the score and however they were aligned. The decoder gives out just what a file holds, however its bytes are cut up as they arrive, and never refuses a sound one. Neither proof rests on the read-back check below.
 - **No press is lost in reading.** Each line of a performance that isn't blank or a comment gives one press, with the numbers written there. A list is refused only if one of those lines isn't a valid press. Sorting loses none, and keeps ties in order. Each press is printed as a line of its four numbers.
-- **Each press is an extra or matches one note of the score,** whose key is the same, within two semitones or an octave away. A note is matched again only after the player takes a written repeat, or plays six or more keys that spell out a passage. Calling every press an extra would meet this, so that presses are matched at all is only tested.
+- **Each press is an extra or matches one note of the score,** whose key is the same, within two semitones or an octave away. A note is matched again only after the player goes back to its chord or an earlier one, by taking a written repeat or by playing six or more keys that spell out the passage there. Calling every press an extra would meet this, so that presses are matched at all is only tested.
 - **A different score is refused.** A coded file carries its score's fingerprint, and the decoder gives no presses if its own score's differs. A score has a note for each of its note lines. That those notes and the repeats are read rightly, and that different scores have different fingerprints (128 bits of SHA-256), is only tested.
 - **Playback can start early.** The decoder never holds back a block whose bytes have all arrived.
 - **A block's presses are given out only once its checksum has matched.** That's a CRC-32 of the file so far and of the decoded presses. Random damage has about one chance in four billion of passing it, and it doesn't stop forgery. A file that's cut short, wherever that is, is never taken for a whole one.

@@ -72,11 +72,11 @@ pub fn align(score: Score, presses: [Press]) -> List<Role> {
     if role is :note(note) { may_stand_for(score, presses[at], note) }
   }
 
-  // A note is only matched again once the player has started a passage afresh.
+  // A note is only matched again once the player has gone back, to its own chord or an earlier one.
   claim every later in 0..result.size {
     every earlier in 0..later {
-      if result[earlier] is :note(_) and result[earlier] == result[later] {
-        any at in earlier + 1..=later { starts_afresh(score, presses, result, at) }
+      if result[earlier] is :note(note) and result[earlier] == result[later] {
+        any at in earlier + 1..=later { goes_back_for(score, presses, result, at, note) }
       }
     }
   }
@@ -139,13 +139,15 @@ spec fn may_stand_for(score: Score, press: Press, note: Size) -> Bool {
   score.notes.get(note) is some(written) and (written.key - press.key).abs() is 0 | 1 | 2 | 12
 }
 
-// The press `at` takes a written repeat, or else it and the next few spell out a passage. The note
-// before a repeat may be a late one, from one of the three chords before its last.
-spec fn starts_afresh(score: Score, presses: [Press], roles: [Role], at: Int) -> Bool {
+// The press `at` is in the chord of `note` or an earlier one. It takes a written repeat, or else it
+// and the next few spell out a passage. The note before a repeat may be a late one, from one of the
+// three chords before its last.
+spec fn goes_back_for(score: Score, presses: [Press], roles: [Role], at: Int, note: Size) -> Bool {
   opaque
 
   if not (0 <= at < presses.size) { return false }
   chord = matched_chord(score, roles, at) else return false
+  if not (score.chord_of.get(note) is some(own) and chord <= own) { return false }
   landmarks.opens_passage(score, chord, presses[at..])
     or (last_matched_chord(score, roles, at) is some(last)
       and any from in last..=last + 3 { place.has_repeat(score, from, chord) })

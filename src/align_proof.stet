@@ -11,8 +11,9 @@ spec fn follows(score: Score, upcoming: [Press], from: Place, role: Role, to: Pl
     and 0 <= to.chord - chord <= 3
     and not to.awaits(score, note)
     and ((from.awaits(score, note) and from.includes(score, to))
-      or place.has_repeat(score, from.chord, chord)
-      or landmarks.opens_passage(score, chord, upcoming))
+      or (place.just_before(chord).includes(score, to)
+        and (place.has_repeat(score, from.chord, chord)
+          or landmarks.opens_passage(score, chord, upcoming))))
 }
 
 spec fn all_follow(
@@ -60,14 +61,14 @@ proof fn route_is_fair(score: Score, presses: [Press], roles: [Role], places: [P
 
   claim every later in 0..roles.size {
     every earlier in 0..later {
-      if roles[earlier] is :note(_) and roles[earlier] == roles[later] {
-        any at in earlier + 1..=later { starts_afresh(score, presses, roles, at) }
+      if roles[earlier] is :note(note) and roles[earlier] == roles[later] {
+        any at in earlier + 1..=later { goes_back_for(score, presses, roles, at, note) }
       }
     }
   } by {
     if roles[earlier] is :note(note) {
       stays_played(score, presses, roles, places, note, earlier, later)
-      moves_on_or_starts_afresh(score, presses, roles, places, later)
+      moves_on_or_goes_back(score, presses, roles, places, note, later)
     }
   }
 }
@@ -85,26 +86,26 @@ proof fn stays_played(
   require 0 <= matched < later <= roles.size, roles[matched] == :note(note)
   decreases later
   claim not places[later].awaits(score, note)
-    or any at in matched + 1..later { starts_afresh(score, presses, roles, at) }
+    or any at in matched + 1..later { goes_back_for(score, presses, roles, at, note) }
 
   if later > matched + 1 {
     stays_played(score, presses, roles, places, note, matched, later - 1)
-    moves_on_or_starts_afresh(score, presses, roles, places, later - 1)
+    moves_on_or_goes_back(score, presses, roles, places, note, later - 1)
   }
 }
 
-proof fn moves_on_or_starts_afresh(
+proof fn moves_on_or_goes_back(
   score: Score,
   presses: [Press],
   roles: [Role],
   places: [Place],
+  note: Size,
   at: Int,
 ) {
   require is_route(score, presses, roles, places, 0, presses.size), places[0].chord == -1
   require 0 <= at < roles.size
-  claim starts_afresh(score, presses, roles, at) or places[at].includes(score, places[at + 1])
-  claim if roles[at] is :note(note) {
-    starts_afresh(score, presses, roles, at) or places[at].awaits(score, note)
+  claim if roles[at] == :note(note) or places[at + 1].awaits(score, note) {
+    places[at].awaits(score, note) or goes_back_for(score, presses, roles, at, note)
   }
 
   is_near_last_match(score, presses, roles, places, at)

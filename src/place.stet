@@ -63,6 +63,8 @@ pub data Place {
   unplayed: [u32; chords_kept] = [0; chords_kept],  // in this chord, the one before, and so on
 }
 
+pub inline fn just_before(chord: Size) -> Place { Place { chord: chord - 1 } }
+
 // Whether all that it lists as unplayed are notes of the right chords.
 pub spec fn Place.is_in(self, score: Score) -> Bool {
   -1 <= @chord < score.chords.size and every steps in 0..chords_kept {
@@ -132,10 +134,11 @@ pub inline fn Place.after(self, score: Score, reach: Reach, note: Size) -> Place
     @moves_to(score, reach, note, result)
   }
 
-  var next = if reach.move is :repeat | :leap { Place { chord: reach.chord - 1 } } else { self }
+  var next = if reach.move is :repeat | :leap { just_before(reach.chord) } else { self }
+  spec start = next
   while next.chord < reach.chord {
     invariant if @is_in(score) and @allows(score, reach) {
-      next.is_in(score) and (reach.move is :repeat | :leap or @includes(score, next))
+      next.is_in(score) and start.includes(score, next)
     }
 
     next.chord += 1
@@ -150,12 +153,17 @@ pub inline fn Place.after(self, score: Score, reach: Reach, note: Size) -> Place
   next
 }
 
-// The note is used up, and only a repeat or a leap makes any note playable again.
+// The note is used up. Only a repeat or a leap makes any note playable again, and then only those
+// from its own chord on.
 pub spec fn Place.moves_to(self, score: Score, reach: Reach, note: Size, next: Place) -> Bool {
   score.chord_of.get(note) == reach.chord
     and 0 <= next.chord - reach.chord < chords_kept
     and not next.awaits(score, note)
-    and (reach.move is :repeat | :leap or (@awaits(score, note) and @includes(score, next)))
+    and if reach.move is :repeat | :leap {
+      just_before(reach.chord).includes(score, next)
+    } else {
+      @awaits(score, note) and @includes(score, next)
+    }
 }
 
 pub spec fn Place.includes(self, score: Score, next: Place) -> Bool {
