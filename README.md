@@ -42,7 +42,7 @@ A million presses take about 5 seconds and 170 MB to encode, and 1 second to dec
 - **Playback can start early.** The decoder never holds back a block whose bytes have all arrived.
 - **A block's presses are given out only once its checksum has matched.** That's a CRC-32 of the file so far and of the decoded presses. Random damage has about one chance in four billion of passing it, and it doesn't stop forgery. A file that's cut short, wherever that is, is never taken for a whole one.
 - **No bytes can crash or hang the decoding of a block,** short of running out of memory. One count of bytes is assumed to stay below 2^63.
-- `encode` saves only the coding of the score and presses that it parsed, and writes no other file. `decode` prints only what the decoder gave out, and succeeds only once the file has ended properly.
+- `encode` codes the score and presses that it parsed, writes no file but `--out`, and succeeds only if that was saved. `decode` uses the score that it parsed, prints only what the decoder gave out, and succeeds only once the file has ended properly.
 
 The proofs cover calls that return, and take the standard library's claims as given. They're about one build reading its own files, and not about files from an earlier one. src/stream_format.stet says what it means for a file to hold some presses, and `stet prove --list-claims` lists the claims.
 
@@ -52,6 +52,6 @@ The proofs cover calls that return, and take the standard library's claims as gi
 **Only tested**
 - That files which were already written still decode. samples/version-1 has files that reach each part of the model, and they must never be written again.
 - That encoding always finishes without a crash. It would stop, and save nothing, if a block took over 2 KB a press. The wildest that we could make take under 200 bytes.
-- That the commands pass on all of their input, and that `decode` prints every block as it gets it.
+- That the commands pass on all of their input, that every coded byte is handed to the file, and that `decode` prints every block as it gets it.
 - How well presses are aligned, what `align` prints, how small the files are, and the line numbers in messages.
 - That saving is all or nothing, and never overwrites an input.

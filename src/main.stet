@@ -71,9 +71,20 @@ fn encode(score_file: cli.File, performance_file: cli.FileOrDash, out: Path) {
   save(out, coded)
 }
 
-fn save(out: Path, coded: [u8]) { io.save_or_print(out, add => add(coded)) }
+fn save(out: Path, coded: [u8]) {
+  claim before io.save_or_print(path, _) { path == out }
+  claim if succeeds { io.save_or_print returned _ }
+  claim never uses files except [io.save_or_print]
+
+  io.save_or_print(out, add => add(coded))
+}
 
 fn decode(score_file: cli.File, coded_file: cli.FileOrDash) {
+  // The file is checked against the score that was read.
+  claim before stream.Decoder.new(expected) {
+    last score.parse returned parsed and identical(parsed, expected)
+  }
+
   // It prints only what the decoder gives out, and succeeds only once the file has ended properly.
   claim before io.write_stdout(text) {
     last stream.Decoder.next_block returned some(presses)
