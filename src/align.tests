@@ -174,6 +174,11 @@ test "spare voices don't crowd the beam, or set a false tempo" {
   expect unison_accuracy(compose_either(seed, size), voices, is_sequenced, from, seed) > 0.9
 }
 
+// Each chord is six presses, but they have only two keys, which fit all over the piece.
+test "doubled keys don't make a passage distinctive" {
+  expect unison_accuracy(compose_either(4, 2), [3], true, 11, 4) > 0.9
+}
+
 // Gives each note to as many voices as `voices` says in turn, and plays eight bars. A sequencer
 // presses a key once for each voice. A press is right if it's matched to any of them.
 fn unison_accuracy(plain: Score, voices: [Int], is_sequenced: Bool, from: Bar, seed: Int) -> F64 {
