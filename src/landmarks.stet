@@ -7,10 +7,10 @@ import random
 import ./performance { Press, max_key }
 import ./score { Score }
 
-const min_passage_presses = 6
+const min_passage_keys = 6
 const max_passage_notes = 48
 
-type PassageSize = Int where min_passage_presses <= it <= max_passage_notes
+type PassageSize = Int where min_passage_keys <= it <= max_passage_notes
 
 // Music repeats itself, so only this many places before the player's are tried, and as many after.
 const nearest_count = 3
@@ -32,30 +32,36 @@ pub type Landmarks {
 
 pub fn Landmarks.new(score: Score) -> Landmarks {
   var landmarks = Landmarks {}
-  for chord in 0..score.chords.size {
-    for presses_doublings in [false, true] { landmarks.file(score, chord, presses_doublings) }
-  }
-
+  for chord in 0..score.chords.size { landmarks.file(score, chord) }
   landmarks.passages.sort_by(passage => (passage.hash, passage.chord))
   landmarks
 }
 
-fn Landmarks.file(edit self, score: Score, chord: Size, presses_doublings: Bool) {
+fn Landmarks.file(edit self, score: Score, chord: Size) {
   first = score.chords[chord].first
-  var hash = u64(0), size = 0
+  var hash_of_notes = u64(0), hash_of_keys = u64(0), keys = 0
   for note in first..min(first + max_passage_notes, score.notes.size) {
-    if presses_doublings or not score.is_doubling(note) {
-      hash = hash +% key_hashes[score.notes[note].key]
-      size += 1
+    key_hash = key_hashes[score.notes[note].key]
+    hash_of_notes = hash_of_notes +% key_hash
+    if not score.is_doubling(note) {
+      hash_of_keys = hash_of_keys +% key_hash
+      keys += 1
     }
 
     end = score.chords[score.chord_of[note]].end
-    if size < min_passage_presses or note + 1 < end { continue }
-    passage = Passage { hash, chord, end }
-    if @passages.last() != passage { @passages.push(passage) }
-    @passage_sizes.push_unique(size)
+    if keys < min_passage_keys or note + 1 < end { continue }
+    @add(Passage { hash: hash_of_keys, chord, end }, keys)
+    if keys < end - first {
+      @add(Passage { hash: hash_of_notes, chord, end }, end - first)
+    }
+
     return
   }
+}
+
+fn Landmarks.add(edit self, passage: Passage, size: PassageSize) {
+  @passages.push(passage)
+  @passage_sizes.push_unique(size)
 }
 
 fn hash_of(presses: [Press]) -> u64 {
