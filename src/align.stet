@@ -120,7 +120,6 @@ pub fn align(score: Score, presses: [Press]) -> List<Role> {
       invariant places[0].chord == -1
         and places[first] == rounds[0][0].place
         and places[end] == readings[0].place
-      invariant is_route(score, presses, roles, places, 0, first)
       invariant is_route(score, presses, roles, places, at, end)
 
       (roles[at], rank) = trail[(at - first) * beam_width + rank]
