@@ -101,6 +101,18 @@ test "a mistake is reported, and leaves the files alone" with scenarios {
   })
 }
 
+test "a good file outlasts a program that pipes in nothing" with scenarios {
+  with_tool(() => {
+    presses = "0 60 64 450\n500 62 66 950\n1000 64 70 1900\n"
+    write_file("score", "0 1 C4 1\n1 1 D4 1\n2 2 E4 1\n")
+    write_file("take", presses)
+    expect run_command("encode score take -o take.rub") == CommandResult {}
+    expect run_command("encode score - -o take.rub", input: "")
+      == failure(1, "the performance has no presses")
+    expect run_command("decode score take.rub") == CommandResult { stdout: presses }
+  })
+}
+
 test "whatever fails, the coded file is the old one or the new one" with scenarios {
   with_tool(() => {
     write_file("short", "5 60 70 9\n")
