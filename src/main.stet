@@ -63,6 +63,13 @@ fn encode(score_file: cli.File, performance_file: cli.FileOrDash, out: Path) {
     path == out and last stream.encode returned coded and coded == bytes
   }
 
+  // Silence never takes the place of a file, and once a save has begun, only it can fail.
+  claim before save(_, _) {
+    last performance.parse returned listed and not listed.is_empty()
+  }
+
+  claim if fails { save never called or save failed _ }
+
   claim if succeeds { save returned _ }
   claim never uses files except [files.read, save]
 

@@ -113,6 +113,39 @@ test "a good file outlasts a program that pipes in nothing" with scenarios {
   })
 }
 
+table SilentLine | content: Str {
+  empty          | ""
+  blank          | " \t"
+  comment        | "# 0 60 64 450"
+  form_feed      | "# take 2\u{c}0 60 64 450"  // which doesn't end the comment
+}
+
+test "text with no presses is refused by encode alone, and --out is left as it was" (
+  lines: List<SilentLine>,
+  is_piped: Bool,
+  is_new_file: Bool,
+) with scenarios {
+  text = lines.map(line => "{line.content}\n").join("")
+  source = if is_piped { "-" } else { "silence" }
+  out = if is_new_file { "new" } else { "coded" }
+  with_tool(() => {
+    write_file("silence", text)
+    before = read_file_bytes(out)
+    expect run_command("encode scale {source} -o {out}", input: text)
+      == failure(1, "the performance has no presses")
+    expect read_file_bytes(out) == before
+    expect run_command("align scale {source}", input: text) == CommandResult {}
+  })
+}
+
+test "an empty score is allowed" with scenarios {
+  with_tool(() => {
+    write_file("blank", "")
+    expect run_command("encode blank played -o take") == CommandResult {}
+    expect run_command("decode blank take") == CommandResult { stdout: played }
+  })
+}
+
 test "whatever fails, the coded file is the old one or the new one" with scenarios {
   with_tool(() => {
     write_file("short", "5 60 70 9\n")
