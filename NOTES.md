@@ -1,13 +1,7 @@
 # Notes
 
 ## Open questions for the owner
-- **Which files does the seller have?** The spec names no formats, so scores and performances are plain text lists. MIDI or MusicXML would need converting first, and pedals aren't stored.
-- **Is a "release" the time at which the key comes up?** It's taken to be, so a release before its own press is refused as a mistake in the list.
-- **Does the order of an unsorted list matter?** It's taken not to. Playback needs time order, so presses come back sorted by time, and those with the same time keep their order.
-- **Are there real recordings to tune on?** None were to hand, so the sizes in README.md are for a simulated player. The predictions are part of the file format, so it's best to tune them before files are sold.
-- **Was anything encoded from text whose lines end in a carriage return alone?** A comment there used to swallow the lines after it. Such a performance was stored without those presses, and has to be encoded again. Such a score was taken to lack those notes, so its files now decode only against a copy without them.
 - **Are there recordings of one hand alone, or in another octave?** They come back exactly, but can be stored almost wholly as extras, at 27 to 31 bits a press in place of 18. Following them would need the aligner to learn which voices are being played, and where.
-- **Should an empty performance be refused?** It's allowed, so if the program that's piped into `encode` fails, a good file at `--out` is replaced by one with no presses, and the exit code is 0. Text whose lines end in a form feed, a vertical tab, NEL or U+2028 is also empty, if it begins with a comment.
 
 ## Rules that must always hold
 1. Every key press comes back with its exact key, time, strength and release, however badly it matches the score.
@@ -18,6 +12,7 @@
 6. A performance that follows the score makes a small file, even with wrong notes, ornaments and skipped repeats.
 7. Encoding never overwrites the score or the performance that it's reading, and never leaves half a file.
 8. A file that has been written keeps decoding to the same presses in later builds.
+9. A refused performance leaves whatever was at `--out` just as it was.
 
 ## Other rules
 - Two scores are the same if they have the same notes and repeats. Comments, the order of lines and the spelling of keys don't count, but voice numbers and the size of a tick do.
@@ -27,6 +22,6 @@
 - A wrong key is matched only if it's within two semitones of the written one, or an octave from it. Otherwise it's an extra.
 - In an ornament, one press stands for the written note, and the rest are extras.
 - A line of a score or a performance ends in LF, CR LF or a carriage return alone, and a comment ends with its line. No other character ends a line.
-- An empty score and an empty performance are both allowed.
+- An empty score is allowed. `align` accepts a performance with no presses, and a file that was written with none still decodes.
 - `encode` replaces an existing file at `--out`. It can't tell if that's the file which another program is piping in.
 - If a file goes wrong partway, `decode` prints the good blocks before that point, and then fails. Damage to the fingerprint is reported as a different score, and damage to a block's length may be reported as a file that's cut short.

@@ -11,8 +11,10 @@ It aligns the key presses to the score's notes, allowing for wrong and missed no
 
 `align` prints each press with the note that it matches, or `extra`. A `-` in place of the performance or the coded file reads standard input. The exit code is 1 for an input that's refused, and 2 for a wrong command line or a file that can't be read or written.
 
+`encode` refuses a performance with no presses, and leaves `--out` alone. But **a list that stops halfway can't be told from a short take.** If a program that's piped in fails partway, what it had printed replaces the file at `--out`, so check that it succeeded before you give up the old file.
+
 ## The files
-A **performance** has a line for each press. Keys are MIDI numbers, and strengths run from 0 to 65,535. Times are whole numbers in any unit, though a finer one takes more space. Presses come back in time order, without the comments.
+A **performance** has a line for each press. Keys are MIDI numbers, and strengths run from 0 to 65,535. Times are whole numbers in any unit, though a finer one takes more space. A release is the time at which the key comes up. Presses come back in time order, without the comments, and those with the same time keep their order.
 
     # TIME KEY STRENGTH RELEASE
     986 74 79 1046
@@ -42,7 +44,7 @@ A million presses take about 5 seconds and 170 MB to encode, and 1 second to dec
 - **Playback can start early.** The decoder never holds back a block whose bytes have all arrived.
 - **A block's presses are given out only once its checksum has matched.** That's a CRC-32 of the file so far and of the decoded presses. Random damage has about one chance in four billion of passing it, and it doesn't stop forgery. A file that's cut short, wherever that is, is never taken for a whole one.
 - **No bytes can crash or hang the decoding of a block,** short of running out of memory. One count of bytes is assumed to stay below 2^63.
-- `encode` codes the score and presses that it parsed, writes no file but `--out`, and succeeds only if that was saved. `decode` uses the score that it parsed, prints only what the decoder gave out, and succeeds only once the file has ended properly.
+- `encode` codes the score and presses that it parsed, writes no file but `--out`, and succeeds only if that was saved. It never saves a performance with no presses, and writes nothing if it refuses an input. `decode` uses the score that it parsed, prints only what the decoder gave out, and succeeds only once the file has ended properly.
 
 The proofs cover calls that return, and take the standard library's claims as given. They're about one build reading its own files, and not about files from an earlier one. src/stream_format.stet says what it means for a file to hold some presses, and `stet prove --list-claims` lists the claims.
 

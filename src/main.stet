@@ -26,6 +26,9 @@ data BadInput { name: Text, mistake: rows.BadLine }
 
 type OutputIsInput {}
 
+// It's most likely that the program which was to pipe them in has failed.
+type NoPresses {}
+
 fn read_score(file: cli.File) -> Score {
   text = io.read(file.path())
   score.parse(text) catch mistake { fail BadInput { name: "score", mistake } }
@@ -74,8 +77,10 @@ fn encode(score_file: cli.File, performance_file: cli.FileOrDash, out: Path) {
   claim never uses files except [files.read, save]
 
   check_not_output(io.stat(score_file.path()), out)
-  coded = stream.encode(read_score(score_file), read_performance(performance_file, out))
-  save(out, coded)
+  piece = read_score(score_file)
+  played = read_performance(performance_file, out)
+  if played.is_empty() { fail NoPresses {} }
+  save(out, stream.encode(piece, played))
 }
 
 fn save(out: Path, coded: [u8]) {
@@ -151,6 +156,7 @@ fn main() -> u8 {
     return match failure {
       BadInput(bad) => report(1, "line {bad.mistake.line} of the {bad.name}: {bad.mistake.problem}")
       stream.Refusal(refusal) => report(1, refusal.message)
+      NoPresses(_) => report(1, "the performance has no presses")
       OutputIsInput(_) => report(2, "--out names an input")
 
       // A player that stops early isn't worth a message.
