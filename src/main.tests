@@ -62,6 +62,53 @@ test "align gives each press one note, or calls it an extra" with scenarios {
   })
 }
 
+// Plays some voices of a score in strict time, with each chord rolled upward by `roll_ms` a key,
+// and expects `align` to give every press its own note. The score has a comma after each line.
+fn expect_own_notes(notes: Str, voices: [u8], tick_ms: Int, roll_ms: Int = 0) {
+  text = notes.replace(",", "\n")
+  written = score.parse(text)
+  var lines = List<(Int, Text)>()
+  for chord in written.chords {
+    sounded = written.notes[chord.first..chord.end].filter(note => voices.has(note.voice))
+    for rank, note in sounded.reversed() {
+      time = 1000 + note.start * tick_ms + rank * roll_ms
+      press = "{time} {note.key} 64 {time + note.length * tick_ms - 10}"
+      lines.push((time, "{press}  # note {note.start} {note.length} {note.key} {note.voice}\n"))
+    }
+  }
+
+  report = lines.sorted_by(line => line.0).map(line => line.1).join("")
+  with_tool(() => {
+    write_file("score", text)
+    expect run_command("align score -", input: report) == CommandResult { stdout: report }
+  })
+}
+
+const repeated_chords = """
+  0 24 26 2, 0 24 33 2, 0 24 38 2, 0 24 71 3, 0 24 79 3, 0 24 83 1, 24 6 77 3, 24 6 86 3,
+  24 6 89 1, 24 24 26 2, 24 24 33 2, 24 24 38 2, 30 6 77 3, 30 6 86 3, 30 6 89 1, 36 6 77 3,
+  36 6 86 3, 36 6 89 1, 42 6 77 3, 42 6 86 3, 42 6 89 1, 48 24 26 2, 48 24 33 2, 48 24 38 2,
+  48 24 77 3, 48 24 86 3, 48 24 89 1, 72 6 76 3, 72 6 84 3, 72 6 88 1, 72 24 26 2, 72 24 33 2,
+  72 24 38 2, 78 6 77 3, 78 6 86 3, 78 6 89 1, 84 6 76 3, 84 6 84 3, 84 6 88 1, 90 6 69 3,
+  90 6 77 3, 90 6 81 1
+  """
+
+test "right-hand chords alone get their own notes" with scenarios {
+  expect_own_notes(repeated_chords, [1, 3], 20)
+}
+
+const quick_chords = """
+  0 6 67 3, 0 6 76 3, 0 6 79 1, 0 24 24 2, 0 24 31 2, 0 24 36 2, 6 6 74 3, 6 6 83 3, 6 6 86 1,
+  12 6 77 3, 12 6 86 3, 12 6 89 1, 18 6 77 3, 18 6 86 3, 18 6 89 1, 24 12 77 3, 24 12 86 3,
+  24 12 89 1, 24 24 24 2, 24 24 31 2, 24 24 36 2, 36 12 77 3, 36 12 86 3, 36 12 89 1, 48 12 77 3,
+  48 12 86 3, 48 12 89 1, 48 24 24 2, 48 24 31 2, 48 24 36 2, 60 12 77 3, 60 12 86 3, 60 12 89 1,
+  72 24 24 2, 72 24 31 2, 72 24 36 2, 72 24 74 3, 72 24 83 3, 72 24 86 1
+  """
+
+test "chords that are rolled into one another get their own notes" with scenarios {
+  expect_own_notes(quick_chords, [1, 2, 3], 20, roll_ms: 35)
+}
+
 test "a different score is refused, and nothing is printed" with scenarios {
   with_tool(() => {
     write_file("other", scale.replace("F4", "F#4"))
