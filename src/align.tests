@@ -135,6 +135,28 @@ fn compose_either(seed: Int, chord_size: ChordSize?) -> Score {
   player.compose_chords(seed, 32, size)
 }
 
+type RollMs = Int where 0 <= it <= 35
+
+// Each is hard to account for where it is, and the same chords are written all over the piece.
+test "chords that are played once through, thinned or rolled, aren't matched twice" (
+  seed: u8,
+  has_left_hand: Bool,
+  roll_ms: RollMs,
+) {
+  written = player.compose_hands(seed, 16)
+  style = if has_left_hand {
+    Style { tick_ms: 20.0, expression: 0.0, roll_ms: F64(roll_ms) }
+  } else {
+    Style { left_out: [2] }
+  }
+
+  played = player.play(written, [(0, 16 * bar_ticks)], style, seed)
+  roles = align(written, played.presses)
+  matched = roles.filter(role => role is not :extra)
+  expect Set.of(matched).size == matched.size
+  expect share_as_meant(roles, played.meant) > 0.9
+}
+
 // The first few presses happen to fit the opening chords, a few milliseconds apart.
 test "a tempo that came from chance matches doesn't outlast them" {
   written = player.compose_chords(4, 32, 10)

@@ -50,13 +50,37 @@ pub fn compose_chords(seed: Int, bars: Int, size: Int) -> Score {
   Score(notes, [])
 }
 
+// Chords of three keys in each hand. The left is voice 2, and changes only every other bar.
+pub fn compose_hands(seed: Int, bars: Int) -> Score {
+  var rng = random.new(seed), notes = List<Note>(), degree = 44, root = 14
+  for beat in 0..bars * bar_ticks by 24 {
+    length = [6, 12, 24][rng.below(3)]
+    for start in beat..beat + 24 by length {
+      degree = (degree + rng.below(9) - 4).clamp(38, 52)
+      for below in [0, 2, 5] {
+        key = white_key(degree - below)
+        notes.push(Note { start, length, key, voice: if below == 0 { 1 } else { 3 } })
+      }
+    }
+
+    if beat % (2 * bar_ticks) == 0 { root = 14 + rng.below(5) }
+    for above in [0, 4, 7] {
+      notes.push(Note { start: beat, length: 24, key: white_key(root + above), voice: 2 })
+    }
+  }
+
+  Score(notes, [])
+}
+
 fn white_key(degree: Int) -> Int { degree / 7 * 12 + [0, 2, 4, 5, 7, 9, 11][degree % 7] }
 
 pub data Style {
   tick_ms: F64 = 40.0,
-  expression: F64 = 1.0,  // 0 plays like a machine
-  slips: F64 = 0.0,       // the chance of each of a wrong, a missed and a brushed note
-  trills: F64 = 0.0,      // the chance of one on a long note of the tune
+  expression: F64 = 1.0,    // 0 plays like a machine
+  slips: F64 = 0.0,         // the chance of each of a wrong, a missed and a brushed note
+  trills: F64 = 0.0,        // the chance of one on a long note of the tune
+  roll_ms: F64 = 0.0,       // from each key of a chord to the one above it
+  left_out: List<u8> = [],  // voices
 }
 
 pub data Take { presses: List<Press>, meant: List<Size?> }
@@ -77,7 +101,9 @@ pub fn play(written: Score, spans: [(Int, Int)], style: Style, seed: Int) -> Tak
       now += F64(chord.start - tick) * tick_ms
       tick = chord.start
       for index in chord.first..chord.end {
-        player.play_note(written.notes[index], index, now, tick_ms, 58.0 + swell)
+        if style.left_out.has(written.notes[index].voice) { continue }
+        roll = style.roll_ms * F64(chord.end - 1 - index)
+        player.play_note(written.notes[index], index, now + roll, tick_ms, 58.0 + swell)
       }
     }
 
