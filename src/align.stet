@@ -24,15 +24,21 @@ const trill_cost = 5.0
 const passed_key_cost = 3.0
 
 // A late note was charged for when it was passed, and gets some of that back. A leap is only tried
-// where the next presses bear it out. In all it has to cost less than an extra, or the readings
-// that have lost the player, and call every press an extra, could crowd it from the beam for good.
+// where the next presses bear it out.
 table move_cost(move: Move) -> F64 {
   :same_chord or :next_chord => 0.0
   :repeat                    => 1.0
   :late                      => -1.0
   :skip                      => 2.0
-  :leap                      => extra_cost - 0.5
+  :leap                      => 12.0
 }
+
+// A leap has to cost more than staying put, or it's a cheap way out of any chord that's rolled or
+// incomplete. But no press of it may cost as much as an extra, or the readings that have lost the
+// player, and call every press an extra, could crowd it from the beam for good. So it pays this
+// much at once, and the rest a little at each match.
+const leap_deposit = extra_cost - 0.5
+const leap_instalment = 4.0
 
 // A finger lands on a neighboring key, or a hand in the wrong octave. Anything else is an extra.
 table wrong_key_cost(semitones: Int) -> F64? {
@@ -59,11 +65,14 @@ const presses_per_batch = 4096
 type Reading {
   place: Place = Place {},
   cost: F64 = 0.0,
+  debt: F64 = 0.0,  // what it has yet to pay for its leaps
   tempo: Tempo = Tempo {},
   chord_time: Time = 0,  // when its place's chord began
   role: Role = :extra,   // of the latest press
   parent: Size = 0,      // its rank among the readings before that press
 }
+
+fn Reading.full_cost(self) -> F64 { @cost + @debt }
 
 // Returns the role of each press. They have to be in time order.
 pub fn align(score: Score, presses: [Press]) -> List<Role> {
@@ -208,7 +217,7 @@ fn Beam.offer(edit self, reading: Reading) {
 
   if reading.cost >= @cost_limit { return }
   if @readings.find_where(rival => rival.place == reading.place) is some(at) {
-    if @readings[at].cost <= reading.cost { return }
+    if @readings[at].full_cost() <= reading.full_cost() { return }
     @readings.remove(at)
   }
 
@@ -265,15 +274,14 @@ inline fn Beam.offer_matches(
     key_cost = wrong_key_cost((score.notes[note].key - press.key).abs()) else continue
     if not is_worth_trying(score, reach, note) { continue }
     elapsed = F64(press.time - from.chord_time)
-    cost = from.cost
-      + key_cost
-      + move_cost(reach.move)
-      + timing_cost(from.tempo, reach, elapsed)
-      + passed_key_cost * F64(from.place.keys_passed(score, reach))
+    price = move_cost(reach.move) + passed_key_cost * F64(from.place.keys_passed(score, reach))
+    paid = min(from.debt, leap_instalment) + if reach.move is :leap { leap_deposit } else { price }
+    cost = from.cost + key_cost + paid + timing_cost(from.tempo, reach, elapsed)
     if cost >= @cost_limit { continue }
 
     place = from.place.after(score, reach, note)
-    var next = Reading { ..from, place, cost, role: :note(note), parent }
+    debt = from.debt + price - paid
+    var next = Reading { ..from, place, cost, debt, role: :note(note), parent }
     if reach.move is :leap and elapsed > stale_tempo_gaps * from.tempo.usual_gap() {
       next.tempo = Tempo {}
     }

@@ -172,10 +172,9 @@ pub spec fn Place.includes(self, score: Score, next: Place) -> Bool {
   }
 }
 
-// How many keys a move leaves unplayed behind it, not counting a section that it jumps over. A leap
-// leaves none, since the player may never have been at this place.
+// How many keys a move leaves unplayed behind it, not counting a section that it jumps over.
 pub fn Place.keys_passed(self, score: Score, reach: Reach) -> Int {
-  if reach.move is :same_chord | :late | :leap { return 0 }
+  if reach.move is :same_chord | :late { return 0 }
   var passed = if @chord < 0 { 0 } else { keys_in(score, @back(score, 0).notes) }
   if reach.move is :skip {
     for steps in 1..reach.chord - @chord { passed += keys_in(score, @ahead(score, steps).notes) }
