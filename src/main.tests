@@ -3,6 +3,8 @@ import server/scenarios {
   CommandResult, becomes_true, check_all_or_nothing, check_concurrent, read_file, read_file_bytes,
   run_command, start_command, write_file,
 }
+import ./player { Style, bar_ticks }
+import ./score { Note }
 
 const scale = "0 1 C4 1\n1 1 D4 1\n2 1 E4 1\n3 1 F4 1\n4 1 G4 1\n"
 
@@ -147,6 +149,55 @@ const quick_chords = """
 
 test "chords that are rolled into one another get their own notes" with scenarios {
   expect_own_notes(quick_chords, [1, 2, 3], 20, roll_ms: 35)
+}
+
+type Texture = tune | hands | hymn | chords
+type Bar = Int where 0 <= it < 8
+
+fn Texture.compose(self, seed: Int) -> Score {
+  match self {
+    :tune => player.compose(seed, 16)
+    :hands => player.compose_hands(seed, 16)
+    :hymn => player.compose_hymn(seed, 16)
+    :chords => player.compose_chords(seed, 16, 6)
+  }
+}
+
+fn as_text(notes: [Note]) -> Text {
+  notes.map(note => "{note.start} {note.length} {note.key} {note.voice}\n").join("")
+}
+
+fn coded_size(score_name: Str) -> Int {
+  expect run_command("encode {score_name} take -o out") == CommandResult {}
+  (read_file_bytes("out") else panic("it was just saved")).size
+}
+
+// A note that voices share counts as the press's own, whichever of them it's given to.
+test "whichever voices are played, they get their own notes and a file as small as theirs" (
+  texture: Texture,
+  seed: u8,
+  is_left_out: [Bool; 6],
+  from: Bar,
+) with scenarios {
+  written = texture.compose(seed)
+  left_out = [u8(1), 2, 3, 4, 5, 6].filter(voice => is_left_out[voice - 1])
+  practice = player.play(written, [(from * bar_ticks, 16 * bar_ticks)], Style { left_out }, seed)
+  if practice.presses.is_empty() { return }
+  with_tool(() => {
+    write_file("whole", as_text(written.notes))
+    write_file("own", as_text(written.notes.filter(note => not left_out.has(note.voice))))
+    write_file("take", performance.format(practice.presses))
+
+    var right = 0
+    for at, line in run_command("align whole take").stdout.lines() {
+      meant = written.notes[practice.meant[at] else panic("clean playing has no extras")]
+      if line.contains("# note {meant.start} {meant.length} {meant.key} ") { right += 1 }
+    }
+
+    expect 100 * right >= 95 * practice.presses.size
+    expect 100 * coded_size("own") + 800 >= 98 * coded_size("whole")
+    expect run_command("decode whole out").stdout == performance.format(practice.presses)
+  })
 }
 
 test "a different score is refused, and nothing is printed" with scenarios {

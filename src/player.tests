@@ -72,6 +72,20 @@ pub fn compose_hands(seed: Int, bars: Int) -> Score {
   Score(notes, [])
 }
 
+// Four voices, which move a step or two on most beats, and sometimes meet or cross.
+pub fn compose_hymn(seed: Int, bars: Int) -> Score {
+  var rng = random.new(seed), notes = List<Note>()
+  for at, middle in [44, 39, 34, 28] {
+    var degree = middle
+    for start in 0..bars * bar_ticks by 12 {
+      degree = (degree + rng.below(5) - 2).clamp(middle - 3, middle + 3)
+      notes.push(Note { start, length: 12, key: white_key(degree), voice: u8(at + 1) })
+    }
+  }
+
+  Score(notes, [])
+}
+
 fn white_key(degree: Int) -> Int { degree / 7 * 12 + [0, 2, 4, 5, 7, 9, 11][degree % 7] }
 
 pub data Style {
