@@ -1,0 +1,230 @@
+// Works out which of a score's voices a take plays, as when it's of one hand alone.
+//
+// It lays short excerpts of the take over the score, at each place and tempo at which two of their
+// presses fall on notes, and keeps the best fit. Unlike the aligner, it can pass any number of
+// notes. What it finds is only a proposal, so a mistake here can't lose a press.
+import ./performance { KeyNumber, Press, max_key }
+import ./score { Score, voice_count }
+
+// An excerpt is as long as the take allows. A shorter one would fit too many places.
+const max_excerpt_presses = 48
+const min_excerpt_presses = 8
+const max_excerpts = 64
+
+// From each note that an excerpt may begin on, this many tempos are tried.
+const tempos_tried = 16
+
+// A fit counts the presses that fall on notes. One that's this good ends the search for an excerpt.
+const sure_fit = 32.0
+
+// A fit may be chance unless it's better than this, or than half of the take.
+const chance_fit = 4.0
+
+// Music repeats itself, so a place has to fit this much better than one that was tried before it.
+const clear_lead = 1.0
+
+// Voices may have the same tune, as in a round. So one that has been left out so far counts for
+// less.
+const doubt = 0.8
+
+// The search gives up after this many steps and one for each note, however ill the take fits.
+const spare_steps = 4_000_000
+
+// What became of a voice's notes, where the excerpts fell.
+type Tally { heard: Int = 0, missed: Int = 0 }
+
+// For each voice.
+type Tallies = [Tally; voice_count]
+
+const no_tallies: Tallies = [Tally {}; voice_count]
+
+fn Tally.balance(self) -> Int { @heard - @missed }
+fn Tally.share_heard(self) -> F64 { F64(@heard) / F64(@heard + @missed) }
+
+// Such a voice is still heard now and then, on a slip or on a note that it shares.
+fn Tally.is_left_out(self) -> Bool { @missed > 2 * @heard }
+
+// The voices that are played, in order. It's none unless another is seen to be left out.
+pub fn voices_played(score: Score, presses: [Press]) -> List<u8>? {
+  claim if result is some(voices) { voices.size < voice_count }
+
+  var scout = Scout(score), tallies = no_tallies
+  starts = max(presses.size - min_excerpt_presses, 0) + 1
+  excerpts = min(starts, max_excerpts)
+  for turn in 0..excerpts {
+    // The steps may run out, so a large prime scatters the turns over the take.
+    first = starts * (turn * 103 % excerpts) / excerpts
+    notes = scout.locate(presses, first, tallies) else continue
+    _ = add_up(score, notes, edit tallies)
+  }
+
+  var played = List<u8>(), is_any_left_out = false
+  for voice, tally in tallies {
+    invariant played.size + Int(is_any_left_out) <= voice
+
+    if tally.is_left_out() {
+      is_any_left_out = true
+    } else if tally.heard > 0 {
+      played.push(u8(voice))
+    }
+  }
+
+  if is_any_left_out and not played.is_empty() { played } else { none }
+}
+
+type Scout {
+  score: read Score,
+  notes_by_key: List<List<Size>>,  // in order, without doublings
+  steps_left: Int,
+}
+
+fn Scout.new(score: Score) -> Scout {
+  var notes_by_key = List.filled(max_key + 1, List<Size>())
+  for at, note in score.notes {
+    if not score.is_doubling(at) { notes_by_key[note.key].push(at) }
+  }
+
+  Scout { score, notes_by_key, steps_left: spare_steps + score.notes.size }
+}
+
+// The notes that the excerpt from the press `at` most likely plays, in order.
+fn Scout.locate(edit self, presses: [Press], at: Size, so_far: Tallies) -> List<Size>? {
+  excerpt = presses[at..].first_items(max_excerpt_presses)
+  opening = try excerpt.first()
+  usual = usual_gap(excerpt)
+  second = try excerpt.first_where(press => F64(press.time - opening.time) > 0.9 * usual)
+  openings = @notes_by_key[opening.key]
+  seconds = @notes_by_key[second.key]
+
+  // It looks as far through the score as the excerpt is through the take, and then to either side.
+  middle = openings.size * at / presses.size
+  var best: List<Size>? = none, fit_to_beat = min(chance_fit, F64(presses.size) / 2.0)
+  var notes = List<Size>()
+  for turn in 0..openings.size {
+    offset = if turn % 2 == 0 { turn / 2 } else { -(turn + 1) / 2 }
+    first = openings[(middle + offset).floor_mod(openings.size)]
+    start = @score.notes[first].start
+    later = seconds.partition_point(note => @score.notes[note].start <= start)
+    var best_fit = fit_to_beat
+    for note in seconds[later..].first_items(tempos_tried) {
+      if @steps_left <= 0 { break }
+      pace = F64(second.time - opening.time) / F64(@score.notes[note].start - start)
+      timely = @trace(excerpt, usual, first, pace, edit notes)
+      @steps_left -= notes.size
+      if timely <= best_fit { continue }
+
+      // A chance fit wanders from voice to voice, and plays less than half of any.
+      notes.sort()
+      var tallies = copy so_far
+      fit = timely * (2.0 * add_up(@score, notes, edit tallies) - 1.0)
+      (from, to) = span_of(@score, notes)
+      @steps_left -= to - from
+      if fit > best_fit {
+        (best, best_fit, fit_to_beat) = (notes, fit, fit + clear_lead)
+      }
+    }
+
+    @steps_left -= 1
+    if fit_to_beat > sure_fit or @steps_left <= 0 { break }
+  }
+
+  best
+}
+
+// The gaps between presses, averaged over time, so that those within a chord hardly count.
+fn usual_gap(excerpt: [Press]) -> F64 {
+  var total = 0.0, squares = 0.0
+  for at in 1..excerpt.size {
+    gap = F64(excerpt[at].time - excerpt[at - 1].time)
+    total += gap
+    squares += gap * gap
+  }
+
+  if total > 0.0 { squares / total } else { 0.0 }
+}
+
+// Follows an excerpt from the note `first` until too many presses stray, and lists the notes that
+// the others fall on. Returns their number, less something for each that's early or late. A pace is
+// the played time of a tick, and `usual` is the excerpt's usual gap.
+fn Scout.trace(
+  self,
+  excerpt: [Press],
+  usual: F64,
+  first: Size,
+  first_pace: F64,
+  edit notes: List<Size>,
+) -> F64 {
+  notes.clear()
+  notes.push(first)
+  var time = excerpt[0].time, start = @score.notes[first].start, pace = first_pace
+  var timely = 1.0, strays = 0
+  for press in excerpt[1..] {
+    gap = F64(press.time - time)
+    leeway = (0.3 * gap + 0.4 * usual) / pace
+    (note, miss) = @note_near(press.key, F64(start) + gap / pace, leeway) else {
+      strays += 1
+      if strays > 1 + notes.size / 2 { break }
+      continue
+    }
+
+    if notes.has(note) { continue }
+    notes.push(note)
+    timely += 1.0 - miss * miss
+    (time, start) = (press.time, @score.notes[note].start)
+    elapsed = F64(time - excerpt[0].time)
+    ticks = F64(start - @score.notes[first].start)
+    if elapsed > usual and ticks > 0.0 { pace = elapsed / ticks }
+  }
+
+  timely
+}
+
+// The note on `key` that starts nearest to the tick `due`, and how much of `leeway` it's off by.
+fn Scout.note_near(self, key: KeyNumber, due: F64, leeway: F64) -> (Size, F64)? {
+  notes = @notes_by_key[key]
+  later = notes.partition_point(note => F64(@score.notes[note].start) < due)
+  either_side = notes[max(later - 1, 0)..].first_items(2)
+  nearest = try either_side.min_by(note => (F64(@score.notes[note].start) - due).abs())
+  miss = (F64(@score.notes[nearest].start) - due).abs() / leeway
+  if miss < 1.0 { (nearest, miss) } else { none }
+}
+
+// The notes of the chords from the first of `notes` to the last.
+fn span_of(score: Score, notes: [Size]) -> (Size, Size) {
+  first = score.chords[score.chord_of[notes[0]]]
+  last = score.chords[score.chord_of[notes[notes.size - 1]]]
+  (first.first, last.end)
+}
+
+// Tallies the span of the notes that were heard, and returns how fully their voices are played.
+fn add_up(score: Score, heard: [Size], edit tallies: Tallies) -> F64 {
+  (first, end) = span_of(score, heard)
+  var here = no_tallies, is_heard = false
+  for note in first..end {
+    if not score.is_doubling(note) { is_heard = heard.has(note) }
+    edit tally = here[score.notes[note].voice]
+    if is_heard { tally.heard += 1 } else { tally.missed += 1 }
+  }
+
+  var total = 0.0
+  for note in heard {
+    voice = likeliest_voice(score, note, here)
+    total += here[voice].share_heard() * if tallies[voice].is_left_out() { doubt } else { 1.0 }
+  }
+
+  for note in heard { tallies[likeliest_voice(score, note, here)].heard += 1 }
+  for voice, tally in here { tallies[voice].missed += tally.missed }
+  total / F64(heard.size)
+}
+
+// Of the voices that share a note, the one that's most in evidence.
+fn likeliest_voice(score: Score, note: Size, here: Tallies) -> u8 {
+  var likeliest = score.notes[note].voice
+  for doubling in note + 1..score.notes.size {
+    if not score.is_doubling(doubling) { break }
+    voice = score.notes[doubling].voice
+    if here[voice].balance() > here[likeliest].balance() { likeliest = voice }
+  }
+
+  likeliest
+}

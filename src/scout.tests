@@ -1,0 +1,33 @@
+import ./player { Style, bar_ticks }
+import ./score { Note }
+
+fn scouted(written: Score, bars: [(Int, Int)], style: Style) -> List<u8>? {
+  spans = bars.map(((from, to)) => (from * bar_ticks, to * bar_ticks))
+  voices_played(written, player.play(written, spans, style, 1).presses)
+}
+
+test "each choice of a hymn's voices is told apart, though they meet and cross" {
+  choice = each(1..15)
+  played = [u8(1), 2, 3, 4].filter(voice => (choice >> (voice - 1)) & 1 == 1)
+  left_out = [u8(1), 2, 3, 4].filter(voice => not played.has(voice))
+  expect scouted(player.compose_hymn(1, 8), [(0, 8)], Style { left_out }) == played
+}
+
+test "one hand is found through slips, trills, rolls and jumps, in any unit of time" {
+  style = each(Style { slips: 0.03, trills: 0.3 }, Style { roll_ms: 35.0 }, Style { tick_ms: 4e4 })
+  bars = [(9, 13), (2, 6), (4, 8)]
+  expect scouted(player.compose_hands(1, 16), bars, Style { ..style, left_out: [2] }) == [1, 3]
+}
+
+test "nothing is proposed if every voice is played, or none" {
+  written = player.compose(1, 8)
+  expect scouted(written, [(0, 8)], Style { slips: 0.03 }) is none
+  expect scouted(written, [], Style {}) is none
+  expect voices_played(score.parse(""), performance.parse("0 60 64 9\n10 62 64 19")) is none
+}
+
+test "one voice of a round is taken for just one" {
+  tune = player.compose(1, 16).notes.filter(note => note.voice == 1)
+  echo = tune.map(note => Note { ..note, start: note.start + 2 * bar_ticks, voice: 2 })
+  expect scouted(Score(tune + echo, []), [(0, 16)], Style { left_out: [2] }) == [1]
+}
