@@ -74,18 +74,21 @@ type Reading {
 
 fn Reading.full_cost(self) -> F64 { @cost + @debt }
 
-// Returns the role of each press. They have to be in time order.
-pub fn align(score: Score, presses: [Press]) -> List<Role> {
-  claim result.size == presses.size
-  claim every at, role in result {
+// The role of each press, and the cost of the reading that gave them.
+pub data Alignment { roles: List<Role>, cost: F64 }
+
+// The presses have to be in time order.
+pub fn align(score: Score, presses: [Press]) -> Alignment {
+  claim result.roles.size == presses.size
+  claim every at, role in result.roles {
     if role is :note(note) { may_stand_for(score, presses[at], note) }
   }
 
   // A note is only matched again once the player has gone back, to its own chord or an earlier one.
-  claim every later in 0..result.size {
+  claim every later in 0..result.roles.size {
     every earlier in 0..later {
-      if result[earlier] is :note(note) and result[earlier] == result[later] {
-        any at in earlier + 1..=later { goes_back_for(score, presses, result, at, note) }
+      if result.roles[earlier] is :note(note) and result.roles[earlier] == result.roles[later] {
+        any at in earlier + 1..=later { goes_back_for(score, presses, result.roles, at, note) }
       }
     }
   }
@@ -139,7 +142,7 @@ pub fn align(score: Score, presses: [Press]) -> List<Role> {
   }
 
   proof route_is_fair(score, presses, roles, places)
-  roles
+  Alignment { roles, cost: readings[0].full_cost() }
 }
 
 // The note is in the score, and the key is its own, within two semitones of it or an octave away.

@@ -5,7 +5,7 @@ import ./score { Note }
 fn against_scale(played: Str) -> Text {
   written = score.parse("0 1 60 1\n1 1 62 1\n2 1 64 1\n3 1 65 1\n4 1 67 1\n5 1 69 1\nrepeat 0 3")
   lines = played.words().map(word => "{word.replace(":", " ")} 64 99999")
-  align(written, performance.parse(lines.join("\n")))
+  align(written, performance.parse(lines.join("\n"))).roles
     .map(role => if role is :note(note) { "{note}" } else { "x" })
     .join(" ")
 }
@@ -47,7 +47,7 @@ test "presses that are nothing like the score are extras" {
 }
 
 fn accuracy(written: Score, played: Take) -> F64 {
-  share_as_meant(align(written, played.presses), played.meant)
+  share_as_meant(align(written, played.presses).roles, played.meant)
 }
 
 // The share of presses whose role is the one that the player meant.
@@ -126,7 +126,7 @@ test "whatever came before, the player is found again after a jump" (
     Press { ..press, time: press.time + delay, release: press.release + delay }
   })
 
-  expect share_as_meant(align(written, before + delayed)[before.size..], after.meant) > 0.7
+  expect share_as_meant(align(written, before + delayed).roles[before.size..], after.meant) > 0.7
 }
 
 // A piece of 32 bars, which is a tune and its accompaniment unless it has a size of chord.
@@ -151,7 +151,7 @@ test "chords that are played once through, thinned or rolled, aren't matched twi
   }
 
   played = player.play(written, [(0, 16 * bar_ticks)], style, seed)
-  roles = align(written, played.presses)
+  roles = align(written, played.presses).roles
   matched = roles.filter(role => role is not :extra)
   expect Set.of(matched).size == matched.size
   expect share_as_meant(roles, played.meant) > 0.9
@@ -161,7 +161,7 @@ test "chords that are played once through, thinned or rolled, aren't matched twi
 test "a tempo that came from chance matches doesn't outlast them" {
   written = player.compose_chords(4, 32, 10)
   played = player.play(written, [(5 * bar_ticks, 13 * bar_ticks)], Style {}, 4)
-  expect share_as_meant(align(written, played.presses)[20..], played.meant[20..]) == 1.0
+  expect share_as_meant(align(written, played.presses).roles[20..], played.meant[20..]) == 1.0
 }
 
 test "a tune that several voices have in unison is matched, with one press for each key" {
@@ -169,7 +169,8 @@ test "a tune that several voices have in unison is matched, with one press for e
   tune = player.compose(1, 16).notes.filter(note => note.voice == 1)
   written = Score(tune.flat_map(note => in_unison(note, voices)), [])
   played = player.play(Score(tune, []), [(0, 16 * bar_ticks)], Style {}, 1)
-  expect align(written, played.presses) == List.filled_by(tune.size, at => Role.note(at * voices))
+  expect align(written, played.presses).roles
+    == List.filled_by(tune.size, at => Role.note(at * voices))
 }
 
 fn in_unison(note: Note, voices: Int) -> List<Note> {
@@ -211,7 +212,7 @@ fn unison_accuracy(plain: Score, voices: [Int], is_sequenced: Bool, from: Bar, s
   played = player.play(source, [(from * bar_ticks, (from + 8) * bar_ticks)], Style {}, seed)
 
   var right = 0
-  for at, role in align(written, played.presses) {
+  for at, role in align(written, played.presses).roles {
     :note(index) = role else continue
     found = written.notes[index]
     meant = source.notes[played.meant[at] else panic("clean playing has no extras")]

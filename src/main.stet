@@ -7,6 +7,7 @@ import ./performance { Press }
 import ./rows
 import ./score { Score }
 import ./stream
+import ./voices
 
 // Stores a keyboard performance, exactly, as its departures from the written score.
 type Command =
@@ -125,7 +126,7 @@ fn show_alignment(score_file: cli.File, performance_file: cli.FileOrDash) {
   written = read_score(score_file)
   presses = read_performance(performance_file)
   io.with_stdout(add => {
-    for at, role in align.align(written, presses) {
+    for at, role in voices.follow(written, presses).roles_in(written) {
       add("{presses[at]}  # {describe(written, presses[at], role)}\n")
     }
   })

@@ -172,7 +172,16 @@ fn coded_size(score_name: Str) -> Int {
   (read_file_bytes("out") else panic("it was just saved")).size
 }
 
-// A note that voices share counts as the press's own, whichever of them it's given to.
+// How many presses get the notes that were meant. A shared note may be given to any of its voices.
+fn own_notes(score_name: Str, meant: [Note]) -> Int {
+  var count = 0
+  for at, line in run_command("align {score_name} take").stdout.lines() {
+    if line.contains("# note {meant[at].start} {meant[at].length} {meant[at].key} ") { count += 1 }
+  }
+
+  count
+}
+
 test "whichever voices are played, they get their own notes and a file as small as theirs" (
   texture: Texture,
   seed: u8,
@@ -188,13 +197,11 @@ test "whichever voices are played, they get their own notes and a file as small 
     write_file("own", as_text(written.notes.filter(note => not left_out.has(note.voice))))
     write_file("take", performance.format(practice.presses))
 
-    var right = 0
-    for at, line in run_command("align whole take").stdout.lines() {
-      meant = written.notes[practice.meant[at] else panic("clean playing has no extras")]
-      if line.contains("# note {meant.start} {meant.length} {meant.key} ") { right += 1 }
-    }
-
-    expect 100 * right >= 95 * practice.presses.size
+    // A passage in the middle of one voice may be just like another, even in its own score.
+    meant =
+      practice.meant.map(note => written.notes[note else panic("clean playing has no extras")])
+    right = own_notes("whole", meant)
+    expect 100 * right >= 95 * meant.size or (from > 0 and right >= own_notes("own", meant))
     expect 100 * coded_size("own") + 800 >= 98 * coded_size("whole")
     expect run_command("decode whole out").stdout == performance.format(practice.presses)
   })

@@ -28,6 +28,7 @@ pub type Score {
   pub readonly chords: List<Chord>,
   pub readonly chord_of: List<Size>,  // for each note
   pub readonly fingerprint: [u8; fingerprint_size],
+  repeats: List<Repeat>,
 }
   // Every note is in just one chord, which is the one that `chord_of` gives.
   claim divides_notes(@chords, @chord_of) and @chord_of.size == @notes.size
@@ -50,6 +51,8 @@ spec fn jumps_land(chords: [Chord]) -> Bool {
 }
 
 pub fn Score.new(take notes: List<Note>, take repeats: List<Repeat>) -> Score {
+  claim is_permutation(result.notes, old notes)
+
   notes.sort_by(note => (note.start, -note.key, note.voice, note.length))
   repeats.sort_by(repeat => (repeat.start, repeat.end, repeat.first_ending else repeat.end))
 
@@ -73,7 +76,19 @@ pub fn Score.new(take notes: List<Note>, take repeats: List<Repeat>) -> Score {
   }
 
   fingerprint = fingerprint_of(notes, repeats)
-  Score { notes, chords, chord_of, fingerprint }
+  Score { notes, chords, chord_of, fingerprint, repeats }
+}
+
+// A score of just these voices, with the same repeats.
+pub fn Score.only(self, voices: [u8]) -> Score {
+  claim is_permutation(result.notes, @notes.filter(note => voices.has(note.voice)))
+
+  Score(@notes.filter(note => voices.has(note.voice)), @repeats)
+}
+
+// The first note that has the start and the key of `note`, if any has.
+pub fn Score.first_like(self, note: Note) -> Size {
+  @notes.partition_point(other => (other.start, -other.key) < (note.start, -note.key))
 }
 
 // Whether a note has the start and the key of the one before it, as when two voices meet. There's

@@ -46,7 +46,7 @@ pub fn encode(score: Score, presses: [Press]) -> List<u8> {
   claim presses_in(score, result) == presses
   claim names_score(result, score)
 
-  coded = write_file(score, presses, align.align(score, presses))
+  coded = write_file(score, presses, align.align(score, presses).roles)
 
   // The proof doesn't rest on this. But the original may be thrown away on the strength of this
   // file, and a proof can't rule out a fault in the machine.
