@@ -79,7 +79,8 @@ pub fn Score.new(take notes: List<Note>, take repeats: List<Repeat>) -> Score {
   Score { notes, chords, chord_of, fingerprint, repeats }
 }
 
-// A score of just these voices, with the same repeats.
+// A score of just these voices, with the same repeats. Files are coded against it, so what it holds
+// is part of their format.
 pub fn Score.only(self, voices: [u8]) -> Score {
   claim is_permutation(result.notes, @notes.filter(note => voices.has(note.voice)))
 

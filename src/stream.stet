@@ -3,6 +3,9 @@
 //
 //   4 bytes   "RUB" and the format's version
 //   16 bytes  the score's fingerprint
+//   and in version 2, which is for a take that leaves out some voices:
+//     1 byte    v
+//     v bytes   the voices that are played. The model is given a score of just these.
 //   and for each block:
 //     4 bytes   how many presses it has, in the low 11 bits, and n in the rest
 //     n bytes   the range-coded answers to the model's questions about them
@@ -15,13 +18,15 @@ import ./model { Model }
 import ./performance { Press, is_in_time_order }
 import ./question { Reader, Writer }
 import ./range_coder { Tape }
-import ./score { Score, fingerprint_size }
+import ./score { Score, fingerprint_size, voice_count }
+import ./voices { follow }
 
 part stream_format
 
 const magic = "RUB"
-const version: u8 = 1
-const header_size = 4 + fingerprint_size
+const whole_version: u8 = 1
+const voices_version: u8 = 2
+const fingerprint_end = 4 + fingerprint_size
 
 // The first block is short so that playback starts early, and the rest are long to save space.
 const first_block_presses = 64
@@ -46,7 +51,8 @@ pub fn encode(score: Score, presses: [Press]) -> List<u8> {
   claim presses_in(score, result) == presses
   claim names_score(result, score)
 
-  coded = write_file(score, presses, align.align(score, presses).roles)
+  following = follow(score, presses)
+  coded = write_file(score, following.voices, presses, following.roles)
 
   // The proof doesn't rest on this. But the original may be thrown away on the strength of this
   // file, and a proof can't rule out a fault in the machine.
@@ -63,17 +69,36 @@ spec fn names_score(coded: [u8], score: Score) -> Bool {
   coded.size >= 20 and coded[4..20] == score.fingerprint[..]
 }
 
-// Every press comes back exactly, whichever notes the presses are said to match.
-fn write_file(score: Score, presses: [Press], roles: [Role]) -> List<u8> {
-  proved require can_be_coded(score, 0, presses, roles)
+// Every press comes back exactly, whichever voices and notes the presses are said to play.
+fn write_file(score: Score, voices: List<u8>?, presses: [Press], roles: [Role]) -> List<u8> {
+  proved require if voices is some(played) {
+    played.size < voice_count and can_be_coded(score.only(played), 0, presses, roles)
+  } else {
+    can_be_coded(score, 0, presses, roles)
+  }
+
   claim presses_in(score, result) == presses
   claim if decode(score, result) returns decoded { decoded == presses }
   claim names_score(result, score)
 
-  var coded = concat([magic.bytes, [version], score.fingerprint])
+  if voices is some(played) {
+    header = concat([magic.bytes, [voices_version], score.fingerprint, [u8(played.size)], played])
+    write_blocks(header, score.only(played), presses, roles)
+  } else {
+    write_blocks(concat([magic.bytes, [whole_version], score.fingerprint]), score, presses, roles)
+  }
+}
+
+// Returns the header with the blocks after it.
+fn write_blocks(header: [u8], score: Score, presses: [Press], roles: [Role]) -> List<u8> {
+  proved require can_be_coded(score, 0, presses, roles)
+  claim header.is_prefix_of(result) and presses_after_header(score, header.size, result) == presses
+
+  var coded = copy header
   var model = Model(score), checksum = crc.crc32(0, coded)
   var first = 0, capacity = first_block_presses
   loop {
+    invariant header.is_prefix_of(coded)
     invariant first == presses.size or model.now <= presses[first].time
 
     // Any file that goes on to hold the remaining presses holds them all.
@@ -81,7 +106,7 @@ fn write_file(score: Score, presses: [Press], roles: [Role]) -> List<u8> {
       if coded.is_prefix_of(file)
           and presses_in_blocks(score, model, checksum, capacity, file[coded.size..])
             == presses[first..] {
-        presses_in(score, file) == presses
+        presses_after_header(score, header.size, file) == presses
       }
     }
 
@@ -93,7 +118,7 @@ fn write_file(score: Score, presses: [Press], roles: [Role]) -> List<u8> {
       if coded.is_prefix_of(file)
           and presses_after(score, model, checksum, end - first < capacity, file[coded.size..])
             == presses[end..] {
-        presses_in(score, file) == presses
+        presses_after_header(score, header.size, file) == presses
       }
     } by {
       block_comes_first(score, model_before, checksum_before, capacity, block, file[coded.size..])
@@ -205,6 +230,7 @@ type Stage = header | first_block | later_block | done
 // Decodes a file as its bytes arrive.
 pub type Decoder {
   score: read Score,
+  played: Score? = none,  // just the voices that the header names, if it names any
   model: Model,
   stage: Stage = :header,
   checksum: u32 = 0,
@@ -212,7 +238,8 @@ pub type Decoder {
   used: Size = 0,  // bytes of `input`
 }
   claim @used <= @input.size and (@stage is not :header or @used == 0)
-  claim @model.is_for(@score)
+  claim @model.is_for(@played else @score)
+  claim if @stage is :header { @played is none and identical(@model, Model(@score)) }
 
 pub fn Decoder.new(score: Score) -> Decoder {
   claim every file: [u8] { result.presses_to_come(file) == presses_in(score, file) }
@@ -223,10 +250,11 @@ pub fn Decoder.new(score: Score) -> Decoder {
 // What it has yet to give out, if `more` is all the bytes that it's yet to be given.
 pub spec fn Decoder.presses_to_come(self, more: [u8]) -> [Press]? {
   rest = @input[@used..] + more
+  score = @played else @score
   match @stage {
-    :header => presses_from_header(@score, @model, rest)
-    :first_block => presses_in_blocks(@score, @model, @checksum, first_block_presses, rest)
-    :later_block => presses_in_blocks(@score, @model, @checksum, block_presses, rest)
+    :header => presses_in(@score, rest)
+    :first_block => presses_in_blocks(score, @model, @checksum, first_block_presses, rest)
+    :later_block => presses_in_blocks(score, @model, @checksum, block_presses, rest)
     :done => if rest.is_empty() { some([]) } else { none }
   }
 }
@@ -258,7 +286,7 @@ pub fn Decoder.next_block(edit self) -> List<Press>? fails Refusal {
   // Presses are only given out if the checksum that ends their block is right for them.
   claim if succeeds and result is some(presses) {
     is_first = old @stage is :header
-    start = if is_first { header_size } else { old @used }
+    start = if is_first { header_size(old @input) } else { old @used }
     before = if is_first { crc.crc32_of(0, @input.first_items(start)) } else { old @checksum }
     @input == old @input
       and start + 8 <= @used <= @input.size
@@ -270,7 +298,7 @@ pub fn Decoder.next_block(edit self) -> List<Press>? fails Refusal {
   claim if succeeds and result is none and @stage is not :done {
     rest = @input[@used..]
     if @stage is :header {
-      rest.size < header_size
+      rest.size < header_size(rest)
     } else {
       not (block_sizes(rest) is some((_, size)) and size <= rest.size)
     }
@@ -312,11 +340,21 @@ fn Decoder.read_header(edit self) fails Refusal {
   }
 
   if not magic.bytes.starts_with(@input.first_items(magic.size)) { fail :not_coded }
-  header = @input.slice(0, header_size) else return
-  if header[magic.size] != version { fail :other_version }
-  if header[magic.size + 1..] != @score.fingerprint { fail :different_score }
-  @checksum = crc.crc32(0, header)
-  @used = header_size
+  start = @input.slice(0, fingerprint_end) else return
+  version = start[magic.size]
+  if version != whole_version and version != voices_version { fail :other_version }
+  if start[magic.size + 1..] != @score.fingerprint { fail :different_score }
+
+  var size = fingerprint_end
+  if version == voices_version {
+    size += 1 + Int(@input.get(fingerprint_end) else return)
+    played = @score.only(@input.slice(fingerprint_end + 1, size) else return)
+    @model = Model(played)
+    @played = played
+  }
+
+  @checksum = crc.crc32(0, @input[..size])
+  @used = size
   @stage = :first_block
 }
 
@@ -338,7 +376,7 @@ fn Decoder.read_block(edit self, capacity: Size) -> List<Press>? fails Refusal {
   end = 4 + (sizes >> count_bits)
   stored_checksum = try rest.le32(end)
 
-  presses = read_answers(edit @model, @score, rest[4..end], count)
+  presses = read_answers(edit @model, @played else @score, rest[4..end], count)
   @checksum = checksum_after(@checksum, rest[..end], presses)
   if @checksum != stored_checksum { fail :damaged }
   @used += end + 4

@@ -7,6 +7,13 @@ fn minuet_take(style: Style) -> List<Press> {
 }
 
 const rough = Style { slips: 0.02, trills: 0.1 }
+const rough_tune = Style { ..rough, left_out: [2, 3] }
+
+test "only a take that leaves out voices needs version 2, and its header names the rest" {
+  expect encode(player.minuet(), minuet_take(rough))[3] == 1
+  coded = encode(player.minuet(), minuet_take(rough_tune))
+  expect coded[3] == 2 and coded[20..22] == [1, 1]
+}
 
 test "any presses come back exactly, against any score" (
   notes: List<Note>,
@@ -16,6 +23,18 @@ test "any presses come back exactly, against any score" (
   written = Score(notes, repeats)
   presses = played.sorted_by(press => press.time)
   expect decode(written, encode(written, presses)) == presses
+}
+
+test "any presses come back exactly, whichever voices are said to be played" (
+  notes: List<Note>,
+  chosen: List<u8>,
+  played: List<Press>,
+) {
+  written = Score(notes, [])
+  voices = Set.of(chosen).keys().first_items(voice_count - 1)
+  presses = played.sorted_by(press => press.time)
+  roles = align.align(written.only(voices), presses).roles
+  expect decode(written, write_file(written, copy voices, presses, roles)) == presses
 }
 
 type Extreme = zero | one | huge | most
@@ -61,7 +80,7 @@ test "a performance may end at, or either side of, a block's edge" {
 }
 
 test "a score that differs by one note is refused" {
-  coded = encode(player.minuet(), minuet_take(rough)[..each(0, 100)])
+  coded = encode(player.minuet(), minuet_take(each(rough, rough_tune))[..each(0, 100)])
   var notes = copy player.minuet().notes
   notes[notes.size - 1].length += 1
   repeats = [(0, 96), (96, 192)].map(((start, end)) => Repeat { start, end, first_ending: none })
@@ -84,9 +103,23 @@ test "given a byte at a time, the first presses are out before a third of the fi
   expect heard == presses
 }
 
+test "a header that names voices may arrive a byte at a time" {
+  written = player.minuet()
+  presses = minuet_take(rough_tune)
+  var decoder = Decoder(written), heard = List<Press>()
+  for byte in encode(written, presses) {
+    expect decoder.finish() fails :cut_short
+    decoder.add([byte])
+    while decoder.next_block() is some(block) { heard.extend(block) }
+  }
+
+  decoder.finish()
+  expect heard == presses
+}
+
 test "damage to any byte is reported, and no wrong press is let out first" {
   written = player.minuet()
-  presses = minuet_take(rough)[..70]
+  presses = minuet_take(each(rough, rough_tune))[..70]
   coded = encode(written, presses)
   for at in 0..coded.size {
     var damaged = copy coded, decoder = Decoder(written), heard = List<Press>()
@@ -103,12 +136,12 @@ test "a block that's dropped, repeated or taken from another performance is repo
   presses = List.filled_by(1100, at => Press { time: at, key: 60, strength: 64, release: at })
   coded = encode(written, presses)
   other = encode(written, [Press { ..presses[0], strength: 65 }] + presses[1..])
-  second = end_of_block(coded, header_size)
+  second = end_of_block(coded, fingerprint_end)
   third = end_of_block(coded, second)
   spliced = each(
     concat([coded[..second], coded[third..]]),
     concat([coded[..third], coded[second..]]),
-    concat([coded[..second], other[end_of_block(other, header_size)..]]),
+    concat([coded[..second], other[end_of_block(other, fingerprint_end)..]]),
   )
 
   expect decode(written, spliced) fails :damaged
@@ -123,7 +156,7 @@ test "other files, other versions and trailing bytes are refused" {
   var coded = encode(written, [])
   expect decode(written, "0 60") fails :not_coded
   expect decode(written, coded + [0]) fails :trailing_bytes
-  coded[3] = 2
+  coded[3] = 3
   expect decode(written, coded) fails :other_version
 }
 

@@ -5,21 +5,34 @@ part of stream
 // The presses that a file holds for a score, or none if it isn't a whole, sound file for that
 // score.
 pub spec fn presses_in(score: Score, file: [u8]) -> [Press]? {
-  presses_from_header(score, Model(score), file)
+  played = try score_played(score, file)
+  presses_after_header(played, header_size(file), file)
 }
 
-spec fn presses_from_header(score: Score, model: Model, file: [u8]) -> [Press]? {
-  if file.size < header_size or file[..header_size] != header_of(score) { return none }
-  presses_in_blocks(
-    score,
-    model,
-    crc.crc32_of(0, header_of(score)),
-    first_block_presses,
-    file[header_size..],
-  )
+// The score that a file's blocks are coded against, or none unless its header is whole and is for
+// `score`.
+spec fn score_played(score: Score, file: [u8]) -> Score? {
+  size = header_size(file)
+  if file.size < size or file[..3] != ['R', 'U', 'B'] or not names_score(file, score) {
+    return none
+  }
+
+  match file[3] {
+    1 => score
+    2 => score.only(file[21..size])
+    else => none
+  }
 }
 
-spec fn header_of(score: Score) -> [u8] { ['R', 'U', 'B', version] + score.fingerprint }
+// How long a file's header is, as far as its first bytes tell.
+spec fn header_size(file: [u8]) -> Int {
+  if file.get(3) == 2 { 21 + Int(file.get(20) else 0) } else { 20 }
+}
+
+spec fn presses_after_header(score: Score, size: Int, file: [u8]) -> [Press]? {
+  checksum = crc.crc32_of(0, try file.slice(0, size))
+  presses_in_blocks(score, Model(score), checksum, first_block_presses, file[size..])
+}
 
 // The presses in the rest of a file, whose next block has room for `capacity`.
 spec fn presses_in_blocks(
@@ -138,15 +151,16 @@ pub proof fn no_part_is_whole(score: Score, file: [u8], cut: Int) {
   require 0 <= cut < file.size
   claim presses_in(score, file) is none or presses_in(score, file[..cut]) is none
 
-  if cut >= header_size {
-    checksum = crc.crc32_of(0, header_of(score))
+  size = header_size(file)
+  if cut >= size and score_played(score, file) is some(played) {
+    checksum = crc.crc32_of(0, file[..size])
     no_blocks_are_whole(
-      score,
-      Model(score),
+      played,
+      Model(played),
       checksum,
       first_block_presses,
-      file[header_size..],
-      cut - header_size,
+      file[size..],
+      cut - size,
     )
   }
 }
