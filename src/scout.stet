@@ -75,16 +75,29 @@ pub fn voices_played(score: Score, presses: [Press]) -> List<u8>? {
 type Scout {
   score: read Score,
   notes_by_key: List<List<Size>>,  // in order, without doublings
+  previous_starts: List<Int>,      // for each note, that of the chord before it in its voice, or -1
   steps_left: Int,
 }
 
 fn Scout.new(score: Score) -> Scout {
   var notes_by_key = List.filled(max_key + 1, List<Size>())
+  var previous_starts = List<Int>(), last_two = [(-1, -1); voice_count]
   for at, note in score.notes {
-    if not score.is_doubling(at) { notes_by_key[note.key].push(at) }
+    edit starts = last_two[note.voice]
+    if starts.1 < note.start { starts = (starts.1, note.start) }
+    previous_starts.push(starts.0)
+    if not score.is_doubling(at) {
+      notes_by_key[note.key].push(at)
+      continue
+    }
+
+    // A shared note may be played for any of its voices.
+    edit shared_start =
+      previous_starts[notes_by_key[note.key].last() else panic("it doubles a note")]
+    shared_start = min(shared_start, starts.0)
   }
 
-  Scout { score, notes_by_key, steps_left: spare_steps + score.notes.size }
+  Scout { score, notes_by_key, previous_starts, steps_left: spare_steps + score.notes.size }
 }
 
 // The notes that the excerpt from the press `at` most likely plays, in order.
@@ -157,20 +170,23 @@ fn Scout.trace(
   notes.clear()
   notes.push(first)
   var time = excerpt[0].time, start = @score.notes[first].start, pace = first_pace
-  var timely = 1.0, strays = 0
+  var timely = 1.0, strays = 0, reached = start
   for press in excerpt[1..] {
+    if F64(strays) > 1.0 + timely / 2.0 { break }
     gap = F64(press.time - time)
     leeway = (0.3 * gap + 0.4 * usual) / pace
     (note, miss) = @note_near(press.key, F64(start) + gap / pace, leeway) else {
       strays += 1
-      if strays > 1 + notes.size / 2 { break }
       continue
     }
 
     if notes.has(note) { continue }
     notes.push(note)
-    timely += 1.0 - miss * miss
+
+    // At a fast enough tempo every press falls on a note, but it passes others in the same voice.
+    if @previous_starts[note] > reached { strays += 1 } else { timely += 1.0 - miss * miss }
     (time, start) = (press.time, @score.notes[note].start)
+    reached = max(reached, start)
     elapsed = F64(time - excerpt[0].time)
     ticks = F64(start - @score.notes[first].start)
     if elapsed > usual and ticks > 0.0 { pace = elapsed / ticks }
