@@ -8,7 +8,7 @@ import ./score { Score, voice_count }
 
 // An excerpt is as long as the take allows. A shorter one would fit too many places.
 const max_excerpt_presses = 48
-const min_excerpt_presses = 8
+const min_excerpt_presses = 6
 const max_excerpts = 64
 
 // From each note that an excerpt may begin on, this many tempos are tried.
@@ -17,7 +17,7 @@ const tempos_tried = 16
 // A fit counts the presses that fall on notes. One that's this good ends the search for an excerpt.
 const sure_fit = 32.0
 
-// A fit may be chance unless it's better than this, or than half of the take.
+// A fit may be chance unless it's better than this, or than a quarter of the take.
 const chance_fit = 4.0
 
 // Music repeats itself, so a place has to fit this much better than one that was tried before it.
@@ -111,7 +111,7 @@ fn Scout.locate(edit self, presses: [Press], at: Size, so_far: Tallies) -> List<
 
   // It looks as far through the score as the excerpt is through the take, and then to either side.
   middle = openings.size * at / presses.size
-  var best: List<Size>? = none, fit_to_beat = min(chance_fit, F64(presses.size) / 2.0)
+  var best: List<Size>? = none, fit_to_beat = min(chance_fit, F64(presses.size) / 4.0)
   var notes = List<Size>()
   for turn in 0..openings.size {
     offset = if turn % 2 == 0 { turn / 2 } else { -(turn + 1) / 2 }

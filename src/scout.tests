@@ -19,6 +19,10 @@ test "one hand is found through slips, trills, rolls and jumps, in any unit of t
   expect scouted(player.compose_hands(1, 16), bars, Style { ..style, left_out: [2] }) == [1, 3]
 }
 
+test "four notes that are played twice are enough" {
+  expect scouted(player.compose_hymn(1, 1), [(0, 1), (0, 1)], Style { left_out: [1, 2, 3] }) == [4]
+}
+
 test "nothing is proposed if every voice is played, or none" {
   written = player.compose(1, 8)
   expect scouted(written, [(0, 8)], Style { slips: 0.03 }) is none
