@@ -1,7 +1,7 @@
 # Notes
 
 ## Open questions for the owner
-- **Are there recordings of one hand alone, or in another octave?** They come back exactly, but can be stored almost wholly as extras, at 27 to 31 bits a press in place of 18. Following them would need the aligner to learn which voices are being played, and where.
+- **Do any practice tracks change hands partway,** as the right hand and then the left? One choice of voices is made for a whole take, so such a track comes back exactly, but much of it can be stored as extras. Choosing afresh along the way would need another version of the file.
 
 ## Rules that must always hold
 1. Every key press comes back with its exact key, time, strength and release, however badly it matches the score.
@@ -13,12 +13,14 @@
 7. Encoding never overwrites the score or the performance that it's reading, and never leaves half a file.
 8. A file that has been written keeps decoding to the same presses in later builds.
 9. A refused performance leaves whatever was at `--out` just as it was.
+10. A take of one hand or one voice is matched to its own notes, and makes a small file.
 
 ## Other rules
 - Two scores are the same if they have the same notes and repeats. Comments, the order of lines and the spelling of keys don't count, but voice numbers and the size of a tick do.
-- A written note may be matched once each time that its passage is played. It counts as played again once the player goes back to its chord or an earlier one, by a written repeat or by playing six or more keys that are just those written from there on.
-- Where voices share a note, one press is enough for them all, and it's matched to the lowest-numbered voice. A further press in the same chord is matched to the next.
-- Only the top 32 notes of a chord can be matched, counting each voice of a shared note. Presses of the rest are extras.
+- A written note may be matched once each time that its passage is played. It counts as played again once the player goes back to its chord or an earlier one, by a written repeat or by playing six or more keys that are just those written from there on. If a take leaves out some voices, only the notes of the others count.
+- Where voices share a note, one press is enough for them all, and it's matched to the lowest-numbered voice, even one that the take leaves out. A further press in the same chord is matched to the next, up to one for each voice that's played.
+- Only the top 32 notes of a chord can be matched, counting each voice of a shared note, and none that the take leaves out. Presses of the rest are extras.
+- Once a take is found to leave out a voice, no press is matched to a note that only that voice has. A voice is kept if giving it up would lose more matches than it gains, unless it has six or fewer.
 - A wrong key is matched only if it's within two semitones of the written one, or an octave from it. Otherwise it's an extra.
 - In an ornament, one press stands for the written note, and the rest are extras.
 - A line of a score or a performance ends in LF, CR LF or a carriage return alone, and a comment ends with its line. No other character ends a line.
