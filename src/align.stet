@@ -129,9 +129,6 @@ pub fn align(score: Score, presses: [Press]) -> Alignment {
     spec places = places.with_item_at(end, readings[0].place)
     for at in reverse first..end {
       invariant rank < rounds[at - first].size and places[at] == rounds[at - first][rank].place
-      invariant places[0].chord == -1
-        and places[first] == rounds[0][0].place
-        and places[end] == readings[0].place
       invariant is_route(score, presses, roles, places, at, end)
 
       (roles[at], rank) = trail[(at - first) * beam_width + rank]

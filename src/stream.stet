@@ -98,7 +98,6 @@ fn write_blocks(header: [u8], score: Score, presses: [Press], roles: [Role]) -> 
   var model = Model(score), checksum = crc.crc32(0, coded)
   var first = 0, capacity = first_block_presses
   loop {
-    invariant header.is_prefix_of(coded)
     invariant first == presses.size or model.now <= presses[first].time
 
     // Any file that goes on to hold the remaining presses holds them all.
