@@ -57,7 +57,7 @@ pub fn Extras.find(edit self, now: Time, edit witness: any Witness) -> Press {
   claim @is_sound()
   claim result.time >= now
   claim witness.seen() == (old witness).seen()
-  claim if witness.seen() is some((press, _)) and press.time >= now { result == press }
+  claim if witness.seen() is some((:press(press), _)) and press.time >= now { result == press }
   claim every file: [u8] {
     if witness.tape(file) is some(rest) {
       (old witness).tape(file) is some(tape)
@@ -109,7 +109,7 @@ fn Extras.find_key(edit self, now: Time, edit witness: any Witness) -> KeyNumber
   proved require @is_sound()
   claim @is_sound()
   claim witness.seen() == (old witness).seen()
-  claim if witness.seen() is some((press, _)) { result == press.key }
+  claim if witness.seen() is some((:press(press), _)) { result == press.key }
   claim every file: [u8] {
     if witness.tape(file) is some(rest) {
       (old witness).tape(file) is some(tape)

@@ -3,7 +3,7 @@ import ./meter { Meter }
 fn bits_for(presses: [Press]) -> F64 {
   var extras = Extras {}, meter = Meter {}, now = 0
   for press in presses {
-    meter.press = press
+    meter.event = :press(press)
     expect extras.find(now, edit meter) == press
     now = press.time
   }

@@ -23,8 +23,8 @@ pub inline fn Guess.find(self, most: Int, quantity: Quantity, edit witness: any 
 
   // True answers lead to the exact number, however bad the guess is.
   claim witness.seen() == (old witness).seen()
-  claim if witness.seen() is some((press, role)) and 0 <= quantity.value(press, role) <= most {
-    result == quantity.value(press, role)
+  claim if witness.seen() is some((event, role)) and 0 <= quantity.value(event, role) <= most {
+    result == quantity.value(event, role)
   }
 
   claim every file: [u8] {
@@ -37,9 +37,9 @@ pub inline fn Guess.find(self, most: Int, quantity: Quantity, edit witness: any 
   var share_below_low = @share_below(-0.5), share_to_high = @share_below(F64(most) + 0.5)
   var next = @center.ceil().to_int_clamped(0, most), stride = @spread.to_int_clamped(1)
   while low < high {
-    invariant if witness.seen() is some((press, role))
-        and 0 <= quantity.value(press, role) <= most {
-      low <= quantity.value(press, role) <= high
+    invariant if witness.seen() is some((event, role))
+        and 0 <= quantity.value(event, role) <= most {
+      low <= quantity.value(event, role) <= high
     }
 
     invariant every file: [u8] {

@@ -85,8 +85,8 @@ pub fn Predictor.find(
   require most >= 0
   claim 0 <= result <= most
   claim witness.seen() == (old witness).seen()
-  claim if witness.seen() is some((press, role)) and 0 <= quantity.value(press, role) <= most {
-    result == quantity.value(press, role)
+  claim if witness.seen() is some((event, role)) and 0 <= quantity.value(event, role) <= most {
+    result == quantity.value(event, role)
   }
 
   claim every file: [u8] {

@@ -107,7 +107,7 @@ pub fn Model.next(edit self, score: Score, edit witness: any Witness) -> (Press,
   claim old @now <= result.0.time and @now == result.0.time
 
   // True answers lead to the press that was played, whichever note it's said to match.
-  claim if (old witness).seen() is some((press, role)) and press.time >= old @now {
+  claim if (old witness).seen() is some((:press(press), role)) and press.time >= old @now {
     if role.is_in(score) { result == (press, role) }
   }
 
@@ -138,7 +138,7 @@ fn Model.find_match(edit self, score: Score, edit witness: any Witness) -> (Pres
   proved require @is_for(score) and @knows_reaches(score)
   claim @is_for(score)
   claim result.1 < score.notes.size and old @now <= result.0.time and @now == result.0.time
-  claim if (old witness).seen() is some((press, :note(note))) and press.time >= old @now {
+  claim if (old witness).seen() is some((:press(press), :note(note))) and press.time >= old @now {
     if note < score.notes.size { result == (press, note) }
   }
 
@@ -311,7 +311,7 @@ fn Model.find_in_chord(edit self, reach: Reach, edit witness: any Witness) -> Si
 
 fn Model.find_key(edit self, written: KeyNumber, edit witness: any Witness) -> KeyNumber {
   claim witness.seen() == (old witness).seen()
-  claim if witness.seen() is some((press, _)) { result == press.key }
+  claim if witness.seen() is some((:press(press), _)) { result == press.key }
   claim every file: [u8] {
     if witness.tape(file) is some(rest) {
       (old witness).tape(file) is some(tape)

@@ -7,7 +7,7 @@ import ./range_coder { Chance }
 fn expect_found(written: Score, played: [(Press, Role)]) {
   var model = Model(written)
   for (press, role) in played.sorted_by(((press, _)) => press.time) {
-    var witness = Meter { press, role }
+    var witness = Meter { event: :press(press), role }
     expect model.next(written, edit witness) == (press, role)
   }
 }

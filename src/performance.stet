@@ -17,6 +17,23 @@ pub data Press { time: Time, key: KeyNumber, strength: Strength, release: Time }
 // How long the key stays down.
 pub fn Press.hold(self) -> Time { @release - @time }
 
+pub const max_depth = 127
+
+pub type Pedal = sustain | sostenuto | soft
+pub type Depth = Int where 0 <= it <= max_depth
+
+pub data PedalMove { time: Time, pedal: Pedal, depth: Depth }
+
+// One line of a performance.
+pub type Event = press(Press) | move(PedalMove)
+
+pub fn Event.time(self) -> Time {
+  match self {
+    :press(press) => press.time
+    :move(move) => move.time
+  }
+}
+
 // Returns the presses in order of time. Those with the same time stay in the order of their lines.
 pub fn parse(text: [u8]) -> List<Press> {
   claim if succeeds { is_in_time_order(result) }

@@ -184,7 +184,7 @@ fn write_answers(edit model: Model, score: Score, presses: [Press], roles: [Role
       }
     }
 
-    var writer = Writer { encoder, press, role: roles[at] }
+    var writer = Writer { encoder, event: :press(press), role: roles[at] }
     _ = model.next(score, edit writer)
     encoder = take writer.encoder
   }

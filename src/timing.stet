@@ -59,7 +59,7 @@ pub fn Timing.find(
   claim @chord_count() == (old self).chord_count()
   claim result >= now
   claim witness.seen() == (old witness).seen()
-  claim if witness.seen() is some((press, _)) and press.time >= now { result == press.time }
+  claim if witness.seen() is some((:press(press), _)) and press.time >= now { result == press.time }
   claim every file: [u8] {
     if witness.tape(file) is some(rest) {
       (old witness).tape(file) is some(tape)

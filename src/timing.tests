@@ -12,7 +12,7 @@ fn bits_per_time(tick_time: fn(Int) -> Int) -> F64 {
     if step == 100 { meter = Meter {} }
     ticks = [1, 3, 2, 1, 4][step % 5]
     time = now + ticks * tick_time(step)
-    meter.press = Press { time, key: 60, strength: 64, release: time }
+    meter.event = :press(Press { time, key: 60, strength: 64, release: time })
     notes = NoteSet { first: 0, bits: 1 }
     reach = Reach { move: :next_chord, chord: step % 100, notes, ticks: F64(ticks) }
     now = timing.find(reach, 1, now, edit meter)

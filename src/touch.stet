@@ -36,7 +36,7 @@ pub fn Dynamics.find(edit self, score: Score, index: Size, edit witness: any Wit
   proved require @is_for(score) and index < score.notes.size
   claim @is_for(score)
   claim witness.seen() == (old witness).seen()
-  claim if witness.seen() is some((press, _)) { result == press.strength }
+  claim if witness.seen() is some((:press(press), _)) { result == press.strength }
   claim every file: [u8] {
     if witness.tape(file) is some(rest) {
       (old witness).tape(file) is some(tape)
@@ -151,7 +151,10 @@ pub fn Articulation.find(
   claim @is_for(score)
   claim result >= time
   claim witness.seen() == (old witness).seen()
-  claim if witness.seen() is some((press, _)) and press.time == time { result == press.release }
+  claim if witness.seen() is some((:press(press), _)) and press.time == time {
+    result == press.release
+  }
+
   claim every file: [u8] {
     if witness.tape(file) is some(rest) {
       (old witness).tape(file) is some(tape)

@@ -24,12 +24,12 @@ fn bits_per_note(strength_of: fn(Note) -> Int, hold_of: fn(Note) -> Int) -> (F64
         ticks: F64(time - now) / 200.0,
       }
 
-      var times = Meter { press }
+      var times = Meter { event: :press(press) }
       now = timing.find(reach, note.voice, now, edit times)
     }
 
-    strengths.press = press
-    releases.press = press
+    strengths.event = :press(press)
+    releases.event = :press(press)
     strength = dynamics.find(written, index, edit strengths)
     release = articulation.find(written, index, time, timing, edit releases)
     expect strength == press.strength and release == press.release
