@@ -164,16 +164,11 @@ fn Extras.forecast(edit self, key: KeyNumber, now: Time) -> Forecast {
 
 fn Extras.learn(edit self, forecast: Forecast, now: Time, press: Press) {
   edit kind = @predictors[Int(@is_trilling)]
-  add_duration(edit kind.usual_gap, forecast.elapsed + F64(press.time - now))
-  add_duration(edit kind.usual_hold, F64(press.hold()))
+  kind.usual_gap.add_duration(forecast.elapsed + F64(press.time - now))
+  kind.usual_hold.add_duration(F64(press.hold()))
   @partner = if @is_trilling { @last } else { forecast.like }
   @last = press
   @is_latest_press = true
-}
-
-// A long silence, or a key that's left down, counts for only so much.
-fn add_duration(edit usual: Average, duration: F64) {
-  usual.add(min(duration, 100.0 + 8.0 * usual.value), 16.0)
 }
 
 // A run of extras moves on from the last of them. A new one is likely to be in the same voice as

@@ -13,6 +13,11 @@ pub fn Average.add(edit self, sample: F64, memory: F64) {
   @value += (sample - @value) / @count
 }
 
+// A long silence, or a key that's left down, counts for only so much.
+pub fn Average.add_duration(edit self, duration: F64) {
+  @add(min(duration, 100.0 + 8.0 * @value), 16.0)
+}
+
 // How often one kind of question is answered yes.
 pub type Odds { share: Average }
 
