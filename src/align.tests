@@ -5,7 +5,7 @@ import ./score { Note }
 fn against_scale(played: Str) -> Text {
   written = score.parse("0 1 60 1\n1 1 62 1\n2 1 64 1\n3 1 65 1\n4 1 67 1\n5 1 69 1\nrepeat 0 3")
   lines = played.words().map(word => "{word.replace(":", " ")} 64 99999")
-  align(written, performance.parse(lines.join("\n"))).roles
+  align(written, performance.presses_of(performance.parse(lines.join("\n")))).roles
     .map(role => if role is :note(note) { "{note}" } else { "x" })
     .join(" ")
 }

@@ -3,7 +3,7 @@ import cli
 import io
 import system
 import ./align
-import ./performance { Press }
+import ./performance { Event }
 import ./rows
 import ./score { Score }
 import ./stream
@@ -36,7 +36,7 @@ fn read_score(file: cli.File) -> Score {
 }
 
 // `out` is a file that's about to be replaced, and so mustn't be the one that's read.
-fn read_performance(file: cli.FileOrDash, out: Path? = none) -> List<Press> {
+fn read_performance(file: cli.FileOrDash, out: Path? = none) -> List<Event> {
   text = if file.path() is some(path) {
     check_not_output(io.stat(path), out)
     io.read(path)
@@ -57,10 +57,10 @@ fn check_not_output(input: system.Stat?, out: Path?) {
 }
 
 fn encode(score_file: cli.File, performance_file: cli.FileOrDash, out: Path) {
-  // What's saved is the coding of the score and the presses that were read, and nothing else.
-  claim before stream.encode(written, presses) {
+  // What's saved is the coding of the score and the events that were read, and nothing else.
+  claim before stream.encode(written, events) {
     (last score.parse returned parsed and identical(parsed, written))
-      and (last performance.parse returned listed and listed == presses)
+      and (last performance.parse returned listed and listed == events)
   }
 
   claim before save(path, bytes) {
@@ -100,8 +100,8 @@ fn decode(score_file: cli.File, coded_file: cli.FileOrDash) {
 
   // It prints only what the decoder gives out, and succeeds only once the file has ended properly.
   claim before io.write_stdout(text) {
-    last stream.Decoder.next_block returned some(presses)
-      and text == performance.format(presses).bytes
+    last stream.Decoder.next_block returned some(events)
+      and text == performance.format(events).bytes
   }
 
   claim never uses Stdout except [io.write_stdout]
@@ -115,24 +115,25 @@ fn decode(score_file: cli.File, coded_file: cli.FileOrDash) {
     decoder.add(bytes)
 
     // This write isn't buffered, so a player gets each block before the next is decoded.
-    while decoder.next_block() is some(presses) { io.write_stdout(performance.format(presses)) }
+    while decoder.next_block() is some(events) { io.write_stdout(performance.format(events)) }
   }
 
   decoder.finish()
 }
 
-// The report is itself a performance, with each press's role as a comment.
+// The report is itself a performance, with each line's role as a comment.
 fn show_alignment(score_file: cli.File, performance_file: cli.FileOrDash) {
   written = read_score(score_file)
-  presses = read_performance(performance_file)
+  events = read_performance(performance_file)
   io.with_stdout(add => {
-    for at, role in voices.follow(written, presses).roles_in(written) {
-      add("{presses[at]}  # {describe(written, presses[at], role)}\n")
+    for at, role in voices.follow_events(written, events).roles_in(written) {
+      add("{events[at]}  # {describe(written, events[at], role)}\n")
     }
   })
 }
 
-fn describe(written: Score, press: Press, role: align.Role) -> Text {
+fn describe(written: Score, event: Event, role: align.Role) -> Text {
+  :press(press) = event else return "pedal"
   :note(index) = role else return "extra"
   note = written.notes[index]
   kind = if note.key == press.key { "note" } else { "wrong key for" }

@@ -195,7 +195,7 @@ test "whichever voices are played, they get their own notes and a file as small 
   with_tool(() => {
     write_file("whole", as_text(written.notes))
     write_file("own", as_text(written.notes.filter(note => not left_out.has(note.voice))))
-    write_file("take", performance.format(practice.presses))
+    write_file("take", performance.format(practice.events()))
 
     // A passage in the middle of one voice may be just like another, even in its own score.
     meant =
@@ -203,7 +203,7 @@ test "whichever voices are played, they get their own notes and a file as small 
     right = own_notes("whole", meant)
     expect 100 * right >= 95 * meant.size or (from > 0 and right >= own_notes("own", meant))
     expect 100 * coded_size("own") + 800 >= 98 * coded_size("whole")
-    expect run_command("decode whole out").stdout == performance.format(practice.presses)
+    expect run_command("decode whole out").stdout == performance.format(practice.events())
   })
 }
 

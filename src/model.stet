@@ -1,12 +1,13 @@
-// Follows a performance through the score, and works out each press by asking questions about it.
+// Follows a performance through the score, and works out each event by asking questions about it.
 //
 // Every prediction and starting value here, and in the modules that this uses, is part of the file
-// format. Changing one needs a new format version, and version_1.tests is there to notice.
+// format. Changing one needs a new format version, and the version_*.tests are there to notice.
 import ./align { Role }
 import ./extras { Extras }
 import ./guess { Guess }
 import ./learning { Cues, Odds, Predictor }
-import ./performance { KeyNumber, Press, Time, max_key }
+import ./pedalling { Pedalling }
+import ./performance { Event, KeyNumber, Press, Time, max_key }
 import ./place { Move, NoteSet, Place, Reach }
 import ./question { Witness }
 import ./range_coder { Tape }
@@ -26,6 +27,7 @@ table Outlook      | extra_share: F64 {
 }
 
 pub type Model {
+  pub readonly has_moves: Bool,  // if not, no question is spent on them
   pub readonly now: Time = 0,
   place: Place = Place {},
   reaches: List<Reach> = [],  // from `place`
@@ -43,6 +45,7 @@ pub type Model {
   dynamics: Dynamics,
   articulation: Articulation,
   extras: Extras = Extras(),
+  pedalling: Pedalling = Pedalling(),
 }
 
 // The chance of a move once the likelier ones are ruled out, before anything is known of the
@@ -71,10 +74,11 @@ fn first_order_odds() -> [[Odds; 2]; 6] {
   odds
 }
 
-pub fn Model.new(score: Score) -> Model {
-  claim result.is_for(score)
+pub fn Model.new(score: Score, has_moves: Bool) -> Model {
+  claim result.is_for(score) and result.has_moves == has_moves
 
   Model {
+    has_moves,
     led_to_extra: List.filled(score.notes.size, false),
     timing: Timing(score),
     dynamics: Dynamics(score),
@@ -97,18 +101,23 @@ spec fn Model.knows_reaches(self, score: Score) -> Bool {
   every reach in @reaches { @place.allows(score, reach) and reach.notes.bits != 0 }
 }
 
-// Works out the next press.
-pub fn Model.next(edit self, score: Score, edit witness: any Witness) -> (Press, Role) {
+// Works out the next event. A move matches no note, so its role is an extra's.
+pub fn Model.next(edit self, score: Score, edit witness: any Witness) -> (Event, Role) {
   proved require @is_for(score)
-  claim @is_for(score)
+  claim @is_for(score) and @has_moves == old @has_moves
 
   // Whatever the answers, a matched note is one of the score's, and time never runs backward.
   claim result.1.is_in(score)
-  claim old @now <= result.0.time and @now == result.0.time
+  claim old @now <= result.0.time() and @now == result.0.time()
 
   // True answers lead to the press that was played, whichever note it's said to match.
   claim if (old witness).seen() is some((:press(press), role)) and press.time >= old @now {
-    if role.is_in(score) { result == (press, role) }
+    if role.is_in(score) { result == (Event.press(press), role) }
+  }
+
+  // And they lead to the move that was made.
+  claim if (old witness).seen() is some((:move(move), _)) and move.time >= old @now {
+    if @has_moves { result.0 == Event.move(move) }
   }
 
   // What it finds, and what it learns, depend only on the answers.
@@ -116,6 +125,33 @@ pub fn Model.next(edit self, score: Score, edit witness: any Witness) -> (Press,
     if witness.tape(file) is some(rest) {
       (old witness).tape(file) is some(tape)
         and identical((self, result, rest), (old self).replay(score, tape))
+    }
+  }
+
+  if @has_moves and @pedalling.find(@now, @is_mid_chord(), edit witness) is some(move) {
+    @now = move.time
+    return (:move(move), :extra)
+  }
+
+  (press, role) = @find_press(score, edit witness)
+  (:press(press), role)
+}
+
+fn Model.is_mid_chord(self) -> Bool { @place.unplayed[0] != 0 }
+
+fn Model.find_press(edit self, score: Score, edit witness: any Witness) -> (Press, Role) {
+  proved require @is_for(score)
+  claim @is_for(score) and @has_moves == old @has_moves
+  claim result.1.is_in(score)
+  claim old @now <= result.0.time and @now == result.0.time
+  claim if (old witness).seen() is some((:press(press), role)) and press.time >= old @now {
+    if role.is_in(score) { result == (press, role) }
+  }
+
+  claim every file: [u8] {
+    if witness.tape(file) is some(rest) {
+      (old witness).tape(file) is some(tape)
+        and identical((self, result, rest), (old self).replay_press(score, tape))
     }
   }
 

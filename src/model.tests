@@ -5,10 +5,10 @@ import ./question { Question }
 import ./range_coder { Chance }
 
 fn expect_found(written: Score, played: [(Press, Role)]) {
-  var model = Model(written)
+  var model = Model(written, each(false, true))
   for (press, role) in played.sorted_by(((press, _)) => press.time) {
     var witness = Meter { event: :press(press), role }
-    expect model.next(written, edit witness) == (press, role)
+    expect model.next(written, edit witness) == (Event.press(press), role)
   }
 }
 
@@ -39,13 +39,17 @@ Guesser is Witness {
   fn ask(edit self, _question: Question, _chance: Chance) -> Bool { @rng.below(255) < @bias }
 }
 
-test "whatever the answers, presses come in time order and match real notes" (seed: u8, bias: u8) {
+test "whatever the answers, events come in time order and match real notes" (
+  seed: u8,
+  bias: u8,
+  has_moves: Bool,
+) {
   written = player.minuet()
-  var model = Model(written), witness = Guesser { rng: random.new(seed), bias }, now = 0
+  var model = Model(written, has_moves), witness = Guesser { rng: random.new(seed), bias }, now = 0
   for _ in 0..40 {
-    (press, role) = model.next(written, edit witness)
-    expect press.time >= now
+    (event, role) = model.next(written, edit witness)
+    expect event.time() >= now and (has_moves or event is :press(_))
     if role is :note(note) { expect note < written.notes.size }
-    now = press.time
+    now = event.time()
   }
 }

@@ -1,7 +1,27 @@
 // What the model makes of the answers on a tape. question.stet says what replays are for.
 part of model
 
-pub spec fn Model.replay(self, score: Score, tape: Tape) -> (Model, (Press, Role), Tape) {
+pub spec fn Model.replay(self, score: Score, tape: Tape) -> (Model, (Event, Role), Tape) {
+  opaque
+
+  claim result.1.0.time() >= 0
+
+  var model = self, at_press = tape
+  if @has_moves {
+    (pedalling, found, rest) = @pedalling.replay(@now, @is_mid_chord(), tape)
+    if found is some(move) {
+      return (Model { ..self, pedalling, now: move.time }, (:move(move), :extra), rest)
+    }
+
+    model.pedalling = pedalling
+    at_press = rest
+  }
+
+  (after, (press, role), after_press) = model.replay_press(score, at_press)
+  (after, (:press(press), role), after_press)
+}
+
+spec fn Model.replay_press(self, score: Score, tape: Tape) -> (Model, (Press, Role), Tape) {
   opaque
 
   claim result.1.0.time >= 0

@@ -1,4 +1,5 @@
-// A performance is a list of key presses. As text, each is a line: TIME KEY STRENGTH RELEASE.
+// A performance is a list of key presses and pedal moves. As text, each is a line, either
+// TIME KEY STRENGTH RELEASE or TIME PEDAL DEPTH.
 import ./rows { BadRow, Rows, rows_in }
 
 // These are MIDI's keys, and the strengths of MIDI 2.0, which include the older 0 to 127.
@@ -34,39 +35,48 @@ pub fn Event.time(self) -> Time {
   }
 }
 
-// Returns the presses in order of time. Those with the same time stay in the order of their lines.
-pub fn parse(text: [u8]) -> List<Press> {
+pub fn presses_of(events: [Event]) -> List<Press> {
+  events.filter_map(event => if event is :press(press) { press } else { none })
+}
+
+pub fn events_of(presses: [Press]) -> List<Event> { presses.map(press => Event.press(press)) }
+
+// Returns the events in order of time. Those with the same time stay in the order of their lines.
+pub fn parse(text: [u8]) -> List<Event> {
   claim if succeeds { is_in_time_order(result) }
   claim succeeds == (parse_lines(text) succeeds)
   claim if succeeds {
-    keeps_ties(result, parse_lines(text), (a, b) => a.time < b.time)
+    keeps_ties(result, parse_lines(text), (a, b) => a.time() < b.time())
   }
 
-  var presses = parse_lines(text)
-  presses.sort_by_int(press => press.time)
-  presses
+  var events = parse_lines(text)
+  events.sort_by_int(event => event.time())
+  events
 }
 
-// Each row gives one press, with just the numbers that are written there.
-fn parse_lines(text: [u8]) -> List<Press> {
+// Each row gives one event, with just what's written there.
+fn parse_lines(text: [u8]) -> List<Event> {
   spec written = rows_in(text)
   claim succeeds == every row in written { is_press(row) }
   claim if succeeds {
-    result.size == written.size and every at, press in result { spells(written[at], press) }
+    result.size == written.size
+      and every at, event in result { event is :press(press) and spells_press(written[at], press) }
   }
 
-  var presses = List<Press>(), lines = Rows(text)
+  var events = List<Event>(), lines = Rows(text)
   while lines.advance() {
-    invariant presses.size <= written.size and lines.remaining() == written[presses.size..]
-    invariant every at, press in presses { spells(written[at], press) and is_press(written[at]) }
+    invariant events.size <= written.size and lines.remaining() == written[events.size..]
+    invariant every at, event in events {
+      event is :press(press) and spells_press(written[at], press) and is_press(written[at])
+    }
 
-    presses.push(parse_press(lines.words) catch mistake { fail lines.locate(mistake) })
+    events.push(:press(parse_press(lines.words) catch mistake { fail lines.locate(mistake) }))
   }
 
-  presses
+  events
 }
 
-spec fn spells(row: [[u8]], press: Press) -> Bool {
+spec fn spells_press(row: [[u8]], press: Press) -> Bool {
   row.size == 4
     and parsed_int(row[0]) == press.time
     and parsed_int(row[1]) == press.key
@@ -87,7 +97,7 @@ spec fn is_press(row: [[u8]]) -> Bool {
 
 fn parse_press(words: [[u8]]) -> Press {
   claim succeeds == is_press(words)
-  claim if succeeds { spells(words, result) }
+  claim if succeeds { spells_press(words, result) }
 
   if words.size != 4 {
     fail BadRow { problem: "expected TIME KEY STRENGTH RELEASE" }
@@ -104,20 +114,38 @@ fn parse_press(words: [[u8]]) -> Press {
   Press { time, key, strength, release }
 }
 
-pub fn is_in_time_order(presses: [Press]) -> Bool {
-  every i in 1..presses.size { presses[i - 1].time <= presses[i].time }
+spec fn word_for(pedal: Pedal) -> [u8] {
+  match pedal {
+    :sustain => "sustain".bytes
+    :sostenuto => "sostenuto".bytes
+    :soft => "soft".bytes
+  }
 }
 
-Press is Shown {
-  fn text(self) -> Text { "{@time} {@key} {@strength} {@release}" }
+pub fn is_in_time_order(events: [Event]) -> Bool {
+  every i in 1..events.size { events[i - 1].time() <= events[i].time() }
 }
 
-pub fn format(presses: [Press]) -> Text {
-  claim result == presses.flat_map(
-    press => "{press.time} {press.key} {press.strength} {press.release}\n".bytes
-  )
+pub Event is Shown {
+  fn text(self) -> Text {
+    match self {
+      :press(press) => "{press.time} {press.key} {press.strength} {press.release}"
+      :move(move) => "{move.time} {move.pedal.name} {move.depth}"
+    }
+  }
+}
+
+pub fn format(events: [Event]) -> Text {
+  claim result == events.flat_map(line_for)
 
   var text = ""
-  for press in presses { text.add("{press}\n") }
+  for event in events { text.add("{event}\n") }
   text
+}
+
+spec fn line_for(event: Event) -> [u8] {
+  match event {
+    :press(press) => "{press.time} {press.key} {press.strength} {press.release}\n".bytes
+    :move(move) => "{move.time} ".bytes + word_for(move.pedal) + " {move.depth}\n".bytes
+  }
 }

@@ -2,8 +2,8 @@ import ./rows { BadLine }
 
 test "comments, blank lines, tabs, CR LF and a byte-order mark are passed over" {
   expect parse("\u{feff}# take 1\r\n\r\n 5\t60  70 9 # late\r\n6 61 0 6") == [
-    Press { time: 5, key: 60, strength: 70, release: 9 },
-    Press { time: 6, key: 61, strength: 0, release: 6 },
+    :press(Press { time: 5, key: 60, strength: 70, release: 9 }),
+    :press(Press { time: 6, key: 61, strength: 0, release: 6 }),
   ]
   expect parse("").is_empty()
 }
@@ -23,7 +23,7 @@ test "presses are sorted by time, and ties keep their order" {
 }
 
 test "what's printed reads back" (presses: List<Press>) {
-  expect parse(format(presses)) == presses.sorted_by(press => press.time)
+  expect parse(format(events_of(presses))) == events_of(presses.sorted_by(press => press.time))
 }
 
 test "a mistake is reported with its line" {

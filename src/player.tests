@@ -1,6 +1,6 @@
 // A simulated composer and player, for tests. The player says which note each press was meant for.
 import random { Rng }
-import ./performance { Press }
+import ./performance { Event, PedalMove, Press, events_of }
 import ./score { Note, Repeat, Score }
 
 const minuet_text: [u8] = embed "../samples/minuet.score"
@@ -99,6 +99,8 @@ pub data Style {
 
 pub data Take { presses: List<Press>, meant: List<Size?> }
 
+pub fn Take.events(self) -> List<Event> { events_of(@presses) }
+
 type Player { style: Style, rng: Rng, played: List<(Press, Size?)> = [] }
 
 // Plays each span of written time in turn.
@@ -156,4 +158,53 @@ fn Player.press(edit self, at: F64, key: Int, level: F64, hold: F64, meant: Size
   strength = (level + @noise(4.0)).to_int_clamped(1, 127)
   release = time + (hold * @noise(0.12).exp()).to_int_clamped(0)
   @played.push((Press { time, key, strength, release }, meant))
+}
+
+pub data Footwork {
+  ticks: Int = 24,       // of written time, from one change of pedal to the next
+  is_late: Bool = true,  // it comes up just after the new chord, and not just before it
+  travel_ms: F64 = 0.0,  // if it reports a depth every 10 ms on its way, and not just 0 or 127
+}
+
+// Adds the moves of a sustain pedal that's changed with the harmony.
+pub fn Take.pedalled(self, written: Score, footwork: Footwork, seed: Int) -> List<Event> {
+  var rng = random.new(seed), events = @events(), harmony = -1, free_at = 0.0
+  for at, press in @presses {
+    start = written.notes[@meant[at] else continue].start
+    if start / footwork.ticks == harmony { continue }
+    up = F64(press.time) + 20.0 * rng.normal() + if footwork.is_late { 30.0 } else { -100.0 }
+    if harmony >= 0 {
+      free_at = move_pedal(edit events, max(up, free_at), false, footwork, edit rng)
+    }
+
+    down = max(up + 140.0 + 30.0 * rng.normal(), free_at)
+    free_at = move_pedal(edit events, down, true, footwork, edit rng)
+    harmony = start / footwork.ticks
+  }
+
+  events.sorted_by(event => event.time())
+}
+
+// Takes the pedal all the way down or up, slowly at each end. Returns when it can move again.
+fn move_pedal(
+  edit events: List<Event>,
+  at: F64,
+  is_down: Bool,
+  footwork: Footwork,
+  edit rng: Rng,
+) -> F64 {
+  reports = (footwork.travel_ms / 10.0 * (0.2 * rng.normal()).exp()).to_int_clamped(1)
+  for done in 1..=reports {
+    share = F64(done) / F64(reports)
+    wobble = if done < reports { 1.5 * rng.normal() } else { 0.0 }
+    gone = (127.0 * share * share * (3.0 - 2.0 * share) + wobble).to_int_clamped(0, 127)
+    time = at.to_int_clamped(0) + 10 * (done - 1)
+    events.push(:move(PedalMove {
+      time,
+      pedal: :sustain,
+      depth: if is_down { gone } else { 127 - gone },
+    }))
+  }
+
+  at + 10.0 * F64(reports)
 }

@@ -27,7 +27,8 @@ test "nothing is proposed if every voice is played, or none" {
   written = player.compose(1, 8)
   expect scouted(written, [(0, 8)], Style { slips: 0.03 }) is none
   expect scouted(written, [], Style {}) is none
-  expect voices_played(score.parse(""), performance.parse("0 60 64 9\n10 62 64 19")) is none
+  presses = performance.presses_of(performance.parse("0 60 64 9\n10 62 64 19"))
+  expect voices_played(score.parse(""), presses) is none
 }
 
 test "one voice of a round is taken for just one" {

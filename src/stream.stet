@@ -1,38 +1,47 @@
 // The coded file. It's cut into blocks, so that each can be checked and played as soon as it
-// arrives. Numbers are little-endian.
+// arrives. An event is a press or a pedal move, and numbers are little-endian.
 //
-//   4 bytes   "RUB" and the format's version
+//   4 bytes   "RUB" and the format's version, which is 1 or 2 for a take with no moves, or 3 or 4
 //   16 bytes  the score's fingerprint
-//   and in version 2, which is for a take that leaves out some voices:
+//   and in versions 2 and 4, which are for a take that leaves out some voices:
 //     1 byte    v
 //     v bytes   the voices that are played. The model is given a score of just these.
 //   and for each block:
-//     4 bytes   how many presses it has, in the low 11 bits, and n in the rest
+//     4 bytes   how many events it has, in the low 11 bits, and n in the rest
 //     n bytes   the range-coded answers to the model's questions about them
-//     4 bytes   a CRC-32 of all that came before, apart from checksums, and of the decoded presses
+//     4 bytes   a CRC-32 of all that came before, apart from checksums, and of the decoded events
 //
 // A block that isn't full is the last, and may be empty. The model carries on from block to block.
 import crc
 import ./align { Role }
 import ./model { Model }
-import ./performance { Press, is_in_time_order }
+import ./performance { Event, is_in_time_order }
 import ./question { Reader, Writer }
 import ./range_coder { Tape }
 import ./score { Score, fingerprint_size, voice_count }
-import ./voices { follow }
+import ./voices { follow_events }
 
 part stream_format
 
 const magic = "RUB"
-const whole_version: u8 = 1
-const voices_version: u8 = 2
 const fingerprint_end = 4 + fingerprint_size
 
-// The first block is short so that playback starts early, and the rest are long to save space.
-const first_block_presses = 64
-const block_presses = 1024
+// A take is written in the earliest version that can hold it, so that earlier builds can read it.
+table version_for(has_moves: Bool, names_voices: Bool) -> u8 {
+  false | false => 1
+  false | true  => 2
+  true  | false => 3
+  true  | true  => 4
+}
 
-// This leaves a block 2 KB for each press, and the wildest one takes a few hundred questions.
+// In a checksum, the pedals are numbered after the keys.
+const first_pedal_code = 128
+
+// The first block is short so that playback starts early, and the rest are long to save space.
+const first_block_events = 64
+const block_events = 1024
+
+// This leaves a block 2 KB for each event, and the wildest one takes a few hundred questions.
 const count_bits = 11
 
 pub table Refusal | message: Str {
@@ -45,79 +54,90 @@ pub table Refusal | message: Str {
 }
 
 // Aligns and codes a performance.
-pub fn encode(score: Score, presses: [Press]) -> List<u8> {
-  require is_in_time_order(presses)
-  claim reads_back(score, result, presses)
-  claim presses_in(score, result) == presses
+pub fn encode(score: Score, events: [Event]) -> List<u8> {
+  require is_in_time_order(events)
+  claim reads_back(score, result, events)
+  claim events_in(score, result) == events
   claim names_score(result, score)
 
-  following = follow(score, presses)
-  coded = write_file(score, following.voices, presses, following.roles)
+  following = follow_events(score, events)
+  coded = write_file(score, following.voices, events, following.roles)
 
   // The proof doesn't rest on this. But the original may be thrown away on the strength of this
   // file, and a proof can't rule out a fault in the machine.
-  if not reads_back(score, coded, presses) { panic("the coded performance doesn't read back") }
+  if not reads_back(score, coded, events) { panic("the coded performance doesn't read back") }
   coded
 }
 
-fn reads_back(score: Score, coded: [u8], presses: [Press]) -> Bool {
+fn reads_back(score: Score, coded: [u8], events: [Event]) -> Bool {
   decoded = decode(score, coded) catch _ { return false }
-  decoded == presses
+  decoded == events
 }
 
 spec fn names_score(coded: [u8], score: Score) -> Bool {
   coded.size >= 20 and coded[4..20] == score.fingerprint[..]
 }
 
-// Every press comes back exactly, whichever voices and notes the presses are said to play.
-fn write_file(score: Score, voices: List<u8>?, presses: [Press], roles: [Role]) -> List<u8> {
+// Every event comes back exactly, whichever voices and notes the presses are said to play.
+fn write_file(score: Score, voices: List<u8>?, events: [Event], roles: [Role]) -> List<u8> {
   proved require if voices is some(played) {
-    played.size < voice_count and can_be_coded(score.only(played), 0, presses, roles)
+    played.size < voice_count and can_be_coded(score.only(played), 0, events, roles)
   } else {
-    can_be_coded(score, 0, presses, roles)
+    can_be_coded(score, 0, events, roles)
   }
 
-  claim presses_in(score, result) == presses
-  claim if decode(score, result) returns decoded { decoded == presses }
+  claim events_in(score, result) == events
+  claim if decode(score, result) returns decoded { decoded == events }
   claim names_score(result, score)
 
+  has_moves = events.any(event => event is :move(_))
+  version = version_for(has_moves, voices is not none)
   if voices is some(played) {
-    header = concat([magic.bytes, [voices_version], score.fingerprint, [u8(played.size)], played])
-    write_blocks(header, score.only(played), presses, roles)
+    header = concat([magic.bytes, [version], score.fingerprint, [u8(played.size)], played])
+    write_blocks(header, score.only(played), has_moves, events, roles)
   } else {
-    write_blocks(concat([magic.bytes, [whole_version], score.fingerprint]), score, presses, roles)
+    header = concat([magic.bytes, [version], score.fingerprint])
+    write_blocks(header, score, has_moves, events, roles)
   }
 }
 
 // Returns the header with the blocks after it.
-fn write_blocks(header: [u8], score: Score, presses: [Press], roles: [Role]) -> List<u8> {
-  proved require can_be_coded(score, 0, presses, roles)
-  claim header.is_prefix_of(result) and presses_after_header(score, header.size, result) == presses
+fn write_blocks(
+  header: [u8],
+  score: Score,
+  has_moves: Bool,
+  events: [Event],
+  roles: [Role],
+) -> List<u8> {
+  proved require can_be_coded(score, 0, events, roles) and (has_moves or are_presses(events))
+  claim header.is_prefix_of(result)
+    and events_after_header(score, has_moves, header.size, result) == events
 
   var coded = copy header
-  var model = Model(score), checksum = crc.crc32(0, coded)
-  var first = 0, capacity = first_block_presses
+  var model = Model(score, has_moves), checksum = crc.crc32(0, coded)
+  var first = 0, capacity = first_block_events
   loop {
-    invariant first == presses.size or model.now <= presses[first].time
+    invariant model.has_moves == has_moves
+    invariant first == events.size or model.now <= events[first].time()
 
-    // Any file that goes on to hold the remaining presses holds them all.
+    // Any file that goes on to hold the remaining events holds them all.
     invariant every file: [u8] {
       if coded.is_prefix_of(file)
-          and presses_in_blocks(score, model, checksum, capacity, file[coded.size..])
-            == presses[first..] {
-        presses_after_header(score, header.size, file) == presses
+          and events_in_blocks(score, model, checksum, capacity, file[coded.size..])
+            == events[first..] {
+        events_after_header(score, has_moves, header.size, file) == events
       }
     }
 
-    end = min(first + capacity, presses.size)
+    end = min(first + capacity, events.size)
     spec (model_before, checksum_before) = (model, checksum)
-    block = write_block(edit model, edit checksum, score, presses[first..end], roles[first..end])
+    block = write_block(edit model, edit checksum, score, events[first..end], roles[first..end])
     coded.extend(block)
     prove every file: [u8] {
       if coded.is_prefix_of(file)
-          and presses_after(score, model, checksum, end - first < capacity, file[coded.size..])
-            == presses[end..] {
-        presses_after_header(score, header.size, file) == presses
+          and events_after(score, model, checksum, end - first < capacity, file[coded.size..])
+            == events[end..] {
+        events_after_header(score, has_moves, header.size, file) == events
       }
     } by {
       block_comes_first(score, model_before, checksum_before, capacity, block, file[coded.size..])
@@ -125,66 +145,72 @@ fn write_blocks(header: [u8], score: Score, presses: [Press], roles: [Role]) -> 
 
     if end - first < capacity { return coded }
     first = end
-    capacity = block_presses
+    capacity = block_events
   }
 }
 
-// The presses are in order from `now` on, and each has a role that the score allows.
-spec fn can_be_coded(score: Score, now: Int, presses: [Press], roles: [Role]) -> Bool {
-  roles.size == presses.size and every at, press in presses {
-    roles[at].is_in(score) and press.time >= if at == 0 { now } else { presses[at - 1].time }
+// The events are in order from `now` on, and each has a role that the score allows.
+spec fn can_be_coded(score: Score, now: Int, events: [Event], roles: [Role]) -> Bool {
+  roles.size == events.size and every at, event in events {
+    roles[at].is_in(score) and event.time() >= if at == 0 { now } else { events[at - 1].time() }
   }
+}
+
+spec fn are_presses(events: [Event]) -> Bool {
+  every event in events { event is :press(_) }
 }
 
 fn write_block(
   edit model: Model,
   edit checksum: u32,
   score: Score,
-  presses: [Press],
+  events: [Event],
   roles: [Role],
 ) -> List<u8> {
-  proved require model.is_for(score) and can_be_coded(score, model.now, presses, roles)
-  proved require presses.size <= block_presses
-  claim model.is_for(score)
-  claim if presses.last() is some(last) { model.now == last.time }
-  claim block_sizes(result) == (presses.size, result.size)
+  proved require model.is_for(score) and can_be_coded(score, model.now, events, roles)
+  proved require model.has_moves or are_presses(events)
+  proved require events.size <= block_events
+  claim model.is_for(score) and model.has_moves == old model.has_moves
+  claim if events.last() is some(last) { model.now == last.time() }
+  claim block_sizes(result) == (events.size, result.size)
   claim identical(
-    replay_block(score, old model, old checksum, presses.size, result),
-    some((model, checksum, presses)),
+    replay_block(score, old model, old checksum, events.size, result),
+    some((model, checksum, events)),
   )
 
-  answers = write_answers(edit model, score, presses, roles)
+  answers = write_answers(edit model, score, events, roles)
   var block = List<u8>()
-  block.put_le32(u32(answers.size * (1 << count_bits) + presses.size))
+  block.put_le32(u32(answers.size * (1 << count_bits) + events.size))
   block.extend(answers)
-  checksum = checksum_after(checksum, block, presses)
+  checksum = checksum_after(checksum, block, events)
   block.put_le32(checksum)
   block
 }
 
-fn write_answers(edit model: Model, score: Score, presses: [Press], roles: [Role]) -> List<u8> {
-  proved require model.is_for(score) and can_be_coded(score, model.now, presses, roles)
-  claim model.is_for(score)
-  claim if presses.last() is some(last) { model.now == last.time }
+fn write_answers(edit model: Model, score: Score, events: [Event], roles: [Role]) -> List<u8> {
+  proved require model.is_for(score) and can_be_coded(score, model.now, events, roles)
+  proved require model.has_moves or are_presses(events)
+  claim model.is_for(score) and model.has_moves == old model.has_moves
+  claim if events.last() is some(last) { model.now == last.time() }
   claim identical(
     model,
-    replay_presses(score, old model, presses.size, range_coder.tape_of(result)).0,
+    replay_events(score, old model, events.size, range_coder.tape_of(result)).0,
   )
-  claim presses == replay_presses(score, old model, presses.size, range_coder.tape_of(result)).1
+  claim events == replay_events(score, old model, events.size, range_coder.tape_of(result)).1
 
   var encoder = range_coder.Encoder()
-  for at, press in presses {
-    invariant model.now == if at == 0 { old model.now } else { presses[at - 1].time }
+  for at, event in events {
+    invariant model.now == if at == 0 { old model.now } else { events[at - 1].time() }
     invariant every file: [u8] {
       if encoder.tape(file) is some(rest) {
         identical(
-          (model, presses[..at], rest),
-          replay_presses(score, old model, at, range_coder.tape_of(file)),
+          (model, events[..at], rest),
+          replay_events(score, old model, at, range_coder.tape_of(file)),
         )
       }
     }
 
-    var writer = Writer { encoder, event: :press(press), role: roles[at] }
+    var writer = Writer { encoder, event, role: roles[at] }
     _ = model.next(score, edit writer)
     encoder = take writer.encoder
   }
@@ -192,36 +218,44 @@ fn write_answers(edit model: Model, score: Score, presses: [Press], roles: [Role
   encoder.finish()
 }
 
-// It covers the presses too, so a decoder whose model has somehow drifted can't play wrong notes.
-fn checksum_after(checksum: u32, block: [u8], presses: [Press]) -> u32 {
-  claim result == checksum_of(checksum, block, presses)
+// It covers the events too, so a decoder whose model has somehow drifted can't play wrong notes.
+fn checksum_after(checksum: u32, block: [u8], events: [Event]) -> u32 {
+  claim result == checksum_of(checksum, block, events)
 
   var fields = List<u8>()
-  for at, press in presses {
-    invariant fields == presses[..at].flat_map(fields_of)
+  for at, event in events {
+    invariant fields == events[..at].flat_map(fields_of)
 
-    fields.put_le64(u64(press.time))
-    fields.push(u8(press.key))
-    fields.put_le16(u16(press.strength))
-    fields.put_le64(u64(press.release))
+    fields.put_le64(u64(event.time()))
+    match event {
+      :press(press) => {
+        fields.push(u8(press.key))
+        fields.put_le16(u16(press.strength))
+        fields.put_le64(u64(press.release))
+      }
+      :move(move) => {
+        fields.push(u8(first_pedal_code + Int(move.pedal)))
+        fields.push(u8(move.depth))
+      }
+    }
   }
 
   crc.crc32(crc.crc32(checksum, block), fields)
 }
 
-pub fn decode(score: Score, coded: [u8]) -> List<Press> fails Refusal {
-  claim if succeeds { presses_in(score, coded) == result } else { presses_in(score, coded) is none }
+pub fn decode(score: Score, coded: [u8]) -> List<Event> fails Refusal {
+  claim if succeeds { events_in(score, coded) == result } else { events_in(score, coded) is none }
 
-  var decoder = Decoder(score), presses = List<Press>()
+  var decoder = Decoder(score), events = List<Event>()
   decoder.add(coded)
   while decoder.next_block() is some(block) {
-    invariant presses_in(score, coded) == followed_by(presses, decoder.presses_to_come([]))
+    invariant events_in(score, coded) == followed_by(events, decoder.events_to_come([]))
 
-    presses.extend(block)
+    events.extend(block)
   }
 
   decoder.finish()
-  presses
+  events
 }
 
 type Stage = header | first_block | later_block | done
@@ -238,31 +272,31 @@ pub type Decoder {
 }
   claim @used <= @input.size and (@stage is not :header or @used == 0)
   claim @model.is_for(@played else @score)
-  claim if @stage is :header { @played is none and identical(@model, Model(@score)) }
+  claim if @stage is :header { @played is none and identical(@model, Model(@score, false)) }
 
 pub fn Decoder.new(score: Score) -> Decoder {
-  claim every file: [u8] { result.presses_to_come(file) == presses_in(score, file) }
+  claim every file: [u8] { result.events_to_come(file) == events_in(score, file) }
 
-  Decoder { score, model: Model(score) }
+  Decoder { score, model: Model(score, false) }
 }
 
 // What it has yet to give out, if `more` is all the bytes that it's yet to be given.
-pub spec fn Decoder.presses_to_come(self, more: [u8]) -> [Press]? {
+pub spec fn Decoder.events_to_come(self, more: [u8]) -> [Event]? {
   rest = @input[@used..] + more
   score = @played else @score
   match @stage {
-    :header => presses_in(@score, rest)
-    :first_block => presses_in_blocks(score, @model, @checksum, first_block_presses, rest)
-    :later_block => presses_in_blocks(score, @model, @checksum, block_presses, rest)
+    :header => events_in(@score, rest)
+    :first_block => events_in_blocks(score, @model, @checksum, first_block_events, rest)
+    :later_block => events_in_blocks(score, @model, @checksum, block_events, rest)
     :done => if rest.is_empty() { some([]) } else { none }
   }
 }
 
-pub spec fn followed_by(presses: [Press], rest: [Press]?) -> [Press]? { presses + (try rest) }
+pub spec fn followed_by(events: [Event], rest: [Event]?) -> [Event]? { events + (try rest) }
 
 pub fn Decoder.add(edit self, bytes: [u8]) {
   claim every more: [u8] {
-    @presses_to_come(more) == (old self).presses_to_come(bytes + more)
+    @events_to_come(more) == (old self).events_to_come(bytes + more)
   }
 
   @input.remove_range(0, @used)
@@ -270,8 +304,8 @@ pub fn Decoder.add(edit self, bytes: [u8]) {
   @input.extend(bytes)
 }
 
-// Returns the presses of the next block, or none if the bytes so far don't complete another.
-pub fn Decoder.next_block(edit self) -> List<Press>? fails Refusal {
+// Returns the events of the next block, or none if the bytes so far don't complete another.
+pub fn Decoder.next_block(edit self) -> List<Event>? fails Refusal {
   // No bytes can crash it or hang it. `get` counts the bytes that it has passed, and that count
   // isn't proved to stay below 2^63.
   claim never panics except [range_coder.Decoder.get]
@@ -282,14 +316,14 @@ pub fn Decoder.next_block(edit self) -> List<Press>? fails Refusal {
     @stage is :header and (fails or result is none)
   }
 
-  // Presses are only given out if the checksum that ends their block is right for them.
-  claim if succeeds and result is some(presses) {
+  // Events are only given out if the checksum that ends their block is right for them.
+  claim if succeeds and result is some(events) {
     is_first = old @stage is :header
     start = if is_first { header_size(old @input) } else { old @used }
     before = if is_first { crc.crc32_of(0, @input.first_items(start)) } else { old @checksum }
     @input == old @input
       and start + 8 <= @used <= @input.size
-      and @checksum == checksum_of(before, @input[start..@used - 4], presses)
+      and @checksum == checksum_of(before, @input[start..@used - 4], events)
       and @input.le32(@used - 4) == @checksum
   }
 
@@ -306,21 +340,21 @@ pub fn Decoder.next_block(edit self) -> List<Press>? fails Refusal {
   // It gives out what the file holds, and refuses only a file that no more bytes could make sound.
   claim every more: [u8] {
     if succeeds {
-      (old self).presses_to_come(more) == followed_by(result else [], @presses_to_come(more))
+      (old self).events_to_come(more) == followed_by(result else [], @events_to_come(more))
     } else {
-      (old self).presses_to_come(more) is none
+      (old self).events_to_come(more) is none
     }
   }
 
   claim if succeeds and result is none {
-    @presses_to_come([]) == if @stage is :done { some([]) } else { none }
+    @events_to_come([]) == if @stage is :done { some([]) } else { none }
   }
 
   if @stage is :header { @read_header() }
   match @stage {
     :header => none
-    :first_block => @read_block(first_block_presses)
-    :later_block => @read_block(block_presses)
+    :first_block => @read_block(first_block_events)
+    :later_block => @read_block(block_events)
     :done => if @used < @input.size { fail :trailing_bytes } else { none }
   }
 }
@@ -335,21 +369,24 @@ pub fn Decoder.finish(self) fails Refusal {
 fn Decoder.read_header(edit self) fails Refusal {
   proved require @stage is :header
   claim every more: [u8] {
-    (old self).presses_to_come(more) == if succeeds { @presses_to_come(more) } else { none }
+    (old self).events_to_come(more) == if succeeds { @events_to_come(more) } else { none }
   }
 
   if not magic.bytes.starts_with(@input.first_items(magic.size)) { fail :not_coded }
   start = @input.slice(0, fingerprint_end) else return
   version = start[magic.size]
-  if version != whole_version and version != voices_version { fail :other_version }
+  if version is not 1..=4 { fail :other_version }
   if start[magic.size + 1..] != @score.fingerprint { fail :different_score }
 
+  has_moves = version is 3 | 4
   var size = fingerprint_end
-  if version == voices_version {
+  if version is 2 | 4 {
     size += 1 + Int(@input.get(fingerprint_end) else return)
     played = @score.only(@input.slice(fingerprint_end + 1, size) else return)
-    @model = Model(played)
+    @model = Model(played, has_moves)
     @played = played
+  } else if has_moves {
+    @model = Model(@score, has_moves)
   }
 
   @checksum = crc.crc32(0, @input[..size])
@@ -357,14 +394,14 @@ fn Decoder.read_header(edit self) fails Refusal {
   @stage = :first_block
 }
 
-fn Decoder.read_block(edit self, capacity: Size) -> List<Press>? fails Refusal {
-  proved require (@stage is :first_block and capacity == first_block_presses)
-    or (@stage is :later_block and capacity == block_presses)
+fn Decoder.read_block(edit self, capacity: Size) -> List<Event>? fails Refusal {
+  proved require (@stage is :first_block and capacity == first_block_events)
+    or (@stage is :later_block and capacity == block_events)
   claim every more: [u8] {
     if succeeds {
-      (old self).presses_to_come(more) == followed_by(result else [], @presses_to_come(more))
+      (old self).events_to_come(more) == followed_by(result else [], @events_to_come(more))
     } else {
-      (old self).presses_to_come(more) is none
+      (old self).events_to_come(more) is none
     }
   }
 
@@ -375,29 +412,29 @@ fn Decoder.read_block(edit self, capacity: Size) -> List<Press>? fails Refusal {
   end = 4 + (sizes >> count_bits)
   stored_checksum = try rest.le32(end)
 
-  presses = read_answers(edit @model, @played else @score, rest[4..end], count)
-  @checksum = checksum_after(@checksum, rest[..end], presses)
+  events = read_answers(edit @model, @played else @score, rest[4..end], count)
+  @checksum = checksum_after(@checksum, rest[..end], events)
   if @checksum != stored_checksum { fail :damaged }
   @used += end + 4
   @stage = if count < capacity { :done } else { :later_block }
-  presses
+  events
 }
 
-fn read_answers(edit model: Model, score: Score, answers: [u8], count: Size) -> List<Press> {
+fn read_answers(edit model: Model, score: Score, answers: [u8], count: Size) -> List<Event> {
   proved require model.is_for(score)
   claim model.is_for(score)
   spec tape = range_coder.tape_of(answers)
-  claim identical(model, replay_presses(score, old model, count, tape).0)
-  claim result == replay_presses(score, old model, count, tape).1
+  claim identical(model, replay_events(score, old model, count, tape).0)
+  claim result == replay_events(score, old model, count, tape).1
 
-  var reader = Reader { decoder: range_coder.Decoder(answers) }, presses = List<Press>()
+  var reader = Reader { decoder: range_coder.Decoder(answers) }, events = List<Event>()
   for done in 0..count {
     invariant reader.tape(answers) is some(rest)
-      and identical((model, presses[..], rest), replay_presses(score, old model, done, tape))
+      and identical((model, events[..], rest), replay_events(score, old model, done, tape))
 
-    (press, _) = model.next(score, edit reader)
-    presses.push(press)
+    (event, _) = model.next(score, edit reader)
+    events.push(event)
   }
 
-  presses
+  events
 }

@@ -2,11 +2,11 @@
 // terms, and none of this is built.
 part of stream
 
-// The presses that a file holds for a score, or none if it isn't a whole, sound file for that
+// The events that a file holds for a score, or none if it isn't a whole, sound file for that
 // score.
-pub spec fn presses_in(score: Score, file: [u8]) -> [Press]? {
+pub spec fn events_in(score: Score, file: [u8]) -> [Event]? {
   played = try score_played(score, file)
-  presses_after_header(played, header_size(file), file)
+  events_after_header(played, has_moves_in(file), header_size(file), file)
 }
 
 // The score that a file's blocks are coded against, or none unless its header is whole and is for
@@ -18,110 +18,116 @@ spec fn score_played(score: Score, file: [u8]) -> Score? {
   }
 
   match file[3] {
-    1 => score
-    2 => score.only(file[21..size])
+    1 | 3 => score
+    2 | 4 => score.only(file[21..size])
     else => none
   }
 }
 
+spec fn has_moves_in(file: [u8]) -> Bool { file.get(3) == 3 or file.get(3) == 4 }
+
 // How long a file's header is, as far as its first bytes tell.
 spec fn header_size(file: [u8]) -> Int {
-  if file.get(3) == 2 { 21 + Int(file.get(20) else 0) } else { 20 }
+  if file.get(3) == 2 or file.get(3) == 4 { 21 + Int(file.get(20) else 0) } else { 20 }
 }
 
-spec fn presses_after_header(score: Score, size: Int, file: [u8]) -> [Press]? {
+spec fn events_after_header(score: Score, has_moves: Bool, size: Int, file: [u8]) -> [Event]? {
   checksum = crc.crc32_of(0, try file.slice(0, size))
-  presses_in_blocks(score, Model(score), checksum, first_block_presses, file[size..])
+  events_in_blocks(score, Model(score, has_moves), checksum, first_block_events, file[size..])
 }
 
-// The presses in the rest of a file, whose next block has room for `capacity`.
-spec fn presses_in_blocks(
+// The events in the rest of a file, whose next block has room for `capacity`.
+spec fn events_in_blocks(
   score: Score,
   model: Model,
   checksum: u32,
   capacity: Int,
   rest: [u8],
-) -> [Press]? {
+) -> [Event]? {
   opaque
 
   decreases rest.size
 
   (count, size) = try block_sizes(rest)
   if count > capacity or size > rest.size { return none }
-  (after, next_checksum, presses) = try replay_block(score, model, checksum, count, rest[..size])
+  (after, next_checksum, events) = try replay_block(score, model, checksum, count, rest[..size])
   if count < capacity {
-    return if size == rest.size { presses } else { none }
+    return if size == rest.size { events } else { none }
   }
 
-  presses + (try presses_in_blocks(score, after, next_checksum, block_presses, rest[size..]))
+  events + (try events_in_blocks(score, after, next_checksum, block_events, rest[size..]))
 }
 
-// How many presses and bytes the first block says that it has.
+// How many events and bytes the first block says that it has.
 spec fn block_sizes(rest: [u8]) -> (Int, Int)? {
   sizes = try rest.le32(0)
   (sizes % (1 << count_bits), 8 + sizes / (1 << count_bits))
 }
 
-// The model and the checksum after a block, and its presses, or none if its checksum is wrong.
+// The model and the checksum after a block, and its events, or none if its checksum is wrong.
 spec fn replay_block(
   score: Score,
   model: Model,
   before: u32,
   count: Int,
   block: [u8],
-) -> (Model, u32, [Press])? {
+) -> (Model, u32, [Event])? {
   opaque
 
   require block.size >= 8
 
   end = block.size - 4
-  (after, presses, _) = replay_presses(score, model, count, range_coder.tape_of(block[4..end]))
-  checksum = checksum_of(before, block[..end], presses)
-  if block.le32(end) == checksum { (after, checksum, presses) } else { none }
+  (after, events, _) = replay_events(score, model, count, range_coder.tape_of(block[4..end]))
+  checksum = checksum_of(before, block[..end], events)
+  if block.le32(end) == checksum { (after, checksum, events) } else { none }
 }
 
-spec fn replay_presses(
+spec fn replay_events(
   score: Score,
   model: Model,
   count: Int,
   tape: Tape,
-) -> (Model, [Press], Tape) {
+) -> (Model, [Event], Tape) {
   decreases count
 
   if count <= 0 { return (model, [], tape) }
-  (before, presses, at_last) = replay_presses(score, model, count - 1, tape)
-  (after, (press, _), rest) = before.replay(score, at_last)
-  (after, presses + [press], rest)
+  (before, events, at_last) = replay_events(score, model, count - 1, tape)
+  (after, (event, _), rest) = before.replay(score, at_last)
+  (after, events + [event], rest)
 }
 
 // The checksum that ends a block, given the one before it.
-spec fn checksum_of(before: u32, block: [u8], presses: [Press]) -> u32 {
+spec fn checksum_of(before: u32, block: [u8], events: [Event]) -> u32 {
   opaque
 
-  crc.crc32_of(crc.crc32_of(before, block), presses.flat_map(fields_of))
+  crc.crc32_of(crc.crc32_of(before, block), events.flat_map(fields_of))
 }
 
-spec fn fields_of(press: Press) -> [u8] {
-  low_bytes(press.time, 8)
-    + low_bytes(press.key, 1)
-    + low_bytes(press.strength, 2)
-    + low_bytes(press.release, 8)
+spec fn fields_of(event: Event) -> [u8] {
+  match event {
+    :press(press) => low_bytes(press.time, 8)
+      + low_bytes(press.key, 1)
+      + low_bytes(press.strength, 2)
+      + low_bytes(press.release, 8)
+    :move(move) =>
+      low_bytes(move.time, 8) + low_bytes(128 + Int(move.pedal), 1) + low_bytes(move.depth, 1)
+  }
 }
 
 spec fn low_bytes(number: Int, count: Int) -> [u8] {
   range_list(0, count).map(at => u8.wrap(number >> (8 * at)))
 }
 
-// The presses in what follows a block. Nothing may follow the last one.
-spec fn presses_after(
+// The events in what follows a block. Nothing may follow the last one.
+spec fn events_after(
   score: Score,
   model: Model,
   checksum: u32,
   is_last: Bool,
   rest: [u8],
-) -> [Press]? {
+) -> [Event]? {
   if not is_last {
-    return presses_in_blocks(score, model, checksum, block_presses, rest)
+    return events_in_blocks(score, model, checksum, block_events, rest)
   }
 
   if rest.is_empty() { some([]) } else { none }
@@ -138,9 +144,9 @@ proof fn block_comes_first(
 ) {
   require model.is_for(score)
   claim if block_sizes(block) is some((count, size)) and count <= capacity and size == block.size {
-    if replay_block(score, model, checksum, count, block) is some((after, next_checksum, presses)) {
-      presses_in_blocks(score, model, checksum, capacity, block + rest)
-        == followed_by(presses, presses_after(score, after, next_checksum, count < capacity, rest))
+    if replay_block(score, model, checksum, count, block) is some((after, next_checksum, events)) {
+      events_in_blocks(score, model, checksum, capacity, block + rest)
+        == followed_by(events, events_after(score, after, next_checksum, count < capacity, rest))
     }
   }
 }
@@ -149,16 +155,16 @@ proof fn block_comes_first(
 // performance.
 pub proof fn no_part_is_whole(score: Score, file: [u8], cut: Int) {
   require 0 <= cut < file.size
-  claim presses_in(score, file) is none or presses_in(score, file[..cut]) is none
+  claim events_in(score, file) is none or events_in(score, file[..cut]) is none
 
   size = header_size(file)
   if cut >= size and score_played(score, file) is some(played) {
     checksum = crc.crc32_of(0, file[..size])
     no_blocks_are_whole(
       played,
-      Model(played),
+      Model(played, has_moves_in(file)),
       checksum,
-      first_block_presses,
+      first_block_events,
       file[size..],
       cut - size,
     )
@@ -175,13 +181,13 @@ proof fn no_blocks_are_whole(
 ) {
   require 0 <= cut < rest.size
   decreases rest.size
-  claim presses_in_blocks(score, model, checksum, capacity, rest) is none
-    or presses_in_blocks(score, model, checksum, capacity, rest[..cut]) is none
+  claim events_in_blocks(score, model, checksum, capacity, rest) is none
+    or events_in_blocks(score, model, checksum, capacity, rest[..cut]) is none
 
   if block_sizes(rest) is some((count, size)) and size <= cut {
     if replay_block(score, model, checksum, count, rest[..size])
         is some((after, next_checksum, _)) {
-      no_blocks_are_whole(score, after, next_checksum, block_presses, rest[size..], cut - size)
+      no_blocks_are_whole(score, after, next_checksum, block_events, rest[size..], cut - size)
     }
   }
 }

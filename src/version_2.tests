@@ -20,3 +20,10 @@ test decode_minuet {
   "tune"      => (198, "dbca62d907f325bd")  // voice 1, with slips, trills and a repeat
   "left-hand" => (112, "232395ce6cfb5461")  // voices 2 and 3
 }
+
+// This one also fails if the aligner is changed.
+test "one hand with no moves is coded to the bytes that it had before there were pedals" {
+  for (_, coded) in pinned {
+    expect stream.encode(player.minuet(), stream.decode(player.minuet(), coded)) == coded
+  }
+}

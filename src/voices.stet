@@ -1,6 +1,6 @@
 // Follows a take that may play only some of the score's voices, as if the others weren't written.
 import ./align { Role }
-import ./performance { Press }
+import ./performance { Event, Press, presses_of }
 import ./score { Score, voice_count }
 import ./scout
 
@@ -38,6 +38,39 @@ pub fn follow(score: Score, presses: [Press]) -> Following {
   }
 
   Following { voices: none, roles: whole.roles }
+}
+
+// Follows the presses as if the moves weren't there, and gives a role for each event. A move
+// matches no note, so it has an extra's.
+pub fn follow_events(score: Score, events: [Event]) -> Following {
+  spec dry = follow(score, presses_of(events))
+  claim result.voices == dry.voices and result.roles.size == events.size
+  claim every at, role in result.roles { role == role_at(events, dry.roles, at) }
+
+  following = follow(score, presses_of(events))
+  var roles = List<Role>(), pressed = 0
+  for at, event in events {
+    invariant roles.size == at and pressed == presses_of(events[..at]).size
+    invariant every done, role in roles { role == role_at(events, following.roles, done) }
+
+    if event is :press(_) {
+      roles.push(following.roles[pressed])
+      pressed += 1
+    } else {
+      roles.push(:extra)
+    }
+  }
+
+  Following { voices: following.voices, roles }
+}
+
+// The role of an event, given those of just the presses.
+spec fn role_at(events: [Event], roles: [Role], at: Int) -> Role? {
+  if (try events.get(at)) is :press(_) {
+    roles.get(presses_of(events[..at]).size)
+  } else {
+    Role.extra
+  }
 }
 
 // For each voice, how many presses are matched to one of its notes on their own key.

@@ -13,7 +13,8 @@ test "a note that's shared with a voice that's left out still goes to the lowest
   tenor = [55, 57, 55, 55, 57, 60, 59, 55]
   written =
     score.parse(List.filled_by(8, at => "{at} 1 {bass[at]} 4\n{at} 1 {tenor[at]} 3").join("\n"))
-  presses = performance.parse(List.filled_by(8, at => "{500 * at} {bass[at]} 64 9999").join("\n"))
+  presses =
+    List.filled_by(8, at => Press { time: 500 * at, key: bass[at], strength: 64, release: 9999 })
   expect follow(written, presses).voices == [4]
   expect voices_given(written, presses) == [4, 4, 4, 3, 4, 4, 4, 4]
 }
