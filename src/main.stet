@@ -11,8 +11,9 @@ import ./voices
 
 // Stores a keyboard performance, exactly, as its departures from the written score.
 type Command =
-  | encode(score: cli.File, performance: cli.FileOrDash, Output)  // code a list of key presses
-  | decode(score: cli.File, coded: cli.FileOrDash)  // print the presses as they're decoded
+  // code key presses and pedal moves
+  | encode(score: cli.File, performance: cli.FileOrDash, Output)
+  | decode(score: cli.File, coded: cli.FileOrDash)       // print each line as it's decoded
   | align(score: cli.File, performance: cli.FileOrDash)  // show the note that each press matches
 
 data Output {
@@ -69,7 +70,7 @@ fn encode(score_file: cli.File, performance_file: cli.FileOrDash, out: Path) {
 
   // Silence never takes the place of a file, and once a save has begun, only it can fail.
   claim before save(_, _) {
-    last performance.parse returned listed and not listed.is_empty()
+    last performance.parse returned listed and any event in listed { event is :press(_) }
   }
 
   claim if fails { save never called or save failed _ }
@@ -80,7 +81,7 @@ fn encode(score_file: cli.File, performance_file: cli.FileOrDash, out: Path) {
   check_not_output(io.stat(score_file.path()), out)
   piece = read_score(score_file)
   played = read_performance(performance_file, out)
-  if played.is_empty() { fail NoPresses {} }
+  if not played.any(event => event is :press(_)) { fail NoPresses {} }
   save(out, stream.encode(piece, played))
 }
 

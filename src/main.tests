@@ -3,7 +3,7 @@ import server/scenarios {
   CommandResult, becomes_true, check_all_or_nothing, check_concurrent, read_file, read_file_bytes,
   run_command, start_command, write_file,
 }
-import ./player { Style, bar_ticks }
+import ./player { Footwork, Style, bar_ticks }
 import ./score { Note }
 
 const scale = "0 1 C4 1\n1 1 D4 1\n2 1 E4 1\n3 1 F4 1\n4 1 G4 1\n"
@@ -319,5 +319,110 @@ test "a player that goes away ends the tool quietly" with scenarios {
     process = start_command("decode scale coded")
     process.close_output()
     expect process.wait_for_exit(1m) == 141 and process.stderr() == ""
+  })
+}
+
+const tune = "0 1 C4 1\n1 1 E4 1\n2 1 G4 1\n3 1 G4 1\n"
+
+const pedalled_tune = """
+  1000 60 70 1200
+  1500 64 72 1700
+  1000 sustain 127  # after the press at 1000
+  2000 sustain 0    # before the press at 2000
+  2200 sustain 64
+  2200 sustain 64
+  2800 sustain 63
+  2000 67 74 2200
+  2500 67 60 2900
+  3400 soft 0
+  900 soft 127
+
+  """
+
+fn with_pedalled_tune(scene: fn()) {
+  scenarios.run(main, autostart: false, files: [("tune", tune), ("take", pedalled_tune)], () => {
+    expect run_command("encode tune take -o coded") == CommandResult {}
+    scene()
+  })
+}
+
+test "decode prints every move among the presses" with scenarios {
+  stdout = """
+    900 soft 127
+    1000 60 70 1200
+    1000 sustain 127
+    1500 64 72 1700
+    2000 sustain 0
+    2000 67 74 2200
+    2200 sustain 64
+    2200 sustain 64
+    2500 67 60 2900
+    2800 sustain 63
+    3400 soft 0
+
+    """
+  with_pedalled_tune(() => {
+    expect run_command("decode tune coded") == CommandResult { stdout }
+  })
+}
+
+test "align prints each move in its place" with scenarios {
+  stdout = """
+    900 soft 127  # pedal
+    1000 60 70 1200  # note 0 1 60 1
+    1000 sustain 127  # pedal
+    1500 64 72 1700  # note 1 1 64 1
+    2000 sustain 0  # pedal
+    2000 67 74 2200  # note 2 1 67 1
+    2200 sustain 64  # pedal
+    2200 sustain 64  # pedal
+    2500 67 60 2900  # note 3 1 67 1
+    2800 sustain 63  # pedal
+    3400 soft 0  # pedal
+
+    """
+  with_pedalled_tune(() => {
+    expect run_command("align tune take") == CommandResult { stdout }
+  })
+}
+
+test "a bad move is refused, and so are moves with no presses" with scenarios {
+  (input, message) = each(
+    (
+      "1000 60 70 1200\n1100 sustain 127\n1300 sustain 128\n",
+      "line 3 of the performance: the depth must be a whole number from 0 to 127",
+    ),
+    ("1100 sustain 127\n1300 sustain 0\n", "the performance has no presses"),
+  )
+
+  out = each("new", "coded")
+  with_pedalled_tune(() => {
+    before = read_file_bytes(out)
+    expect run_command("encode tune - -o {out}", input: input) == failure(1, message)
+    expect read_file_bytes(out) == before
+  })
+}
+
+test "align accepts moves with no presses" with scenarios {
+  with_pedalled_tune(() => {
+    expect run_command("align tune -", input: "5 soft 9")
+      == CommandResult { stdout: "5 soft 9  # pedal\n" }
+  })
+}
+
+test "pedalling changes no press's note, with both hands or one" with scenarios {
+  written = player.compose(1, 8)
+  style = Style { slips: 0.03, trills: 0.2, left_out: each([], [1], [2, 3]) }
+  practice = player.play(written, [(0, 8 * bar_ticks)], style, 1)
+  dry = performance.format(practice.events())
+  pedalled = performance.format(practice.pedalled(written, Footwork { travel_ms: 100.0 }, 1))
+  with_tool(() => {
+    write_file("score", as_text(written.notes))
+    report = run_command("align score -", input: pedalled).stdout
+    expect report.lines().filter(line => not line.ends_with("  # pedal"))
+      == run_command("align score -", input: dry).stdout.lines()
+    expect performance.format(performance.parse(report)) == pedalled
+    expect run_command("encode score - -o take", input: pedalled) == CommandResult {}
+    expect run_command("decode score take") == CommandResult { stdout: pedalled }
   })
 }

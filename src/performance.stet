@@ -57,23 +57,42 @@ pub fn parse(text: [u8]) -> List<Event> {
 // Each row gives one event, with just what's written there.
 fn parse_lines(text: [u8]) -> List<Event> {
   spec written = rows_in(text)
-  claim succeeds == every row in written { is_press(row) }
+  claim succeeds == every row in written { is_event(row) }
   claim if succeeds {
-    result.size == written.size
-      and every at, event in result { event is :press(press) and spells_press(written[at], press) }
+    result.size == written.size and every at, event in result { spells(written[at], event) }
   }
 
   var events = List<Event>(), lines = Rows(text)
   while lines.advance() {
     invariant events.size <= written.size and lines.remaining() == written[events.size..]
-    invariant every at, event in events {
-      event is :press(press) and spells_press(written[at], press) and is_press(written[at])
-    }
+    invariant every at, event in events { spells(written[at], event) and is_event(written[at]) }
 
-    events.push(:press(parse_press(lines.words) catch mistake { fail lines.locate(mistake) }))
+    events.push(parse_event(lines.words) catch mistake { fail lines.locate(mistake) })
   }
 
   events
+}
+
+spec fn spells(row: [[u8]], event: Event) -> Bool {
+  match event {
+    :press(press) => spells_press(row, press)
+    :move(move) => spells_move(row, move)
+  }
+}
+
+spec fn is_event(row: [[u8]]) -> Bool { is_press(row) or is_move(row) }
+
+fn parse_event(words: [[u8]]) -> Event {
+  claim succeeds == is_event(words)
+  claim if succeeds { spells(words, result) }
+
+  if is_meant_as_move(words) { :move(parse_move(words)) } else { :press(parse_press(words)) }
+}
+
+// So that a mistake is described as one in the right kind of line.
+fn is_meant_as_move(words: [[u8]]) -> Bool {
+  second = words.get(1) else return false
+  pedal_named(second) is not none or (words.size == 3 and second.to_int() is none)
 }
 
 spec fn spells_press(row: [[u8]], press: Press) -> Bool {
@@ -114,6 +133,13 @@ fn parse_press(words: [[u8]]) -> Press {
   Press { time, key, strength, release }
 }
 
+spec fn spells_move(row: [[u8]], move: PedalMove) -> Bool {
+  row.size == 3
+    and parsed_int(row[0]) == move.time
+    and row[1] == word_for(move.pedal)
+    and parsed_int(row[2]) == move.depth
+}
+
 spec fn word_for(pedal: Pedal) -> [u8] {
   match pedal {
     :sustain => "sustain".bytes
@@ -121,6 +147,28 @@ spec fn word_for(pedal: Pedal) -> [u8] {
     :soft => "soft".bytes
   }
 }
+
+spec fn is_move(row: [[u8]]) -> Bool {
+  row.size == 3
+    and parsed_int(row[0]) is some(time)
+    and 0 <= time < 1 << 63
+    and (any pedal in Pedal.all { row[1] == word_for(pedal) })
+    and parsed_int(row[2]) is some(depth)
+    and 0 <= depth <= 127
+}
+
+fn parse_move(words: [[u8]]) -> PedalMove {
+  claim succeeds == is_move(words)
+  claim if succeeds { spells_move(words, result) }
+
+  if words.size != 3 { fail BadRow { problem: "expected TIME PEDAL DEPTH" } }
+  time = rows.number(words[0], "time")
+  pedal = pedal_named(words[1])
+    else fail BadRow { problem: "the pedal must be sustain, sostenuto or soft" }
+  PedalMove { time, pedal, depth: rows.number(words[2], "depth", max_depth) }
+}
+
+fn pedal_named(word: [u8]) -> Pedal? { Pedal.all.first_where(pedal => pedal.name.bytes == word) }
 
 pub fn is_in_time_order(events: [Event]) -> Bool {
   every i in 1..events.size { events[i - 1].time() <= events[i].time() }

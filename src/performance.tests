@@ -22,8 +22,13 @@ test "presses are sorted by time, and ties keep their order" {
   expect format(parse("9 60 1 9\n2 64 1 3\n2 62 1 3\n")) == "2 64 1 3\n2 62 1 3\n9 60 1 9\n"
 }
 
-test "what's printed reads back" (presses: List<Press>) {
-  expect parse(format(events_of(presses))) == events_of(presses.sorted_by(press => press.time))
+test "moves are sorted among the presses, and ties keep their order whatever their kind" {
+  text = "5 soft 0\n5 60 1 9\n5 sostenuto 127 # held\n5 soft 0\n2 sustain 64\n"
+  expect format(parse(text)) == "2 sustain 64\n5 soft 0\n5 60 1 9\n5 sostenuto 127\n5 soft 0\n"
+}
+
+test "what's printed reads back" (events: List<Event>) {
+  expect parse(format(events)) == events.sorted_by(event => event.time())
 }
 
 test "a mistake is reported with its line" {
@@ -35,6 +40,14 @@ test "a mistake is reported with its line" {
     ("1 128 70 2", "the key must be a whole number from 0 to 127"),
     ("1 60 65536 2", "the strength must be a whole number from 0 to 65535"),
     ("3 60 70 2", "the key is released before it's pressed"),
+    ("1 C4 70 2", "the key must be a whole number from 0 to 127"),
+    ("1 sustain", "expected TIME PEDAL DEPTH"),
+    ("1 sustain 127 2", "expected TIME PEDAL DEPTH"),
+    ("-1 soft 127", "the time must be a whole number from 0 to 9223372036854775807"),
+    ("1 Sustain 127", "the pedal must be sustain, sostenuto or soft"),
+    ("1 sostenuto 128", "the depth must be a whole number from 0 to 127"),
+    ("1 sustain -1", "the depth must be a whole number from 0 to 127"),
+    ("1 sustain down", "the depth must be a whole number from 0 to 127"),
   )
 
   _ = parse("0 60 70 1\n\n{row}") catch e {
