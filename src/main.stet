@@ -6,21 +6,29 @@ import ./align
 import ./performance { Event }
 import ./rows
 import ./score { Score }
+import ./sounding { Sounding }
 import ./stream
 import ./voices
 
 // Stores a keyboard performance, exactly, as its departures from the written score.
 type Command =
-  // code key presses and pedal moves
+  // code a list of key presses and pedal moves
   | encode(score: cli.File, performance: cli.FileOrDash, Output)
-  | decode(score: cli.File, coded: cli.FileOrDash)       // print each line as it's decoded
-  | align(score: cli.File, performance: cli.FileOrDash)  // show the note that each press matches
+  // print the presses and moves as they're decoded
+  | decode(score: cli.File, coded: cli.FileOrDash, Playback)
+  // show the note that each press matches
+  | align(score: cli.File, performance: cli.FileOrDash)
 
 data Output {
   out: cli.File,  // where to save the coded performance
 }
 
+data Playback {
+  sounding: Bool,  // print just the presses, each released when its note stops sounding
+}
+
 Command is cli.Cli
+Playback is cli.Cli
 Output is cli.Cli { out as "-o --out CODED" }
 
 // A mistake in one of the two text files.
@@ -93,16 +101,27 @@ fn save(out: Path, coded: [u8]) {
   io.save_or_print(out, add => add(coded))
 }
 
-fn decode(score_file: cli.File, coded_file: cli.FileOrDash) {
+fn decode(score_file: cli.File, coded_file: cli.FileOrDash, is_sounding: Bool) {
   // The file is checked against the score that was read.
   claim before stream.Decoder.new(expected) {
     last score.parse returned parsed and identical(parsed, expected)
   }
 
-  // It prints only what the decoder gives out, and succeeds only once the file has ended properly.
+  // It prints only what the decoder gives out, or the sounding presses of that, and succeeds only
+  // once the file has ended properly.
   claim before io.write_stdout(text) {
-    last stream.Decoder.next_block returned some(events)
-      and text == performance.format(events).bytes
+    if is_sounding and last stream.Decoder.has_moves returned true {
+      last Sounding.hear returned presses
+        and text == performance.format(performance.events_of(presses)).bytes
+    } else {
+      last stream.Decoder.next_block returned some(events)
+        and text == performance.format(events).bytes
+    }
+  }
+
+  claim before Sounding.hear(_, heard, is_last) {
+    (last stream.Decoder.next_block returned some(events) and events == heard)
+      and (last stream.Decoder.is_done returned is_done and is_done == is_last)
   }
 
   claim never uses Stdout except [io.write_stdout]
@@ -112,11 +131,21 @@ fn decode(score_file: cli.File, coded_file: cli.FileOrDash) {
 
   written = read_score(score_file)
   var decoder = stream.Decoder(written), input = io.reader_or_stdin(coded_file.path())
+  var piano = Sounding()
   while input.next() is some(bytes) {
     decoder.add(bytes)
 
-    // This write isn't buffered, so a player gets each block before the next is decoded.
-    while decoder.next_block() is some(events) { io.write_stdout(performance.format(events)) }
+    while decoder.next_block() is some(events) {
+      // With no moves to come, each note ends at its release, so no press has to wait.
+      text = if is_sounding and decoder.has_moves() {
+        performance.format(performance.events_of(piano.hear(events, decoder.is_done())))
+      } else {
+        performance.format(events)
+      }
+
+      // This write isn't buffered, so a player gets each block before the next is decoded.
+      io.write_stdout(text)
+    }
   }
 
   decoder.finish()
@@ -144,7 +173,7 @@ fn describe(written: Score, event: Event, role: align.Role) -> Text {
 fn run(command: Command) {
   match command {
     :encode(written, played, output) => encode(written, played, output.out.path())
-    :decode(written, coded) => decode(written, coded)
+    :decode(written, coded, playback) => decode(written, coded, playback.sounding)
     :align(written, played) => show_alignment(written, played)
   }
 }

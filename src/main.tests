@@ -426,3 +426,114 @@ test "pedalling changes no press's note, with both hands or one" with scenarios 
     expect run_command("decode score take") == CommandResult { stdout: pedalled }
   })
 }
+
+test "--sounding ends a note when the sustain pedal comes up, or its key is struck again"
+    with scenarios {
+  stdout = "1000 60 70 2000\n1500 64 72 2000\n2000 67 74 2500\n2500 67 60 2900\n"
+  with_pedalled_tune(() => {
+    expect run_command("decode tune coded --sounding") == CommandResult { stdout }
+  })
+}
+
+test "--sounding follows the sostenuto pedal, and ends what's still held with the take"
+    with scenarios {
+  input = """
+    0 36 80 300
+    0 48 80 200
+    200 sostenuto 127
+    400 72 60 500
+    600 36 70 700
+    800 76 60 950
+    900 sostenuto 100
+    1000 sustain 127
+    1100 sostenuto 0
+    1200 79 60 1250
+    1300 sustain 0
+    1300 sustain 127
+    1400 sustain 0
+    1500 sustain 90
+    1600 60 50 1700
+    1610 64 50 2000
+    1800 soft 127
+
+    """
+  stdout = """
+    0 36 80 600
+    0 48 80 200
+    400 72 60 500
+    600 36 70 1400
+    800 76 60 950
+    1200 79 60 1400
+    1600 60 50 2000
+    1610 64 50 2000
+
+    """
+  with_tool(() => {
+    write_file(
+      "held",
+      "0 2 C2 2\n0 1 C3 2\n2 1 C5 1\n3 1 C2 2\n4 1 E5 1\n6 1 G5 1\n8 2 C4 1\n8 2 E4 1\n",
+    )
+    expect run_command("encode held - -o take", input: input) == CommandResult {}
+    expect run_command("decode held take --sounding") == CommandResult { stdout }
+  })
+}
+
+test "--sounding changes nothing for a file with no moves, even one that's cut short"
+    with scenarios {
+  lines = List.filled_by(100, i => "{100 * i} {60 + i % 8} 64 {100 * i + 950}\n")
+  with_tool(() => {
+    expect run_command("encode scale - -o long", input: lines.join("")) == CommandResult {}
+    coded = read_file_bytes("long") else panic("it was just saved")
+    write_file("long", coded[..coded.size - each(0, 5)])
+    expect run_command("decode scale long --sounding") == run_command("decode scale long")
+  })
+}
+
+// A take of 100 presses, whose sustain pedal goes down for good just after the 60th. Returns its
+// lines, its file, and the lines that `--sounding` should print.
+fn held_to_the_end() -> (List<Text>, List<u8>, List<Text>) {
+  var lines = List.filled_by(100, i => "{100 * i} {i} 64 {100 * i + 90}\n")
+  lines.insert(60, "5995 sustain 127\n")
+  expect run_command("encode scale - -o long", input: lines.join("")) == CommandResult {}
+  heard = lines[..60] + List.filled_by(40, i => "{6000 + 100 * i} {60 + i} 64 9990\n")
+  (lines, read_file_bytes("long") else panic("it was just saved"), heard)
+}
+
+test "from a file that goes wrong, no line is missing and no end is guessed" with scenarios {
+  is_cut = each(true, false)
+  with_tool(() => {
+    var (lines, coded, heard) = held_to_the_end()
+    if is_cut { coded.pop() } else { coded[coded.size - 1] ^= 1 }
+    write_file("long", coded)
+    refused = failure(1, "the coded performance is {if is_cut { "cut short" } else { "damaged" }}")
+    expect run_command("decode scale long")
+      == CommandResult { ..refused, stdout: lines[..64].join("") }
+    expect run_command("decode scale long --sounding")
+      == CommandResult { ..refused, stdout: heard[..60].join("") }
+  })
+}
+
+test "--sounding prints each press once its end is known, while the input is still open"
+    with scenarios {
+  with_tool(() => {
+    (_, coded, heard) = held_to_the_end()
+    process = start_command("decode scale - --sounding")
+    process.type_bytes(coded[..coded.size - 5])
+    expect becomes_true(1s, () => process.stdout() == heard[..60].join(""))
+
+    process.type_bytes(coded[coded.size - 5..])
+    expect becomes_true(1s, () => process.stdout() == heard.join(""))
+
+    process.close_input()
+    expect process.wait_for_exit(1s) == 0
+  })
+}
+
+test "--sounding loses no press when the last block is empty" with scenarios {
+  presses = List.filled_by(63, i => "{i} {i} 64 62\n").join("")
+  with_tool(() => {
+    expect run_command("encode scale - -o take", input: "0 sustain 127\n{presses}")
+      == CommandResult {}
+    expect run_command("decode scale take --sounding") == CommandResult { stdout: presses }
+  })
+}

@@ -359,6 +359,12 @@ pub fn Decoder.next_block(edit self) -> List<Event>? fails Refusal {
   }
 }
 
+// Whether the file has any pedal moves. It's known by the time that a block has been given out.
+pub fn Decoder.has_moves(self) -> Bool { @model.has_moves }
+
+// Whether the last block has been given out.
+pub fn Decoder.is_done(self) -> Bool { @stage is :done }
+
 // Call this once the input has ended and `next_block` has returned none.
 pub fn Decoder.finish(self) fails Refusal {
   claim succeeds == (@stage is :done)
