@@ -36,6 +36,8 @@ pub fn Event.time(self) -> Time {
 }
 
 pub fn presses_of(events: [Event]) -> List<Press> {
+  claim result.map(press => Event.press(press)) == events.filter(event => event is :press(_))
+
   events.filter_map(event => if event is :press(press) { press } else { none })
 }
 

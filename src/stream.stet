@@ -226,21 +226,28 @@ fn checksum_after(checksum: u32, block: [u8], events: [Event]) -> u32 {
   for at, event in events {
     invariant fields == events[..at].flat_map(fields_of)
 
-    fields.put_le64(u64(event.time()))
-    match event {
-      :press(press) => {
-        fields.push(u8(press.key))
-        fields.put_le16(u16(press.strength))
-        fields.put_le64(u64(press.release))
-      }
-      :move(move) => {
-        fields.push(u8(first_pedal_code + Int(move.pedal)))
-        fields.push(u8(move.depth))
-      }
-    }
+    put_fields(edit fields, event)
   }
 
   crc.crc32(crc.crc32(checksum, block), fields)
+}
+
+fn put_fields(edit fields: List<u8>, event: Event) {
+  claim fields == old fields + fields_of(event)
+
+  match event {
+    :press(press) => {
+      fields.put_le64(u64(press.time))
+      fields.push(u8(press.key))
+      fields.put_le16(u16(press.strength))
+      fields.put_le64(u64(press.release))
+    }
+    :move(move) => {
+      fields.put_le64(u64(move.time))
+      fields.push(u8(first_pedal_code + Int(move.pedal)))
+      fields.push(u8(move.depth))
+    }
+  }
 }
 
 pub fn decode(score: Score, coded: [u8]) -> List<Event> fails Refusal {
