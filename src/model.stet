@@ -109,6 +109,7 @@ pub fn Model.next(edit self, score: Score, edit witness: any Witness) -> (Event,
   // Whatever the answers, a matched note is one of the score's, and time never runs backward.
   claim result.1.is_in(score)
   claim old @now <= result.0.time() and @now == result.0.time()
+  claim @has_moves or result.0 is :press(_)
 
   // True answers lead to the press that was played, whichever note it's said to match.
   claim if (old witness).seen() is some((:press(press), role)) and press.time >= old @now {

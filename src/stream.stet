@@ -59,6 +59,7 @@ pub fn encode(score: Score, events: [Event]) -> List<u8> {
   claim reads_back(score, result, events)
   claim events_in(score, result) == events
   claim names_score(result, score)
+  claim has_moves_in(result) == not are_presses(events)
 
   following = follow_events(score, events)
   coded = write_file(score, following.voices, events, following.roles)
@@ -89,6 +90,7 @@ fn write_file(score: Score, voices: List<u8>?, events: [Event], roles: [Role]) -
   claim events_in(score, result) == events
   claim if decode(score, result) returns decoded { decoded == events }
   claim names_score(result, score)
+  claim has_moves_in(result) == not are_presses(events)
 
   has_moves = events.any(event => event is :move(_))
   version = version_for(has_moves, voices is not none)
@@ -334,6 +336,9 @@ pub fn Decoder.next_block(edit self) -> List<Event>? fails Refusal {
       and @input.le32(@used - 4) == @checksum
   }
 
+  // If it says that the file has no moves, it gives out none.
+  claim if succeeds and result is some(events) { @has_moves() or are_presses(events) }
+
   // It never holds back a block that has arrived, so playback needn't wait for the rest.
   claim if succeeds and result is none and @stage is not :done {
     rest = @input[@used..]
@@ -436,12 +441,14 @@ fn Decoder.read_block(edit self, capacity: Size) -> List<Event>? fails Refusal {
 fn read_answers(edit model: Model, score: Score, answers: [u8], count: Size) -> List<Event> {
   proved require model.is_for(score)
   claim model.is_for(score)
+  claim model.has_moves or are_presses(result)
   spec tape = range_coder.tape_of(answers)
   claim identical(model, replay_events(score, old model, count, tape).0)
   claim result == replay_events(score, old model, count, tape).1
 
   var reader = Reader { decoder: range_coder.Decoder(answers) }, events = List<Event>()
   for done in 0..count {
+    invariant model.has_moves or are_presses(events)
     invariant reader.tape(answers) is some(rest)
       and identical((model, events[..], rest), replay_events(score, old model, done, tape))
 
