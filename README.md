@@ -1,7 +1,7 @@
 # rubato
 Stores a keyboard performance, exactly, as its departures from the written score.
 
-It aligns the key presses to the score's notes, allowing for wrong and missed notes, ornaments, skipped repeats, cuts and fresh starts, and for takes of one hand or one voice. It predicts each time from a running tempo, and each strength and release from the same voice's recent notes, and range-codes the differences. Decoding prints the presses a block at a time, so playback can begin once the first 64 have arrived, which is about 200 bytes.
+It aligns the key presses to the score's notes, allowing for wrong and missed notes, ornaments, skipped repeats, cuts and fresh starts, and for takes of one hand or one voice. It predicts each time from a running tempo, and each strength and release from the same voice's recent notes, and range-codes the differences. Pedal moves are stored among the presses, and predicted from the player's habits. Decoding prints a block at a time, so playback can begin once the first 64 lines have arrived, which is about 200 bytes or less.
 
 ## Running it
     stet build -o tmp/rubato
@@ -9,16 +9,18 @@ It aligns the key presses to the score's notes, allowing for wrong and missed no
     tmp/rubato decode samples/minuet.score tmp/minuet.rub
     tmp/rubato align samples/minuet.score samples/minuet.presses
 
-`align` prints each press with the note that it matches, or `extra`. A `-` in place of the performance or the coded file reads standard input. The exit code is 1 for an input that's refused, and 2 for a wrong command line or a file that can't be read or written.
+`align` prints each press with the note that it matches, or `extra`, and each move with `pedal`. A `-` in place of the performance or the coded file reads standard input. The exit code is 1 for an input that's refused, and 2 for a wrong command line or a file that can't be read or written.
 
-`encode` refuses a performance with no presses, and leaves `--out` alone. But **a list that stops halfway can't be told from a short take.** If a program that's piped in fails partway, what it had printed replaces the file at `--out`, so check that it succeeded before you give up the old file.
+`encode` refuses a performance with no presses, even if it has moves, and leaves `--out` alone. But **a list that stops halfway can't be told from a short take.** If a program that's piped in fails partway, what it had printed replaces the file at `--out`, so check that it succeeded before you give up the old file.
 
 ## The files
-A **performance** has a line for each press. Keys are MIDI numbers, and strengths run from 0 to 65,535. Times are whole numbers in any unit, though a finer one takes more space. A release is the time at which the key comes up. Presses come back in time order, without the comments, and those with the same time keep their order.
+A **performance** has a line for each press and each pedal move. Keys are MIDI numbers, and strengths run from 0 to 65,535. Times are whole numbers in any unit, though a finer one takes more space. A release is the time at which the key comes up. A pedal is `sustain`, `sostenuto` or `soft`, and its depth runs from 0 to 127. Lines come back in time order, without the comments, and those with the same time keep their order, whatever their kind.
 
     # TIME KEY STRENGTH RELEASE
     986 74 79 1046
     994 62 50 1741
+    # TIME PEDAL DEPTH
+    1250 sustain 127
 
 A **score** has a line for each note and each repeat, in any order. Starts and lengths are whole ticks of any size. A key is a number or a name, where C4 is 60, and a voice is a number from 0 to 255.
 
@@ -33,7 +35,29 @@ Write a da capo as a repeat too, with its "to coda" sign as the first ending. Th
 ## Size and speed
 The sample's 364 presses take 6,462 bytes as text, 2,280 with `xz -9`, and 936 coded. A longer piece takes 18 or 19 bits a press, or 30 against a score that it has nothing to do with. These performances are by a simulated player, and no real recording has been tried.
 
-A million presses take about 6 seconds and 170 MB to encode, and 1 second to decode. A take that leaves out voices is aligned twice, and a million presses in two voices of five took 17 seconds and 290 MB.
+A million presses take about 6 seconds and 200 MB to encode, and 1 second to decode. A take that leaves out voices is aligned twice, and a million presses in two voices of five took 17 seconds and 290 MB.
+
+## Pedals
+These are the bits that each move adds to a file, with times in milliseconds, averaged over 16 simulated takes of 80 bars. The simulated pedal takes about 100 ms to travel, so one that reports on the way makes about ten moves each time.
+
+| The sustain pedal is changed | Just down or up | A new depth every 10 ms |
+|-|-:|-:|
+| Just after each beat | 8.4 | 5.9 |
+| Just after each bar begins | 9.7 | 6.2 |
+| Just before each bar | 10.8 | 6.1 |
+| Just before every other bar | 11.7 | 6.5 |
+
+Pedalling at random times took 10 to 14 bits a move, and 17 or 18 if each move also went to a random depth. A take with only a handful of moves can take over 16 too, as there's little to learn from. Builds from before this feature can't read a file with moves. A take with none is coded to the same bytes as it was then.
+
+### For a player that knows only presses
+`decode --sounding` prints just the presses, in the same order, with each release replaced by the time at which the note stops sounding.
+- A pedal is down at a depth of 64 or more, and is up before its first move. At any time, it stands where its last move at or before that time left it.
+- A key is down from its press's time until just before its release.
+- The sustain pedal holds every key while it's down. The sostenuto pedal holds the keys that were down when it went down, until it comes up, even if they're struck again. The soft pedal holds none.
+- A note ends at the first time, from its release on, at which no pedal holds its key. If there's none, it ends at the latest time or release in the performance.
+- If the next press of its key comes sooner, it ends then, but never before its own release.
+
+Each press is printed as soon as its end, and those of the presses before it, are known. So a note that's held for long keeps the ones after it waiting, and if the file goes wrong partway, those that were waiting aren't printed. For a file with no moves, the option changes nothing.
 
 ## One hand, or one voice
 Give it the whole score, and it works out which voices are played. The file names them, which takes a byte for each and one more, and is otherwise as small as against a score of just those. Builds from before this feature can't read such a file.
@@ -61,23 +85,27 @@ Every press still comes back exactly in these cases, but some are extras or get 
 
 ## What's proved, checked and tested
 **Proved**
-- **Every press comes back.** If encoding finishes, its file holds exactly the presses that it was given, whatever the score, whichever voices were chosen and however the presses were aligned. The decoder gives out just what a file holds, however its bytes are cut up as they arrive, and never refuses a sound one. Neither proof rests on the read-back check below.
-- **No press is lost in reading.** Each line of a performance that isn't blank or a comment gives one press, with the numbers written there. A list is refused only if one of those lines isn't a valid press. Sorting loses none, and keeps ties in order. Each press is printed as a line of its four numbers.
+- **Every press and every move comes back.** If encoding finishes, its file holds exactly the presses and moves that it was given, in the same order, whatever the score, whichever voices were chosen and however the presses were aligned. The decoder gives out just what a file holds, however its bytes are cut up as they arrive, and never refuses a sound one. Neither proof rests on the read-back check below.
+- **No line is lost in reading.** Each line of a performance that isn't blank or a comment gives one press or move, with just what's written there. A list is refused only if one of those lines is neither a valid press nor a valid move. Sorting loses none, and keeps ties in order. Each is printed as a line of the same form.
+- **Pedalling changes no match.** The step that aligns a performance chooses the same voices, and gives each press the same note, as for its presses alone. That `align` prints that step's answer, and `encode` uses it, is only tested.
+- **`--sounding` loses no press, changes nothing but releases, and ends no note before its key came up.** The step that works out the ends gives out the presses that it has heard, in order, and keeps none back after the file's last block. Leaving every release alone would meet this, so that the ends are the right ones is only tested.
 - **Each press is an extra or matches one note of the score,** whose key is the same, within two semitones or an octave away. A note is matched again only after the player goes back to its chord or an earlier one, by taking a written repeat or by playing six or more keys that spell out the passage there. For a take that leaves out voices, this is proved of a score that has just the notes of the others, and that it has the same repeats is only tested. Calling every press an extra would meet this, so that presses are matched at all is only tested.
-- **A different score is refused.** A coded file carries its score's fingerprint, and the decoder gives no presses if its own score's differs. A score has a note for each of its note lines. That those notes and the repeats are read rightly, and that different scores have different fingerprints (128 bits of SHA-256), is only tested.
+- **A different score is refused.** A coded file carries its score's fingerprint, and the decoder gives out nothing if its own score's differs. A score has a note for each of its note lines. That those notes and the repeats are read rightly, and that different scores have different fingerprints (128 bits of SHA-256), is only tested.
 - **Playback can start early.** The decoder never holds back a block whose bytes have all arrived.
-- **A block's presses are given out only once its checksum has matched.** That's a CRC-32 of the file so far and of the decoded presses. Random damage has about one chance in four billion of passing it, and it doesn't stop forgery. A file that's cut short, wherever that is, is never taken for a whole one.
+- **A block's lines are given out only once its checksum has matched.** That's a CRC-32 of the file so far and of the decoded presses and moves. Random damage has about one chance in four billion of passing it, and it doesn't stop forgery. A file that's cut short, wherever that is, is never taken for a whole one.
 - **No bytes can crash or hang the decoding of a block,** short of running out of memory. One count of bytes is assumed to stay below 2^63.
-- `encode` codes the score and presses that it parsed, writes no file but `--out`, and succeeds only if that was saved. It never saves a performance with no presses, and writes nothing if it refuses an input. `decode` uses the score that it parsed, prints only what the decoder gave out, and succeeds only once the file has ended properly.
+- `encode` codes the score and performance that it parsed, writes no file but `--out`, and succeeds only if that was saved. It never saves a performance with no presses, and writes nothing if it refuses an input. `decode` uses the score that it parsed, prints only what the decoder gave out, or with `--sounding` what that step made of it, and succeeds only once the file has ended properly.
 
-The proofs cover calls that return, and take the standard library's claims as given. They're about one build reading its own files, and not about files from an earlier one. src/stream_format.stet says what it means for a file to hold some presses, and `stet prove --list-claims` lists the claims.
+The proofs cover calls that return, and take the standard library's claims as given. They're about one build reading its own files, and not about files from an earlier one. src/stream_format.stet says what it means for a file to hold a performance, and `stet prove --list-claims` lists the claims.
 
 **Checked on every run**
-- `encode` also decodes its own output and compares every press before it saves anything, in case of a fault in the machine.
+- `encode` also decodes its own output and compares every press and move before it saves anything, in case of a fault in the machine.
 
 **Only tested**
-- That files which were already written still decode. samples/version-1 has files that reach each part of the model, samples/version-2 has takes of one hand, and they must never be written again.
-- That encoding always finishes without a crash. It would stop, and save nothing, if a block took over 2 KB a press. The wildest that we could make take under 200 bytes.
+- That files which were already written still decode. samples/version-1 has files that reach each part of the model, samples/version-2 has takes of one hand, samples/version-3-4 has takes with pedals, and they must never be written again.
+- That a take with no moves is coded to the same bytes as before there were pedals.
+- That `--sounding` gives each note the right end, prints it as soon as that's known and no sooner, and doesn't crash. It's compared with a plain version that looks at every moment in turn.
+- That encoding always finishes without a crash. It would stop, and save nothing, if a block took over 2 KB a line. The wildest that we could make take under 200 bytes.
 - That the commands pass on all of their input, that every coded byte is handed to the file, and that `decode` prints every block as it gets it.
 - Which voices are found to be played, how well presses are aligned, what `align` prints, how small the files are, and the line numbers in messages.
 - That saving is all or nothing, and never overwrites an input.
