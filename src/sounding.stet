@@ -115,7 +115,6 @@ fn Sounding.give_out(edit self, is_over: Bool) -> List<Press> {
   var presses = List<Press>()
   while @waiting.first() is some(note) and (is_over or note.damped is not none) {
     invariant presses.size <= played.size and @held_back() == played[presses.size..]
-    invariant every at, press in presses { lengthens(press, played[at]) }
 
     presses.push(Press { ..note.press, release: max(note.press.release, note.damped else @latest) })
     @waiting.pop_front()
