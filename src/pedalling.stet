@@ -2,7 +2,6 @@
 //
 // A score says nothing of the pedals, so it goes by the player's habits. The same questions suit a
 // pedal that's just down or up, whose every move is a turn, and one that reports as it travels.
-import arrays
 import ./learning { Average, Cues, Odds, Predictor }
 import ./performance { Depth, Pedal, PedalMove, Time, max_depth }
 import ./question { Witness }
@@ -74,8 +73,20 @@ type Foot {
   steps: (F64, F64) = (0.0, 0.0),  // how far its last move and the one before it went
   is_going_down: Bool = false,
 
-  goes_down: [Odds; Stance.all.size] = arrays.map(Stance.all, stance => Odds(stance.down_share)),
-  habits: [Habit; Stroke.all.size] = arrays.map(Stroke.all, stroke => Habit(stroke)),
+  goes_down: [Odds; Stance.all.size] = first_down_odds(),
+  habits: [Habit; Stroke.all.size] = first_habits(),
+}
+
+fn first_down_odds() -> [Odds; Stance.all.size] {
+  var odds = [Odds(0.5); Stance.all.size]
+  for stance in Stance.all { odds[Int(stance)] = Odds(stance.down_share) }
+  odds
+}
+
+fn first_habits() -> [Habit; Stroke.all.size] {
+  var habits = [Habit(:turn_down); Stroke.all.size]
+  for stroke in Stroke.all { habits[Int(stroke)] = Habit(stroke) }
+  habits
 }
 
 pub type Pedalling {
@@ -84,10 +95,15 @@ pub type Pedalling {
   is_latest_event: Bool = false,
 
   // By the stance of the last pedal, by the wait, and by whether a chord has been left unfinished.
-  move_odds: [[[Odds; 2]; Wait.all.size]; Stance.all.size] =
-    [arrays.map(Wait.all, wait => [Odds(wait.move_share); 2]); Stance.all.size],
+  move_odds: [[[Odds; 2]; Wait.all.size]; Stance.all.size] = [first_move_odds(); Stance.all.size],
   is_sustain: [Odds; Pedal.all.size] = [Odds(0.9), Odds(0.5), Odds(0.5)],  // by the last pedal
   is_soft: [Odds; Pedal.all.size] = [Odds(0.7), Odds(0.2), Odds(0.9)],
+}
+
+fn first_move_odds() -> [[Odds; 2]; Wait.all.size] {
+  var odds = [[Odds(0.5); 2]; Wait.all.size]
+  for wait in Wait.all { odds[Int(wait)] = [Odds(wait.move_share); 2] }
+  odds
 }
 
 pub fn Pedalling.new() -> Pedalling { Pedalling {} }
