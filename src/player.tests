@@ -1,6 +1,6 @@
 // A simulated composer and player, for tests. The player says which note each press was meant for.
 import random { Rng }
-import ./performance { Event, PedalMove, Press, events_of }
+import ./performance { Event, Pedal, PedalMove, Press, events_of }
 import ./score { Note, Repeat, Score }
 
 const minuet_text: [u8] = embed "../samples/minuet.score"
@@ -207,4 +207,18 @@ fn move_pedal(
   }
 
   at + 10.0 * F64(reports)
+}
+
+// With so few keys and times, most events meet another.
+pub fn crowded_take(seed: Int) -> List<Event> {
+  var rng = random.new(seed), time = 0
+  List.filled_by(rng.below(24), at => {
+    time += [0, 0, 1, 2][rng.below(4)]
+    if rng.chance(0.5) {
+      key = [0, 60, 127][rng.below(3)]
+      return Event.press(Press { time, key, strength: at, release: time + rng.below(7) })
+    }
+
+    :move(PedalMove { time, pedal: Pedal.all[rng.below(3)], depth: [0, 63, 64, 127][rng.below(4)] })
+  })
 }

@@ -1,5 +1,5 @@
-import random
 import ./performance { Pedal }
+import ./player { crowded_take }
 
 // The plain version, which looks at every moment in turn, and follows the rules word for word.
 fn is_down(events: [Event], pedal: Pedal, time: Int) -> Bool {
@@ -31,20 +31,6 @@ fn plain_sounding(events: [Event]) -> List<Press> {
     }
 
     Press { ..press, release: end }
-  })
-}
-
-// With so few keys and times, most events meet another.
-fn crowded_take(seed: Int) -> List<Event> {
-  var rng = random.new(seed), time = 0
-  List.filled_by(rng.below(24), at => {
-    time += [0, 0, 1, 2][rng.below(4)]
-    if rng.chance(0.5) {
-      key = [0, 60, 127][rng.below(3)]
-      return Event.press(Press { time, key, strength: at, release: time + rng.below(7) })
-    }
-
-    :move(PedalMove { time, pedal: Pedal.all[rng.below(3)], depth: [0, 63, 64, 127][rng.below(4)] })
   })
 }
 
