@@ -1,5 +1,6 @@
 // Works out when each note stops sounding, for players that know only presses. It's given a
 // performance a piece at a time, and gives out each press once its end is beyond doubt.
+import ./excerpt { Start }
 import ./performance { Event, PedalMove, Press, Time, max_key, presses_of }
 
 const down_depth = 64
@@ -11,12 +12,13 @@ type Note { press: Press, damped: Time? = none }
 type Key {
   down_until: Time = 0,
   is_caught: Bool = false,  // by the sostenuto pedal
-  ringing: Int? = none,  // which press of the performance it's sounding, if it's yet to be damped
+  ringing: Int? = none,     // which press from the start on it's sounding, if it's yet to be damped
 }
 
 pub type Sounding {
-  now: Time = 0,     // of the latest event. More may come with the same time.
-  latest: Time = 0,  // of any time or release
+  pub readonly start: Start,  // of the presses to give out
+  now: Time = 0,              // of the latest event. More may come with the same time.
+  latest: Time = 0,           // of any time or release
   is_sustain_down: Bool = false,
   is_sostenuto_down: Bool = false,
   was_sostenuto_down: Bool = false,  // before `now`
@@ -25,25 +27,27 @@ pub type Sounding {
   given_out: Int = 0,
 }
 
-pub fn Sounding.new() -> Sounding {
-  claim result.held_back().is_empty()
+pub fn Sounding.new(start: Start = :at(0)) -> Sounding {
+  claim result.start == start and result.held_back().is_empty()
 
-  Sounding {}
+  Sounding { start }
 }
 
 // The presses that it has heard, and has yet to give out.
 pub spec fn Sounding.held_back(self) -> [Press] { @waiting.items().map(note => note.press) }
 
-// Takes the next events, in time order, and returns the next presses whose ends are known.
+// Takes the next events, in time order, and returns the next presses whose ends are known. It has
+// to hear those before the start too, since they bear on when later notes end.
 pub fn Sounding.hear(edit self, events: [Event], is_last: Bool) -> List<Press> {
   // No press is lost, nothing but a release is changed, and no note ends before its key came up.
-  spec played = (old self).held_back() + presses_of(events)
+  spec played = (old self).held_back() + presses_from(old @start, events)
+  claim @start == old @start
   claim result.size <= played.size and @held_back() == played[result.size..]
   claim every at, press in result { lengthens(press, played[at]) }
   claim if is_last { @held_back().is_empty() }
 
   for at, event in events {
-    invariant @held_back() == (old self).held_back() + presses_of(events[..at])
+    invariant @held_back() == (old self).held_back() + presses_from(@start, events[..at])
 
     if event.time() > @now {
       @settle(until: event.time())
@@ -61,6 +65,10 @@ pub fn Sounding.hear(edit self, events: [Event], is_last: Bool) -> List<Press> {
   @give_out(is_last)
 }
 
+spec fn presses_from(start: Start, events: [Event]) -> [Press] {
+  presses_of(events).filter(press => start is :at(time) and press.time >= time)
+}
+
 spec fn lengthens(heard: Press, played: Press) -> Bool {
   heard.time == played.time
     and heard.key == played.key
@@ -69,13 +77,17 @@ spec fn lengthens(heard: Press, played: Press) -> Bool {
 }
 
 fn Sounding.strike(edit self, press: Press) {
-  claim @held_back() == (old self).held_back() + [press]
+  claim @held_back()
+    == (old self).held_back() + if @start.includes(press.time) { [press] } else { [] }
 
   edit key = @keys[press.key]
-  if key.ringing is some(number) { @waiting[number - @given_out].damped = press.time }
-  key.ringing = @given_out + @waiting.size
   key.down_until = max(key.down_until, press.release)
   @latest = max(@latest, press.release)
+
+  // An earlier note isn't played, so however long it's held, nothing should wait for its end.
+  if not @start.includes(press.time) { return }
+  if key.ringing is some(number) { @waiting[number - @given_out].damped = press.time }
+  key.ringing = @given_out + @waiting.size
   @waiting.push_back(Note { press })
 }
 

@@ -47,7 +47,7 @@ test "the ends are the plain version's, however the events are cut into blocks" 
 
 // An end is in doubt if it depends on whether every pedal comes up now, or the sustain pedal goes
 // down and stays there.
-fn presses_beyond_doubt(events: [Event]) -> List<Press> {
+fn presses_beyond_doubt(events: [Event], first: Int = 0) -> List<Press> {
   time = (events.last() else return []).time()
   lifted =
     plain_sounding(events + Pedal.all.map(pedal => Event.move(PedalMove { time, pedal, depth: 0 })))
@@ -56,9 +56,10 @@ fn presses_beyond_doubt(events: [Event]) -> List<Press> {
       + [time, time + 9].map(at => Event.move(PedalMove { time: at, pedal: :sustain, depth: 127 }))
   )
 
-  var known = 0
+  skipped = lifted.count(press => press.time < first)
+  var known = skipped
   while known < lifted.size and lifted[known] == held[known] { known += 1 }
-  copy lifted[..known]
+  copy lifted[skipped..known]
 }
 
 test "a press is given out as soon as its end is beyond doubt, and no sooner" (seed: u32) {
@@ -67,6 +68,20 @@ test "a press is given out as soon as its end is beyond doubt, and no sooner" (s
   for at, event in events {
     heard.extend(sounding.hear([event], false))
     expect heard == presses_beyond_doubt(events[..at + 1])
+  }
+}
+
+test "starting partway changes no end, and no press waits for one that's left out" (seed: u32) {
+  events = crowded_take(seed)
+  for first in 0..(events.last()?.time() else 0) + 2 {
+    var sounding = Sounding(:at(first)), heard = List<Press>()
+    for at, event in events {
+      heard.extend(sounding.hear([event], false))
+      expect heard == presses_beyond_doubt(events[..at + 1], first)
+    }
+
+    heard.extend(sounding.hear([], true))
+    expect heard == plain_sounding(events).filter(press => press.time >= first)
   }
 }
 
