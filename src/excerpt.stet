@@ -7,8 +7,31 @@ pub type Start = at(Time) | after_every_time
 
 pub fn Start.includes(self, time: Time) -> Bool { self is :at(first) and first <= time }
 
+pub Start is FromText {
+  misfit = "must be a whole number, 0 or more"
+
+  fn read(text: Str) -> Start? {
+    if text.to_int() is some(number) { return :at(try Time.of(number)) }
+    digits = text.trim_prefix("+").bytes
+    if not digits.is_empty() and digits.all(byte => byte.is_digit()) {
+      :after_every_time
+    } else {
+      none
+    }
+  }
+}
+
+pub Start is Shown {
+  fn text(self) -> Text {
+    match self {
+      :at(time) => "{time}"
+      :after_every_time => "{u64(Int.max_value()) + 1}"
+    }
+  }
+}
+
 pub type Excerpt {
-  start: Start,
+  pub readonly start: Start,
   depths: [Depth; 3] = [0; 3],  // where the moves that were left out have put each pedal
   has_begun: Bool = false,
 }

@@ -3,6 +3,7 @@ import cli
 import io
 import system
 import ./align
+import ./excerpt { Excerpt, Start }
 import ./performance { Event }
 import ./rows
 import ./score { Score }
@@ -24,11 +25,12 @@ data Output {
 }
 
 data Playback {
-  sounding: Bool,  // print just the presses, each released when its note stops sounding
+  sounding: Bool,         // print just the presses, each released when its note stops sounding
+  start: Start = :at(0),  // start at this time, with the pedals where the player had them
 }
 
 Command is cli.Cli
-Playback is cli.Cli
+Playback is cli.Cli { start as "--from TIME" }
 Output is cli.Cli { out as "-o --out CODED" }
 
 // A mistake in one of the two text files.
@@ -101,26 +103,31 @@ fn save(out: Path, coded: [u8]) {
   io.save_or_print(out, add => add(coded))
 }
 
-fn decode(score_file: cli.File, coded_file: cli.FileOrDash, is_sounding: Bool) {
+fn decode(score_file: cli.File, coded_file: cli.FileOrDash, is_sounding: Bool, start: Start) {
   // The file is checked against the score that was read.
   claim before stream.Decoder.new(expected) {
     last score.parse returned parsed and identical(parsed, expected)
   }
 
-  // It prints only what the decoder gives out, or the sounding presses of that, and succeeds only
-  // once the file has ended properly.
+  // It prints only the excerpt or the sounding presses of what the decoder gives out, from `start`
+  // on, and succeeds only once the file has ended properly.
   claim before io.write_stdout(text) {
     if is_sounding and last stream.Decoder.has_moves returned true {
       last Sounding.hear returned presses
         and text == performance.format(performance.events_of(presses)).bytes
     } else {
-      last stream.Decoder.next_block returned some(events)
-        and text == performance.format(events).bytes
+      last Excerpt.select returned events and text == performance.format(events).bytes
     }
   }
 
-  claim before Sounding.hear(_, heard, is_last) {
-    (last stream.Decoder.next_block returned some(events) and events == heard)
+  claim before Excerpt.select(selector, offered) {
+    selector.start == start
+      and (last stream.Decoder.next_block returned some(events) and events == offered)
+  }
+
+  claim before Sounding.hear(listener, heard, is_last) {
+    listener.start == start
+      and (last stream.Decoder.next_block returned some(events) and events == heard)
       and (last stream.Decoder.is_done returned is_done and is_done == is_last)
   }
 
@@ -131,7 +138,7 @@ fn decode(score_file: cli.File, coded_file: cli.FileOrDash, is_sounding: Bool) {
 
   written = read_score(score_file)
   var decoder = stream.Decoder(written), input = io.reader_or_stdin(coded_file.path())
-  var piano = Sounding()
+  var piano = Sounding(start), passage = Excerpt(start)
   while input.next() is some(bytes) {
     decoder.add(bytes)
 
@@ -140,7 +147,7 @@ fn decode(score_file: cli.File, coded_file: cli.FileOrDash, is_sounding: Bool) {
       text = if is_sounding and decoder.has_moves() {
         performance.format(performance.events_of(piano.hear(events, decoder.is_done())))
       } else {
-        performance.format(events)
+        performance.format(passage.select(events))
       }
 
       // This write isn't buffered, so a player gets each block before the next is decoded.
@@ -173,7 +180,7 @@ fn describe(written: Score, event: Event, role: align.Role) -> Text {
 fn run(command: Command) {
   match command {
     :encode(written, played, output) => encode(written, played, output.out.path())
-    :decode(written, coded, playback) => decode(written, coded, playback.sounding)
+    :decode(written, coded, playback) => decode(written, coded, playback.sounding, playback.start)
     :align(written, played) => show_alignment(written, played)
   }
 }

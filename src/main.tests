@@ -537,3 +537,142 @@ test "--sounding loses no press when the last block is empty" with scenarios {
     expect run_command("decode scale take --sounding") == CommandResult { stdout: presses }
   })
 }
+
+const rise = "0 1 C4 1\n0 4 C3 2\n1 1 E4 1\n2 1 G4 1\n2 1 B4 1\n3 1 C5 1\n"
+
+const dry_rise =
+  "0 60 70 400\n5 48 55 1900\n500 64 72 900\n1000 71 75 1400\n1000 67 74 1350\n1500 72 80 2100\n"
+
+const wet_rise = """
+  0 60 70 400
+  5 48 55 450
+  500 64 72 900
+  1000 67 74 1200
+  1000 sustain 127
+  1010 71 75 1250
+  1480 soft 90
+  1500 72 80 1700
+  1600 sustain 0
+  1800 soft 0
+
+  """
+
+fn with_rise(scene: fn()) {
+  scenarios.run(main, autostart: false, files: [("rise", rise)], () => {
+    expect run_command("encode rise - -o dry", input: dry_rise) == CommandResult {}
+    expect run_command("encode rise - -o wet", input: wet_rise) == CommandResult {}
+    scene()
+  })
+}
+
+test "--from prints the lines from its time on, after setting the pedals that are down"
+    with scenarios {
+  (arguments, stdout) = each(
+    ("dry --from 0", dry_rise),
+    ("wet --from 0", wet_rise),
+    ("dry --from 1000", "1000 71 75 1400\n1000 67 74 1350\n1500 72 80 2100\n"),
+    ("dry --from 1501", ""),
+    ("wet --from 6", wet_rise.trim_prefix("0 60 70 400\n5 48 55 450\n")),
+    (
+      "wet --from 1490",
+      "1490 sustain 127\n1490 soft 90\n1500 72 80 1700\n1600 sustain 0\n1800 soft 0\n",
+    ),
+    ("wet --from 1801", ""),
+    ("wet --sounding --from 501", "1000 67 74 1600\n1010 71 75 1600\n1500 72 80 1700\n"),
+    ("wet --sounding --from 1001", "1010 71 75 1600\n1500 72 80 1700\n"),
+    ("dry --sounding --from 1001", "1500 72 80 2100\n"),
+  )
+
+  with_rise(() => {
+    expect run_command("decode rise {arguments}") == CommandResult { stdout }
+  })
+}
+
+test "--from takes only a whole number, 0 or more" with scenarios {
+  value = each(" 1.5", " -1", "=-1", " 1e3", " 5s", " +", " -99999999999999999999", "=", "")
+  with_rise(() => {
+    refused = run_command("decode rise dry --from{value}")
+    expect refused.exit_code == 2 and refused.stdout == "" and refused.stderr.contains("--from")
+  })
+}
+
+test "--from takes the latest time that there can be, and any later one" with scenarios {
+  press = "9223372036854775807 60 1 9223372036854775807\n"
+  option = each("", " --sounding")
+  with_tool(() => {
+    expect run_command("encode scale - -o take", input: "0 soft 0\n{press}") == CommandResult {}
+    expect run_command("decode scale take{option} --from 9223372036854775807")
+      == CommandResult { stdout: press }
+    for time in ["9223372036854775808", "9".repeat(60)] {
+      expect run_command("decode scale take{option} --from {time}") == CommandResult {}
+    }
+  })
+}
+
+test "a different score is refused, wherever --from falls" with scenarios {
+  with_rise(() => {
+    write_file("other", rise.replace("C5", "D5"))
+    expect run_command("decode other dry --from {each("1000", "9000", "9".repeat(30))}")
+      == failure(1, "this was coded against a different score")
+  })
+}
+
+test "a file that goes wrong is refused, wherever --from falls" with scenarios {
+  time = each("0", "6250", "7000", "20000", "9".repeat(30))
+  option = each("", " --sounding")
+  with_tool(() => {
+    (lines, coded, heard) = held_to_the_end()
+    write_file("long", coded[..coded.size - 1])
+    stdout = if time != "0" {
+      ""
+    } else if option == "" {
+      lines[..64].join("")
+    } else {
+      heard[..60].join("")
+    }
+
+    expect run_command("decode scale long{option} --from {time}")
+      == CommandResult { ..failure(1, "the coded performance is cut short"), stdout }
+
+    var damaged = copy coded
+    damaged[30] ^= 1  // in the first block
+    write_file("long", damaged)
+    expect run_command("decode scale long{option} --from {time}")
+      == failure(1, "the coded performance is damaged")
+  })
+}
+
+test "--from doesn't wait for the rest of the file, even under a note that's held to the end"
+    with scenarios {
+  presses = List.filled_by(100, i => "{100 + 100 * i} {i + 1} 64 {190 + 100 * i}\n")
+  (option, opening, ready) = each(("", "1050 sostenuto 127\n", 62), (" --sounding", "", 61))
+  with_tool(() => {
+    input = "0 0 64 10\n5 sostenuto 127\n{presses.join("")}"
+    expect run_command("encode scale - -o long", input: input) == CommandResult {}
+    coded = read_file_bytes("long") else panic("it was just saved")
+    process = start_command("decode scale - --from 1050{option}")
+    process.type_bytes(coded[..coded.size - 5])
+    expect becomes_true(1s, () => process.stdout() == "{opening}{presses[10..ready].join("")}")
+
+    process.type_bytes(coded[coded.size - 5..])
+    process.close_input()
+    expect process.wait_for_exit(1s) == 0
+    expect process.stdout() == "{opening}{presses[10..].join("")}"
+  })
+}
+
+test "a pedal that went down blocks before --from is set, unless nothing is left to play"
+    with scenarios {
+  with_tool(() => {
+    _ = held_to_the_end()
+    expect run_command("decode scale long --from 9900")
+      == CommandResult { stdout: "9900 sustain 127\n9900 99 64 9990\n" }
+    expect run_command("decode scale long --from 9901") == CommandResult {}
+  })
+}
+
+test "the help has --from" with scenarios {
+  with_tool(() => {
+    expect run_command("decode --help").stdout.contains("--from TIME")
+  })
+}
