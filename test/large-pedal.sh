@@ -35,3 +35,15 @@ cmp played decoded
 "$PROGRAM" decode score played.rub --sounding > sounding
 paste -d ' ' dry sounding | awk '$1 != $5 || $2 != $6 || $3 != $7 || $4 > $8 || NF != 8 { exit 1 }'
 [ "$(head -n 1 sounding)" = "0 20 64 $(tail -n 1 sounding | cut -d ' ' -f 4)" ]
+
+# Playback from halfway, which falls between two changes of the sustain pedal.
+from=25000600
+"$PROGRAM" decode score played.rub --from $from > excerpt
+{
+  echo "$from sustain 127"
+  echo "$from sostenuto 127"
+  awk -v from=$from '$1 >= from' played
+} | cmp - excerpt
+
+"$PROGRAM" decode score played.rub --sounding --from $from > excerpt
+awk -v from=$from '$1 >= from' sounding | cmp - excerpt
