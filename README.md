@@ -11,6 +11,8 @@ It aligns the key presses to the score's notes, allowing for wrong and missed no
 
 `align` prints each press with the note that it matches, or `extra`, and each move with `pedal`. A `-` in place of the performance or the coded file reads standard input. The exit code is 1 for an input that's refused, and 2 for a wrong command line or a file that can't be read or written.
 
+`decode --from TIME` starts playback partway, with or without `--sounding`. TIME is a whole number in the performance's own unit. The lines at TIME or later are printed unshifted, and a key that was struck earlier isn't struck again. **A pedal that the player had left at any depth but 0 is set first,** by a move at TIME such as `1490 sustain 127`, so that the passage is pedalled as it was played. A TIME after the last line prints nothing. The file is still decoded and checked from its beginning.
+
 `encode` refuses a performance with no presses, even if it has moves, and leaves `--out` alone. But **a list that stops halfway can't be told from a short take.** If a program that's piped in fails partway, what it had printed replaces the file at `--out`, so check that it succeeded before you give up the old file.
 
 ## The files
@@ -57,7 +59,7 @@ Pedalling at random times took 10 to 14 bits a move, and 17 or 18 if each move a
 - A note ends at the first time, from its release on, at which no pedal holds its key. If there's none, it ends at the latest time or release in the performance.
 - If the next press of its key comes sooner, it ends then, but never before its own release.
 
-Each press is printed as soon as its end, and those of the presses before it, are known. So a note that's held for long keeps the ones after it waiting, and if the file goes wrong partway, those that were waiting aren't printed. For a file with no moves, the option changes nothing.
+Each press is printed as soon as its end, and those of the presses before it, are known. So a note that's held for long keeps the ones after it waiting, and if the file goes wrong partway, those that were waiting aren't printed. For a file with no moves, the option changes nothing. With `--from`, the notes end just as they would without it, and none waits for a note from before TIME.
 
 ## One hand, or one voice
 Give it the whole score, and it works out which voices are played. The file names them, which takes a byte for each and one more, and is otherwise as small as against a score of just those. Builds from before this feature can't read such a file.
@@ -88,13 +90,14 @@ Every press still comes back exactly in these cases, but some are extras or get 
 - **Every press and every move comes back.** If encoding finishes, its file holds exactly the presses and moves that it was given, in the same order, whatever the score, whichever voices were chosen and however the presses were aligned. The decoder gives out just what a file holds, however its bytes are cut up as they arrive, and never refuses a sound one. Neither proof rests on the read-back check below.
 - **No line is lost in reading.** Each line of a performance that isn't blank or a comment gives one press or move, with just what's written there. A list is refused only if one of those lines is neither a valid press nor a valid move. Sorting loses none, and keeps ties in order. Each is printed as a line of the same form.
 - **Pedalling changes no match.** The step that aligns a performance chooses the same voices, and gives each press the same note, as for its presses alone. That `align` prints that step's answer, and `encode` uses it, is only tested.
-- **`--sounding` loses no press, changes nothing but releases, and ends no note before its key came up.** The step that works out the ends gives out the presses that it has heard, in order, and keeps none back after the file's last block. Leaving every release alone would meet this, so that the ends are the right ones is only tested.
+- **`--sounding` loses no press, changes nothing but releases, and ends no note before its key came up.** The step that works out the ends gives out the presses that it has heard, or with `--from` those at TIME or later, in order, and keeps none back after the file's last block. Leaving every release alone would meet this, so that the ends are the right ones is only tested.
+- **`--from` loses, adds and changes no press from TIME on, and plays nothing earlier.** The step that selects from each block gives out every line at TIME or later, in order. All that it adds is moves at TIME, once, ahead of the first of those lines, and they put each pedal where its last move before TIME had left it. From 0, which is the default, it changes nothing.
 - **Each press is an extra or matches one note of the score,** whose key is the same, within two semitones or an octave away. A note is matched again only after the player goes back to its chord or an earlier one, by taking a written repeat or by playing six or more keys that spell out the passage there. For a take that leaves out voices, this is proved of a score that has just the notes of the others, and that it has the same repeats is only tested. Calling every press an extra would meet this, so that presses are matched at all is only tested.
 - **A different score is refused.** A coded file carries its score's fingerprint, and the decoder gives out nothing if its own score's differs. A score has a note for each of its note lines. That those notes and the repeats are read rightly, and that different scores have different fingerprints (128 bits of SHA-256), is only tested.
 - **Playback can start early.** The decoder never holds back a block whose bytes have all arrived.
 - **A block's lines are given out only once its checksum has matched.** That's a CRC-32 of the file so far and of the decoded presses and moves. Random damage has about one chance in four billion of passing it, and it doesn't stop forgery. A file that's cut short, wherever that is, is never taken for a whole one.
 - **No bytes can crash or hang the decoding of a block,** short of running out of memory. One count of bytes is assumed to stay below 2^63.
-- `encode` codes the score and performance that it parsed, writes no file but `--out`, and succeeds only if that was saved. It never saves a performance with no presses, and writes nothing if it refuses an input. `decode` uses the score that it parsed, prints only what the decoder gave out, or with `--sounding` what that step made of it, and succeeds only once the file has ended properly.
+- `encode` codes the score and performance that it parsed, writes no file but `--out`, and succeeds only if that was saved. It never saves a performance with no presses, and writes nothing if it refuses an input. `decode` uses the score that it parsed, prints only what the `--from` step or the `--sounding` step made of what the decoder gave out, and succeeds only once the file has ended properly.
 
 The proofs cover calls that return, and take the standard library's claims as given. They're about one build reading its own files, and not about files from an earlier one. src/stream_format.stet says what it means for a file to hold a performance, and `stet prove --list-claims` lists the claims.
 
@@ -105,7 +108,8 @@ The proofs cover calls that return, and take the standard library's claims as gi
 - That files which were already written still decode. samples/version-1 has files that reach each part of the model, samples/version-2 has takes of one hand, samples/version-3-4 has takes with pedals, and they must never be written again.
 - That a take with no moves is coded to the same bytes as before there were pedals.
 - That `--sounding` gives each note the right end, prints it as soon as that's known and no sooner, and doesn't crash. It's compared with a plain version that looks at every moment in turn.
+- That `--from` reads its TIME rightly, and that with `--sounding` it changes no note's end and keeps no press waiting for an earlier note.
 - That encoding always finishes without a crash. It would stop, and save nothing, if a block took over 2 KB a line. The wildest that we could make take under 200 bytes.
-- That the commands pass on all of their input, that every coded byte is handed to the file, and that `decode` prints every block as it gets it.
+- That the commands pass on all of their input, that every coded byte is handed to the file, and that `decode` prints every block as it gets it, apart from what's before TIME.
 - Which voices are found to be played, how well presses are aligned, what `align` prints, how small the files are, and the line numbers in messages.
 - That saving is all or nothing, and never overwrites an input.
