@@ -87,22 +87,27 @@ Every press still comes back exactly in these cases, but some are extras or get 
 
 ## What's proved, checked and tested
 **Proved**
-- **Every press and every move comes back.** If encoding finishes, its file holds exactly the presses and moves that it was given, in the same order, whatever the score, whichever voices were chosen and however the presses were aligned. The decoder gives out just what a file holds, however its bytes are cut up as they arrive, and never refuses a sound one. Neither proof rests on the read-back check below.
-- **No line is lost in reading.** Each line of a performance that isn't blank or a comment gives one press or move, with just what's written there. A list is refused only if one of those lines is neither a valid press nor a valid move. Sorting loses none, and keeps ties in order. Each is printed as a line of the same form.
-- **Pedalling changes no match.** The step that aligns a performance chooses the same voices, and gives each press the same note, as for its presses alone. That `align` prints that step's answer, and `encode` uses it, is only tested.
-- **`--sounding` loses no press, changes nothing but releases, and ends no note before its key came up.** The step that works out the ends gives out the presses that it has heard, or with `--from` those at TIME or later, in order, and keeps none back after the file's last block. Leaving every release alone would meet this, so that the ends are the right ones is only tested.
-- **`--from` loses, adds and changes no press from TIME on, and plays nothing earlier.** The step that selects from each block gives out every line at TIME or later, in order. All that it adds is moves at TIME, once, ahead of the first of those lines, and they put each pedal where its last move before TIME had left it. From 0, which is the default, it changes nothing.
-- **Each press is an extra or matches one note of the score,** whose key is the same, within two semitones or an octave away. A note is matched again only after the player goes back to its chord or an earlier one, by taking a written repeat or by playing six or more keys that spell out the passage there. For a take that leaves out voices, this is proved of a score that has just the notes of the others, and that it has the same repeats is only tested. Calling every press an extra would meet this, so that presses are matched at all is only tested.
-- **A different score is refused.** A coded file carries its score's fingerprint, and the decoder gives out nothing if its own score's differs. A score has a note for each of its note lines. That those notes and the repeats are read rightly, and that different scores have different fingerprints (128 bits of SHA-256), is only tested.
-- **Playback can start early.** The decoder never holds back a block whose bytes have all arrived.
+- **Every press and every move comes back.** If encoding finishes, its file holds exactly the presses and moves that it was given, in the same order, however badly they match the score. The decoder gives out just what a file holds, however its bytes arrive, and never refuses a sound one.
+- **No line is lost in reading.** Each line of a performance that isn't blank or a comment gives one press or move, with just what's written there. A list is refused only if one of those lines is invalid. Sorting loses none, and keeps ties in order. `decode` writes each line in the same form.
+- **Pedalling changes no match.** The same voices are chosen, and each press gets the same note, as without the moves.
+- **`--sounding` loses no press, changes nothing but releases, and ends no note before its key came up.** Leaving every release alone would meet this, so that the ends are the right ones is only tested.
+- **`--from` loses, adds and changes no press from TIME on, and plays nothing earlier.** Without `--sounding`, every line from TIME on is kept, in order, and all that's added is the opening moves. Those put each pedal at the depth where the player had left it, but the sostenuto pedal may then hold other keys than it did. From 0, nothing changes.
+- **Each press is an extra or matches one note of the score,** whose key is the same, within two semitones or an octave away. A note is matched again only after the player goes back to its chord or an earlier one, by a repeat or by playing six or more keys that spell out the passage there. Calling every press an extra would meet this, so that presses are matched at all is only tested.
+- **A score with a different fingerprint is refused,** before anything is played. A coded file carries its score's fingerprint, which is 128 bits of SHA-256. That any change to a note or a repeat changes the fingerprint is only tested.
+- **The decoder never holds back a block whose bytes have all arrived.** That the first block is short, so that playback starts early, is only tested.
 - **A block's lines are given out only once its checksum has matched.** That's a CRC-32 of the file so far and of the decoded presses and moves. Random damage has about one chance in four billion of passing it, and it doesn't stop forgery. A file that's cut short, wherever that is, is never taken for a whole one.
 - **No bytes can crash or hang the decoding of a block,** short of running out of memory. One count of bytes is assumed to stay below 2^63.
-- `encode` codes the score and performance that it parsed, writes no file but `--out`, and succeeds only if that was saved. It never saves a performance with no presses, and writes nothing if it refuses an input. `decode` uses the score that it parsed, prints only what the `--from` step or the `--sounding` step made of what the decoder gave out, and succeeds only once the file has ended properly.
+- **`encode` writes no file but `--out`,** and succeeds only if that was saved. It codes the score and the performance that it read, never saves one with no presses, and writes nothing if it refuses an input.
+- **`decode` succeeds only once the file has ended properly.** It uses the score that it read, and prints only what `--from` or `--sounding` made of the decoder's lines.
+
+These rules share two gaps.
+- **They're proved of the steps inside the commands, and most of what joins those steps is only tested.** That includes that a command passes on all of its input and its options, that `encode` uses the alignment and saves every coded byte, and that `align` prints the alignment. It also includes that `decode` prints each block once and at once, and remembers the pedals and the waiting notes from one block to the next.
+- **They take the score as it was read.** It's proved to have a note for each note line. That those notes are the right ones, which of them form a chord, and where the repeats lead are only tested, also in a take that leaves out voices.
 
 The proofs cover calls that return, and take the standard library's claims as given. They're about one build reading its own files, and not about files from an earlier one. src/stream_format.stet says what it means for a file to hold a performance, and `stet prove --list-claims` lists the claims.
 
 **Checked on every run**
-- `encode` also decodes its own output and compares every press and move before it saves anything, in case of a fault in the machine.
+- `encode` also decodes its own output and compares every press and move before it saves anything, in case of a fault in the machine. The proof that every press comes back doesn't rest on this.
 
 **Only tested**
 - That files which were already written still decode. samples/version-1 has files that reach each part of the model, samples/version-2 has takes of one hand, samples/version-3-4 has takes with pedals, and they must never be written again.
@@ -110,6 +115,5 @@ The proofs cover calls that return, and take the standard library's claims as gi
 - That `--sounding` gives each note the right end, prints it as soon as that's known and no sooner, and doesn't crash. It's compared with a plain version that looks at every moment in turn.
 - That `--from` reads its TIME rightly, and that with `--sounding` it changes no note's end and keeps no press waiting for an earlier note.
 - That encoding always finishes without a crash. It would stop, and save nothing, if a block took over 2 KB a line. The wildest that we could make take under 200 bytes.
-- That the commands pass on all of their input, that every coded byte is handed to the file, and that `decode` prints every block as it gets it, apart from what's before TIME.
-- Which voices are found to be played, how well presses are aligned, what `align` prints, how small the files are, and the line numbers in messages.
-- That saving is all or nothing, and never overwrites an input.
+- Which voices are found to be played, how well presses are aligned, how small the files are, and the line numbers in messages.
+- That saving is all or nothing, and never overwrites an input. It can miss a performance that comes on standard input, as REVIEWS.md shows.
