@@ -24,6 +24,8 @@ cmp played decoded
 sed 's/^12 2 E5 1/12 2 Eb5 1/' "$score" > other
 expect_refusal 1 'different score' decode other coded
 expect_refusal 2 'names an input' encode "$score" - -o played < played
+(read -r title; expect_refusal 2 'names an input' encode "$score" - -o played) < played
+expect_refusal 2 'names an input' encode "$score" - -o played <> played
 ln played hard-link
 ln -s played soft-link
 for link in hard-link soft-link; do
