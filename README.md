@@ -116,4 +116,4 @@ The proofs cover calls that return, and take the standard library's claims as gi
 - That `--from` reads its TIME rightly, and that with `--sounding` it changes no note's end and keeps no press waiting for an earlier note.
 - That encoding always finishes without a crash. It would stop, and save nothing, if a block took over 2 KB a line. The wildest that we could make take under 200 bytes.
 - Which voices are found to be played, how well presses are aligned, how small the files are, and the line numbers in messages.
-- That saving is all or nothing, and never overwrites an input. It can miss a performance that comes on standard input, as REVIEWS.md shows.
+- That saving is all or nothing, and never overwrites an input. A standard input that's partly read, or open for writing too, is recognized by way of /dev/stdin, so the system has to have that.

@@ -55,6 +55,11 @@ fn read_performance(file: cli.FileOrDash, out: Path? = none) -> List<Event> {
     check_not_output(redirected.stat(), out)
     redirected.read_all()
   } else {
+    // It may still be a file, which is partly read or open for writing too.
+    if out is not none and io.stat("/dev/stdin") is some(source) and source.kind is :file {
+      check_not_output(source, out)
+    }
+
     io.read_stdin()
   }
 
