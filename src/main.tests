@@ -588,6 +588,33 @@ test "--from prints the lines from its time on, after setting the pedals that ar
   })
 }
 
+test "--from sets the sostenuto pedal a moment early, so that it catches no key" with scenarios {
+  input = """
+    0 36 80 300
+    100 sostenuto 127
+    1000 72 70 1100
+    1200 soft 90
+    1300 sustain 127
+    1500 74 70 1600
+    1800 sustain 0
+    4000 sostenuto 0
+
+    """
+  lines = input.lines().map(line => "{line}\n")
+  (arguments, stdout) = each(
+    ("1000", "999 sostenuto 127\n{lines[2..].join("")}"),
+    ("1500", "1499 sostenuto 127\n1500 sustain 127\n1500 soft 90\n{lines[5..].join("")}"),
+    ("100", lines[1..].join("")),
+    ("1000 --sounding", "1000 72 70 1100\n1500 74 70 1800\n"),
+  )
+
+  with_tool(() => {
+    write_file("drone", "0 8 C2 2\n2 1 C5 1\n3 1 D5 1\n")
+    expect run_command("encode drone - -o take", input: input) == CommandResult {}
+    expect run_command("decode drone take --from {arguments}") == CommandResult { stdout }
+  })
+}
+
 test "--from takes only a whole number, 0 or more" with scenarios {
   value = each(" 1.5", " -1", "=-1", " 1e3", " 5s", " +", " -99999999999999999999", "=", "")
   with_rise(() => {
