@@ -1,5 +1,6 @@
 import ./performance { Press }
 import ./player { crowded_take }
+import ./sounding { Sounding }
 
 // Each press from `first` on, with the depth of each pedal as a player of these lines strikes it.
 fn presses_with_pedals(events: [Event], first: Int) -> List<(Press, List<Int>)> {
@@ -34,6 +35,22 @@ test "from any time, in blocks of any size, each press comes with the pedals tha
       for block in events.chunks(block_size) { pieces.extend(excerpt.select(block)) }
       pieces.extend(excerpt.select([]))
       expect pieces == played
+    }
+  }
+}
+
+test "no note sounds longer than it did in the whole take" (seed: u32) {
+  for take_number in 0..20 {
+    events = crowded_take(Int(seed) * 20 + take_number)
+    whole = Sounding().hear(events, true)
+    for time in 0..(events.last()?.time() else 0) + 2 {
+      played = Excerpt(:at(time)).select(events)
+      expect performance.is_in_time_order(played)
+
+      heard = Sounding().hear(played, true)
+      own = whole.filter(press => press.time >= time)
+      expect heard.size == own.size
+      for at, press in heard { expect press.release <= own[at].release }
     }
   }
 }
