@@ -1,7 +1,7 @@
 # Notes
 
 ## Open questions for the owner
-- **Should `--from` set the pedals that are already down?** The ticket lists only the lines at TIME or later, but with just those, a press under a pedal that went down earlier would be played dry, against rule 11. So playback opens with a move at TIME for each such pedal. That can't tell a player which keys the sostenuto pedal had caught, as those aren't struck again, and one that's set at TIME may catch a key that's struck at just that time. `--sounding` has neither problem.
+None.
 
 ## Rules that must always hold
 1. Every key press comes back with its exact key, time, strength and release, however badly it matches the score.
@@ -10,7 +10,7 @@
 4. Playback can begin before the rest of the file has arrived or been decoded, however many pedal moves there are.
 5. A damaged or unfinished file is reported, and never played as wrong notes. What's printed from it is the start of the true list, with no line missing and no note's end guessed.
 6. A performance that follows the score makes a small file, even with wrong notes, ornaments and skipped repeats.
-7. Encoding never overwrites the score or the performance that it's reading, and never leaves half a file.
+7. Encoding never overwrites the score or the performance that it's reading, however that was opened, and never leaves half a file.
 8. A file that has been written keeps decoding to the same presses and moves in later builds.
 9. A refused performance leaves whatever was at `--out` just as it was.
 10. A take of one hand or one voice is matched to its own notes, and makes a small file.
@@ -18,6 +18,7 @@
 12. Pedalling never changes which note a press is matched to.
 13. `--sounding` loses no press, changes nothing but releases, and ends no note before its key came up.
 14. `--from TIME` leaves out what comes before TIME, and from TIME on, no press is lost, added or changed. The rules above hold for the part that's played.
+15. No note sounds longer with `--from` than it did in the whole take.
 
 ## Other rules
 - Two scores are the same if they have the same notes and repeats. Comments, the order of lines and the spelling of keys don't count, but voice numbers and the size of a tick do.
@@ -35,6 +36,6 @@
 - For `--sounding`, the order of lines with the same time doesn't change what a pedal holds. So the sostenuto pedal catches a key that's pressed just as it goes down, but not one that's released just then, and going up and down at the same time catches nothing new.
 - Of two presses of one key at the same time, the later line is the next press, so the earlier one ends at its own release. Where presses of one key overlap, the key is down while any of them is.
 - In a file with moves, a note's end is known once a line with a later time than that, the next press of its key or the file's last block has been decoded. Until then a pedal might still go down. A file with no moves says so in its header, so its presses never wait.
-- The moves that open playback with `--from` come in the order sustain, sostenuto, soft. There's one for each pedal whose last move before TIME left it at any depth but 0, even if it moves again before the next press. They're printed with the first line at TIME or later, so if there's none, or the file goes wrong before it, nothing is printed.
+- The moves that open playback with `--from` come in the order sostenuto, sustain, soft. There's one for each pedal whose last move before TIME left it at any depth but 0, even if it moves again before the next press. They're printed with the first line at TIME or later, so if there's none, or the file goes wrong before it, nothing is printed.
 - With `--sounding --from`, each note ends just when it would without `--from`, and a note from before TIME keeps no press waiting.
 - TIME is spelled as a time in a performance is, but may be of any size.

@@ -11,7 +11,7 @@ It aligns the key presses to the score's notes, allowing for wrong and missed no
 
 `align` prints each press with the note that it matches, or `extra`, and each move with `pedal`. A `-` in place of the performance or the coded file reads standard input. The exit code is 1 for an input that's refused, and 2 for a wrong command line or a file that can't be read or written.
 
-`decode --from TIME` starts playback partway, with or without `--sounding`. TIME is a whole number in the performance's own unit. The lines at TIME or later are printed unshifted, and a key that was struck earlier isn't struck again. **A pedal that the player had left at any depth but 0 is set first,** by a move at TIME such as `1490 sustain 127`, so that the passage is pedalled as it was played. A TIME after the last line prints nothing. The file is still decoded and checked from its beginning.
+`decode --from TIME` starts playback partway, with or without `--sounding`. TIME is a whole number in the performance's own unit. The lines at TIME or later are printed unshifted, and a key that was struck earlier isn't struck again. **A pedal that the player had left at any depth but 0 is set first,** by a move at TIME such as `1490 sustain 127`, so that the passage is pedalled as it was played. The sostenuto pedal's move is at TIME − 1, whatever its depth, so that it catches no key that's struck at TIME. It's the one line that may be earlier than TIME. **Keys that this pedal caught before TIME aren't held,** so if one is struck again, its note may end sooner than it did in the whole take. `--sounding --from` has no such limit. A TIME after the last line prints nothing. The file is still decoded and checked from its beginning.
 
 `encode` refuses a performance with no presses, even if it has moves, and leaves `--out` alone. But **a list that stops halfway can't be told from a short take.** If a program that's piped in fails partway, what it had printed replaces the file at `--out`, so check that it succeeded before you give up the old file.
 
@@ -91,7 +91,7 @@ Every press still comes back exactly in these cases, but some are extras or get 
 - **No line is lost in reading.** Each line of a performance that isn't blank or a comment gives one press or move, with just what's written there. A list is refused only if one of those lines is invalid. Sorting loses none, and keeps ties in order. `decode` writes each line in the same form.
 - **Pedalling changes no match.** The same voices are chosen, and each press gets the same note, as without the moves.
 - **`--sounding` loses no press, changes nothing but releases, and ends no note before its key came up.** Leaving every release alone would meet this, so that the ends are the right ones is only tested.
-- **`--from` loses, adds and changes no press from TIME on, and plays nothing earlier.** Without `--sounding`, every line from TIME on is kept, in order, and all that's added is the opening moves. Those put each pedal at the depth where the player had left it, but the sostenuto pedal may then hold other keys than it did. From 0, nothing changes.
+- **`--from` loses, adds and changes no press from TIME on, and plays no earlier one.** Without `--sounding`, every line from TIME on is kept, in order, and all that's added is the opening moves, at TIME − 1 for the sostenuto pedal and at TIME for the others. Those put each pedal at the depth where the player had left it. From 0, nothing changes.
 - **Each press is an extra or matches one note of the score,** whose key is the same, within two semitones or an octave away. A note is matched again only after the player goes back to its chord or an earlier one, by a repeat or by playing six or more keys that spell out the passage there. Calling every press an extra would meet this, so that presses are matched at all is only tested.
 - **A score with a different fingerprint is refused,** before anything is played. A coded file carries its score's fingerprint, which is 128 bits of SHA-256. That any change to a note or a repeat changes the fingerprint is only tested.
 - **The decoder never holds back a block whose bytes have all arrived.** That the first block is short, so that playback starts early, is only tested.
@@ -113,7 +113,7 @@ The proofs cover calls that return, and take the standard library's claims as gi
 - That files which were already written still decode. samples/version-1 has files that reach each part of the model, samples/version-2 has takes of one hand, samples/version-3-4 has takes with pedals, and they must never be written again.
 - That a take with no moves is coded to the same bytes as before there were pedals.
 - That `--sounding` gives each note the right end, prints it as soon as that's known and no sooner, and doesn't crash. It's compared with a plain version that looks at every moment in turn.
-- That `--from` reads its TIME rightly, and that with `--sounding` it changes no note's end and keeps no press waiting for an earlier note.
+- That `--from` reads its TIME rightly and makes no note sound longer, and that with `--sounding` it changes no note's end and keeps no press waiting for an earlier note.
 - That encoding always finishes without a crash. It would stop, and save nothing, if a block took over 2 KB a line. The wildest that we could make take under 200 bytes.
 - Which voices are found to be played, how well presses are aligned, how small the files are, and the line numbers in messages.
 - That saving is all or nothing, and never overwrites an input. A standard input that's partly read, or open for writing too, is recognized by way of /dev/stdin, so the system has to have that.

@@ -59,14 +59,18 @@ pub fn Excerpt.select(edit self, events: [Event]) -> List<Event> {
   // Every line from the start on is played, and all that's added is moves at the start, once.
   claim result.size >= own.size and result[result.size - own.size..] == own
   claim every added in result[..result.size - own.size] {
-    added is :move(move) and @start == :at(move.time)
+    added is :move(move) and @start is :at(first) and opens_at(move, first)
   }
 
   claim if old @has_begun or own.is_empty() { result == own }
   claim if @start is :at(0) { result == events }
 
-  // Nothing is heard early, and no press is lost, added or changed.
-  claim every event in result { @start is :at(first) and event.time() >= first }
+  // Nothing but the sostenuto pedal is early, and no press is lost, added or changed.
+  claim every event in result {
+    @start is :at(first)
+      and (event.time() >= first or (event is :move(move) and opens_at(move, first)))
+  }
+
   claim presses_of(result) == presses_of(own)
 
   // At each line, a listener who has just joined has every pedal where the player had it.
@@ -98,6 +102,10 @@ pub fn Excerpt.select(edit self, events: [Event]) -> List<Event> {
   @opening_moves(time) + included
 }
 
+spec fn opens_at(move: PedalMove, start: Time) -> Bool {
+  move.time == if move.pedal is :sostenuto { start - 1 } else { start }
+}
+
 // Where a pedal stands after some events, if it was at `before`.
 spec fn depth_after(events: [Event], pedal: Pedal, before: Int) -> Int {
   last = events.last() else return before
@@ -105,15 +113,16 @@ spec fn depth_after(events: [Event], pedal: Pedal, before: Int) -> Int {
   depth_after(events[..events.size - 1], pedal, before)
 }
 
-// A pedal is at 0 until it's moved, so one that's there needs no move.
+// A pedal is at 0 until it's moved, so one that's there needs no move. The sostenuto pedal goes
+// down a moment early, or it would catch the keys that are struck just at the start.
 fn Excerpt.opening_moves(self, time: Time) -> List<Event> {
   claim every event in result {
-    event is :move(move) and move.time == time and move.depth > 0
+    event is :move(move) and opens_at(move, time) and move.depth > 0
   }
 
   claim every pedal: Pedal { depth_after(result, pedal, 0) == @depths[Int(pedal)] }
 
-  Pedal.all
-    .filter(pedal => @depths[Int(pedal)] > 0)
-    .map(pedal => Event.move(PedalMove { time, pedal, depth: @depths[Int(pedal)] }))
+  [(Pedal.sostenuto, time - 1), (Pedal.sustain, time), (Pedal.soft, time)]
+    .filter(((pedal, _)) => @depths[Int(pedal)] > 0)
+    .map(((pedal, at)) => Event.move(PedalMove { time: at, pedal, depth: @depths[Int(pedal)] }))
 }

@@ -27,7 +27,9 @@ test "from any time, in blocks of any size, each press comes with the pedals tha
     own = events.filter(event => event.time() >= time)
     added = played[..played.size - own.size]
     expect played[added.size..] == own
-    expect added.all(event => event is :move(move) and move.time == time)
+    expect added.all(
+      event => event is :move(move) and move.time == time - Int(move.pedal is :sostenuto)
+    )
     expect added.size <= if time == 0 or own.is_empty() { 0 } else { 3 }
 
     for block_size in [1, 2, 7] {
@@ -67,6 +69,7 @@ test from_five {
   "1 sustain 127, 4 sustain 0, 7 60 1 8"    => "7 60 1 8"
   "5 sustain 127, 7 60 1 8"                 => "5 sustain 127, 7 60 1 8"
   "1 sustain 127, 5 60 1 8, 5 sustain 0"    => "5 sustain 127, 5 60 1 8, 5 sustain 0"
-  "1 soft 1, 2 sostenuto 99, 7 sustain 127" => "5 sostenuto 99, 5 soft 1, 7 sustain 127"
+  "1 soft 1, 2 sostenuto 99, 7 sustain 127" => "4 sostenuto 99, 5 soft 1, 7 sustain 127"
+  "1 sustain 9, 4 sostenuto 1, 5 60 1 8"    => "4 sostenuto 1, 5 sustain 9, 5 60 1 8"
   "1 sustain 127, 4 60 1 9"                 => ""
 }

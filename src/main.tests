@@ -672,7 +672,7 @@ test "a file that goes wrong is refused, wherever --from falls" with scenarios {
 test "--from doesn't wait for the rest of the file, even under a note that's held to the end"
     with scenarios {
   presses = List.filled_by(100, i => "{100 + 100 * i} {i + 1} 64 {190 + 100 * i}\n")
-  (option, opening, ready) = each(("", "1050 sostenuto 127\n", 62), (" --sounding", "", 61))
+  (option, opening, ready) = each(("", "1049 sostenuto 127\n", 62), (" --sounding", "", 61))
   with_tool(() => {
     input = "0 0 64 10\n5 sostenuto 127\n{presses.join("")}"
     expect run_command("encode scale - -o long", input: input) == CommandResult {}

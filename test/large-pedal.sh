@@ -40,8 +40,8 @@ paste -d ' ' dry sounding | awk '$1 != $5 || $2 != $6 || $3 != $7 || $4 > $8 || 
 from=25000600
 "$PROGRAM" decode score played.rub --from $from > excerpt
 {
+  echo "$((from - 1)) sostenuto 127"
   echo "$from sustain 127"
-  echo "$from sostenuto 127"
   awk -v from=$from '$1 >= from' played
 } | cmp - excerpt
 
