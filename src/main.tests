@@ -110,6 +110,28 @@ const hymn = """
 
 test "the bass of a hymn gets its own notes" with scenarios { expect_own_notes(hymn, [4], 600) }
 
+// The notes of a voice that has one on every beat from `first` on.
+fn on_each_beat(keys: [Int], voice: u8, first: Int = 0) -> List<Note> {
+  List.filled_by(keys.size, at => Note { start: first + at, length: 1, key: keys[at], voice })
+}
+
+// The line that `align` should print for a press that holds a note for 500 ms.
+fn own_line(time: Int, note: Note) -> Text {
+  "{time} {note.key} 64 {time + 500}  # note {as_text([note])}"
+}
+
+test "the alto of a hymn gets its own notes when the fermatas are held" with scenarios {
+  soprano = on_each_beat([74, 77, 74, 74, 71, 72, 74, 76, 77, 76, 72, 74, 71, 72, 74, 77], 1)
+  alto = on_each_beat([64, 65, 65, 64, 67, 64, 64, 62, 62, 62, 65, 62, 64, 62, 64, 62], 2)
+  tenor = on_each_beat([62, 60, 62, 64, 64, 62, 62, 60, 59, 60, 60, 57, 59, 62, 59, 57], 3)
+  bass = on_each_beat([48, 45, 45, 48, 50, 53, 52, 52, 52, 53, 53, 53, 53, 53, 50, 52], 4)
+  report = alto.map(note => own_line(600 * note.start + 1200 * (note.start / 4), note)).join("")
+  with_tool(() => {
+    write_file("hymn", as_text(soprano + alto + tenor + bass))
+    expect run_command("align hymn -", input: report) == CommandResult { stdout: report }
+  })
+}
+
 const runs_over_bass = """
   0 1 72 1, 0 8 48 2, 1 1 74 1, 2 1 76 1, 3 1 77 1, 4 1 79 1, 5 1 81 1, 6 1 83 1, 7 1 84 1,
   8 1 86 1, 8 8 43 2, 9 1 84 1, 10 1 83 1, 11 1 81 1, 12 1 79 1, 13 1 77 1, 14 1 76 1, 15 1 74 1,
