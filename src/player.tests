@@ -95,6 +95,7 @@ pub data Style {
   trills: F64 = 0.0,        // the chance of one on a long note of the tune
   roll_ms: F64 = 0.0,       // from each key of a chord to the one above it
   left_out: List<u8> = [],  // voices
+  pauses: List<(Int, F64)> = [],  // each is a tick, and how many ms to wait before it
 }
 
 pub data Take { presses: List<Press>, meant: List<Size?> }
@@ -115,6 +116,7 @@ pub fn play(written: Score, spans: [(Int, Int)], style: Style, seed: Int) -> Tak
       swell = 0.95 * swell + player.noise(3.0)
       tick_ms = style.tick_ms * drift.exp()
       now += F64(chord.start - tick) * tick_ms
+      now += style.pauses.filter(((at, _)) => tick < at <= chord.start).sum(((_, ms)) => ms)
       tick = chord.start
       for index in chord.first..chord.end {
         if style.left_out.has(written.notes[index].voice) { continue }

@@ -50,6 +50,45 @@ test "a passage that fits by chance doesn't bring back a voice" {
   expect follow(written, played.presses).voices == [1, 2, 3, 4, 6]
 }
 
+type Choice = Int where 1 <= it <= 15
+type PhraseBeats = Int where 3 <= it <= 8
+type PauseBeats = Int where 1 <= it <= 200
+
+// Some of a hymn's four voices, by the bits of `choice`.
+fn play_hymn(written: Score, choice: Choice, pauses: [(Int, F64)], seed: Int) -> List<Press> {
+  left_out = [u8(1), 2, 3, 4].filter(voice => (choice >> (voice - 1)) & 1 == 0)
+  player.play(written, [(0, 8 * bar_ticks)], Style { left_out, pauses }, seed).presses
+}
+
+test "fermatas change neither the voices that are followed nor any press's note" (
+  seed: u8,
+  choice: Choice,
+  phrase: PhraseBeats,
+  pause: PauseBeats,
+) {
+  written = player.compose_hymn(seed, 8)
+  pauses = List.filled_by(32 / phrase, at => (12 * phrase * (at + 1), 480.0 * F64(pause)))
+  expect follow(written, play_hymn(written, choice, pauses, seed))
+    == follow(written, play_hymn(written, choice, [], seed))
+}
+
+type Beat = Int where 1 <= it < 64
+
+test "one pause, wherever it is, doesn't change which voices are followed" (
+  seed: u8,
+  is_hymn: Bool,
+  is_tune: Bool,
+  beat: Beat,
+  pause: PauseBeats,
+) {
+  written = if is_hymn { player.compose_hymn(seed, 4) } else { player.compose(seed, 4) }
+  left_out = [u8(1), 2, 3, 4].filter(other => other != if is_tune { 1 } else { 2 })
+  style = Style { left_out, pauses: [(3 * beat, 480.0 * F64(pause))] }
+  paused = player.play(written, [(0, 4 * bar_ticks)], style, seed).presses
+  steady = player.play(written, [(0, 4 * bar_ticks)], Style { left_out }, seed).presses
+  expect follow(written, paused).voices == follow(written, steady).voices
+}
+
 type Few = Int where 0 <= it <= 3
 
 // With so few keys and starts, most notes are shared.
