@@ -13,7 +13,7 @@ None.
 7. Encoding never overwrites the score or the performance that it's reading, however that was opened, and never leaves half a file.
 8. A file that has been written keeps decoding to the same presses and moves in later builds.
 9. A refused performance leaves whatever was at `--out` just as it was.
-10. A take of one hand or one voice is matched to its own notes, and makes a small file.
+10. A take of one hand or one voice is matched to its own notes, and makes a small file. A pause doesn't change which voices are followed.
 11. Every pedal move comes back exactly, and each press is played back with the pedals just where the player had them.
 12. Pedalling never changes which note a press is matched to.
 13. `--sounding` loses no press, changes nothing but releases, and ends no note before its key came up.

@@ -1,7 +1,7 @@
 # rubato
 Stores a keyboard performance, exactly, as its departures from the written score.
 
-It aligns the key presses to the score's notes, allowing for wrong and missed notes, ornaments, skipped repeats, cuts and fresh starts, and for takes of one hand or one voice. It predicts each time from a running tempo, and each strength and release from the same voice's recent notes, and range-codes the differences. Pedal moves are stored among the presses, and predicted from the player's habits. Decoding prints a block at a time, so playback can begin once the first 64 lines have arrived, which is about 200 bytes or less.
+It aligns the key presses to the score's notes, allowing for wrong and missed notes, ornaments, fermatas, skipped repeats, cuts and fresh starts, and for takes of one hand or one voice. It predicts each time from a running tempo, and each strength and release from the same voice's recent notes, and range-codes the differences. Pedal moves are stored among the presses, and predicted from the player's habits. Decoding prints a block at a time, so playback can begin once the first 64 lines have arrived, which is about 200 bytes or less.
 
 ## Running it
     stet build -o tmp/rubato
@@ -83,6 +83,7 @@ Every press still comes back exactly in these cases, but some are extras or get 
 - **Part of a voice.** Hands are told apart only by the score's voice numbers, so give each hand its own.
 - **Music that's just like other music in the piece.** One voice of a round may be taken for another, and two of its voices may be followed only in part. After a cut or a start mid-piece, a hand that repeats one figure may be placed at another bar that has it.
 - **Very few notes.** After a cut or a start mid-piece, it takes six keys to find the place, and the first few may be matched to the wrong bar. A single chord, or a handful of notes with a jump among them, may not show which voices are played.
+- **A missed note among repeated ones.** One more beat's wait is taken for a pause, so the presses that follow on that key may each get the note before their own.
 - **Chords rolled into one another.** At 35 ms a key, with chords as little as 120 ms apart, about 96.5% of presses get their own notes. Now and then the place is lost for a few chords.
 
 ## What's proved, checked and tested

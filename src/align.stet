@@ -23,6 +23,14 @@ const extra_cost = 9.0
 const trill_cost = 5.0
 const passed_key_cost = 3.0
 
+// However long a chord is held, that costs less than missing a note. Otherwise a fermata would be
+// read as a skip to a later note on the same key.
+const pause_cost = 4.5
+
+// Until the tempo is confirmed, a late note seems on time. So a pause then has to cost less than a
+// missed note that's made up for.
+const early_pause_cost = 3.5
+
 // A late note was charged for when it was passed, and gets some of that back. A leap is only tried
 // where the next presses bear it out.
 table move_cost(move: Move) -> F64 {
@@ -67,12 +75,26 @@ type Reading {
   cost: F64 = 0.0,
   debt: F64 = 0.0,  // what it has yet to pay for its leaps
   tempo: Tempo = Tempo {},
-  chord_time: Time = 0,  // when its place's chord began
-  role: Role = :extra,   // of the latest press
-  parent: Size = 0,      // its rank among the readings before that press
+  chord_time: Time = 0,      // when its place's chord began
+  has_paused: Bool = false,  // just before that chord
+  role: Role = :extra,       // of the latest press
+  parent: Size = 0,          // its rank among the readings before that press
 }
 
 fn Reading.full_cost(self) -> F64 { @cost + @debt }
+
+// It comes from just one gap, which may have been a pause.
+fn is_unconfirmed(tempo: Tempo) -> Bool { tempo.gap.count == 1.0 }
+
+// Notes that `ticks` took `gap`. A pause isn't a change of tempo, unless another follows at once.
+fn Reading.keep_time(edit self, ticks: F64, gap: F64) {
+  expected = @tempo.time_for(ticks)
+
+  if is_unconfirmed(@tempo) and gap < expected / 2.0 { @tempo = Tempo {} }
+  is_pause = expected > 0.0 and gap > 2.0 * expected
+  if @has_paused or not is_pause { @tempo.observe(ticks, gap, 6.0) }
+  @has_paused = is_pause
+}
 
 // The role of each press, and the cost of the reading that gave them.
 pub data Alignment { roles: List<Role>, cost: F64 }
@@ -287,7 +309,7 @@ inline fn Beam.offer_matches(
     }
 
     if reach.move.changes_chord {
-      if from.place.chord >= 0 { next.tempo.observe(reach.ticks, elapsed, 6.0) }
+      if from.place.chord >= 0 { next.keep_time(reach.ticks, elapsed) }
       next.chord_time = press.time
     }
 
@@ -310,7 +332,10 @@ fn timing_cost(tempo: Tempo, reach: Reach, elapsed: F64) -> F64 {
   if not tempo.is_known() or reach.move is :leap { return 0.0 }
   expected = tempo.time_for(reach.ticks)
   miss = (elapsed - expected) / (0.15 * expected + 0.5 * tempo.usual_gap())
-  8.0 * miss * miss / (1.0 + miss * miss)
+  cost = 8.0 * miss * miss / (1.0 + miss * miss)
+  if reach.move is not :next_chord | :repeat { return cost }
+  if is_unconfirmed(tempo) { return min(cost, early_pause_cost) }
+  if miss > 0.0 { min(cost, pause_cost) } else { cost }
 }
 
 // Whether a press goes back to a key that was just left for a neighboring one.

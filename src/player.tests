@@ -90,11 +90,11 @@ fn white_key(degree: Int) -> Int { degree / 7 * 12 + [0, 2, 4, 5, 7, 9, 11][degr
 
 pub data Style {
   tick_ms: F64 = 40.0,
-  expression: F64 = 1.0,    // 0 plays like a machine
-  slips: F64 = 0.0,         // the chance of each of a wrong, a missed and a brushed note
-  trills: F64 = 0.0,        // the chance of one on a long note of the tune
-  roll_ms: F64 = 0.0,       // from each key of a chord to the one above it
-  left_out: List<u8> = [],  // voices
+  expression: F64 = 1.0,          // 0 plays like a machine
+  slips: F64 = 0.0,               // the chance of each of a wrong, a missed and a brushed note
+  trills: F64 = 0.0,              // the chance of one on a long note of the tune
+  roll_ms: F64 = 0.0,             // from each key of a chord to the one above it
+  left_out: List<u8> = [],        // voices
   pauses: List<(Int, F64)> = [],  // each is a tick, and how many ms to wait before it
 }
 

@@ -23,6 +23,12 @@ const chance_fit = 4.0
 // Music repeats itself, so a place has to fit this much better than one that was tried before it.
 const clear_lead = 1.0
 
+// A press that ends a pause counts for only this much, as its time says nothing for the fit.
+const fit_after_pause = 0.5
+
+// A voice's next note is looked for among this many on its key, as other voices may have it sooner.
+const notes_tried = 4
+
 // Voices may have the same tune, as in a round. So one that has been left out so far counts for
 // less.
 const doubt = 0.8
@@ -100,25 +106,47 @@ fn Scout.new(score: Score) -> Scout {
   Scout { score, notes_by_key, previous_starts, steps_left: spare_steps + score.notes.size }
 }
 
+// The notes of the best fit so far, in order, and what it takes to replace them.
+type Fit { notes: List<Size>? = none, to_beat: F64 }
+
 // The notes that the excerpt from the press `at` most likely plays, in order.
 fn Scout.locate(edit self, presses: [Press], at: Size, so_far: Tallies) -> List<Size>? {
   excerpt = presses[at..].first_items(max_excerpt_presses)
-  opening = try excerpt.first()
-  usual = usual_gap(excerpt)
-  second = try excerpt.first_where(press => F64(press.time - opening.time) > 0.9 * usual)
+  var best = Fit { to_beat: min(chance_fit, F64(presses.size) / 4.0) }
+
+  // The longest gaps may be pauses. Only the score can tell, so it's tried without them too.
+  with_pauses = usual_gap(excerpt, F64.infinity())
+  for usual in [with_pauses, usual_gap(excerpt, 0.9 * with_pauses)] {
+    if usual > 0.0 and best.to_beat <= sure_fit { @search(presses, at, usual, so_far, edit best) }
+  }
+
+  best.notes
+}
+
+// Tries the excerpt from the press `at` at each place and tempo, given its usual gap.
+fn Scout.search(
+  edit self,
+  presses: [Press],
+  at: Size,
+  usual: F64,
+  so_far: Tallies,
+  edit best: Fit,
+) {
+  excerpt = presses[at..].first_items(max_excerpt_presses)
+  opening = excerpt[0]
+  second = excerpt.first_where(press => F64(press.time - opening.time) > 0.9 * usual) else return
   openings = @notes_by_key[opening.key]
   seconds = @notes_by_key[second.key]
 
   // It looks as far through the score as the excerpt is through the take, and then to either side.
   middle = openings.size * at / presses.size
-  var best: List<Size>? = none, fit_to_beat = min(chance_fit, F64(presses.size) / 4.0)
   var notes = List<Size>()
   for turn in 0..openings.size {
     offset = if turn % 2 == 0 { turn / 2 } else { -(turn + 1) / 2 }
     first = openings[(middle + offset).floor_mod(openings.size)]
     start = @score.notes[first].start
     later = seconds.partition_point(note => @score.notes[note].start <= start)
-    var best_fit = fit_to_beat
+    var best_fit = best.to_beat
     for note in seconds[later..].first_items(tempos_tried) {
       if @steps_left <= 0 { break }
       pace = F64(second.time - opening.time) / F64(@score.notes[note].start - start)
@@ -133,22 +161,21 @@ fn Scout.locate(edit self, presses: [Press], at: Size, so_far: Tallies) -> List<
       (from, to) = span_of(@score, notes)
       @steps_left -= to - from
       if fit > best_fit {
-        (best, best_fit, fit_to_beat) = (notes, fit, fit + clear_lead)
+        (best, best_fit) = (Fit { notes, to_beat: fit + clear_lead }, fit)
       }
     }
 
     @steps_left -= 1
-    if fit_to_beat > sure_fit or @steps_left <= 0 { break }
+    if best.to_beat > sure_fit or @steps_left <= 0 { break }
   }
-
-  best
 }
 
-// The gaps between presses, averaged over time, so that those within a chord hardly count.
-fn usual_gap(excerpt: [Press]) -> F64 {
+// The gaps below `limit`, averaged over time, so that those within a chord hardly count.
+fn usual_gap(excerpt: [Press], limit: F64) -> F64 {
   var total = 0.0, squares = 0.0
   for at in 1..excerpt.size {
     gap = F64(excerpt[at].time - excerpt[at - 1].time)
+    if gap >= limit { continue }
     total += gap
     squares += gap * gap
   }
@@ -170,12 +197,26 @@ fn Scout.trace(
   notes.clear()
   notes.push(first)
   var time = excerpt[0].time, start = @score.notes[first].start, pace = first_pace
-  var timely = 1.0, strays = 0, reached = start
+  var timely = 1.0, strays = 0, reached = start, paused = 0.0
   for press in excerpt[1..] {
     if F64(strays) > 1.0 + timely / 2.0 { break }
     gap = F64(press.time - time)
-    leeway = (0.3 * gap + 0.4 * usual) / pace
-    (note, miss) = @note_near(press.key, F64(start) + gap / pace, leeway) else {
+    due = F64(start) + gap / pace
+    near = @note_near(press.key, due, (0.3 * gap + 0.4 * usual) / pace)
+
+    // If no voice's next note is due now, but one was due earlier, the player has paused.
+    if not (near is some((note, _)) and @previous_starts[note] <= reached)
+        and @next_in_voice(press.key, reached) is some(overdue)
+        and F64(@score.notes[overdue].start) < due {
+      notes.push(overdue)
+      timely += fit_after_pause
+      (time, start) = (press.time, @score.notes[overdue].start)
+      reached = start
+      paused += (due - F64(start)) * pace
+      continue
+    }
+
+    (note, miss) = near else {
       strays += 1
       continue
     }
@@ -187,7 +228,7 @@ fn Scout.trace(
     if @previous_starts[note] > reached { strays += 1 } else { timely += 1.0 - miss * miss }
     (time, start) = (press.time, @score.notes[note].start)
     reached = max(reached, start)
-    elapsed = F64(time - excerpt[0].time)
+    elapsed = F64(time - excerpt[0].time) - paused
     ticks = F64(start - @score.notes[first].start)
     if elapsed > usual and ticks > 0.0 { pace = elapsed / ticks }
   }
@@ -203,6 +244,13 @@ fn Scout.note_near(self, key: KeyNumber, due: F64, leeway: F64) -> (Size, F64)? 
   nearest = try either_side.min_by(note => (F64(@score.notes[note].start) - due).abs())
   miss = (F64(@score.notes[nearest].start) - due).abs() / leeway
   if miss < 1.0 { (nearest, miss) } else { none }
+}
+
+// The first note on `key` that's the next in its voice after the tick `reached`.
+fn Scout.next_in_voice(self, key: KeyNumber, reached: Int) -> Size? {
+  notes = @notes_by_key[key]
+  later = notes[notes.partition_point(note => @score.notes[note].start <= reached)..]
+  later.first_items(notes_tried).first_where(note => @previous_starts[note] <= reached)
 }
 
 // The notes of the chords from the first of `notes` to the last.
