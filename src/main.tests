@@ -173,6 +173,34 @@ test "chords that are rolled into one another get their own notes" with scenario
   expect_own_notes(quick_chords, [1, 2, 3], 20, roll_ms: 35)
 }
 
+// 320 chords of six keys, each one of the seven triads of C major. No run of six comes twice.
+fn triads() -> List<Note> {
+  var notes = List<Note>(), x = 1
+  for start in 0..320 {
+    x = x * 75 % 65_537
+    for i in 0..6 {
+      key = player.white_key(21 + x % 7 + 2 * (i % 3) + 14 * (i / 3))
+      notes.push(Note { start, length: 1, key, voice: if i < 3 { 1 } else { 2 } })
+    }
+  }
+
+  notes
+}
+
+test "after a cut among full chords, the place is found again" with scenarios {
+  notes = triads()
+  lines = notes[..80 * 6].map(note => own_line(600 * note.start, note))
+    + notes[160 * 6..].map(note => own_line(600 * (note.start - 80), note))
+  with_tool(() => {
+    write_file("chords", as_text(notes))
+    write_file("take", lines.join(""))
+    report = run_command("align chords take").stdout
+    expect report.starts_with(lines[..80 * 6].join(""))
+    expect report.ends_with(lines[86 * 6..].join(""))
+    expect coded_size("chords") < 400
+  })
+}
+
 type Texture = tune | hands | hymn | chords
 type Bar = Int where 0 <= it < 8
 

@@ -86,7 +86,7 @@ pub fn compose_hymn(seed: Int, bars: Int) -> Score {
   Score(notes, [])
 }
 
-fn white_key(degree: Int) -> Int { degree / 7 * 12 + [0, 2, 4, 5, 7, 9, 11][degree % 7] }
+pub fn white_key(degree: Int) -> Int { degree / 7 * 12 + [0, 2, 4, 5, 7, 9, 11][degree % 7] }
 
 pub data Style {
   tick_ms: F64 = 40.0,
