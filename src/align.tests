@@ -135,6 +135,28 @@ fn compose_either(seed: Int, chord_size: ChordSize?) -> Score {
   player.compose_chords(seed, 32, size)
 }
 
+type FullSize = Int where 6 <= it <= 16
+type Beat = Int where 0 <= it < 280
+
+// With no beats before the jump, the take starts partway. A sequencer's chords go down in order of
+// key, and a smaller one is the start of a larger.
+test "six chords after any jump, each press has its own note, however few chords the piece has" (
+  seed: u8,
+  size: FullSize,
+  has_mixed_sizes: Bool,
+  is_sequenced: Bool,
+  from: Beat,
+  to: Beat,
+) {
+  written = player.compose_triads(seed, 80, if has_mixed_sizes { [size, size + 1] } else { [size] })
+  style = if is_sequenced { Style { expression: 0.0, roll_ms: 1.0 } } else { Style {} }
+  spans = [(0, 12 * from), (12 * to, 12 * (to + 20))]
+  played = player.play(written, spans, style, seed)
+  settled = written.chords[from].first + written.chords[to + 6].first - written.chords[to].first
+  roles = align(written, played.presses).roles
+  expect share_as_meant(roles[settled..], played.meant[settled..]) == 1.0
+}
+
 type RollMs = Int where 0 <= it <= 35
 
 // Each is hard to account for where it is, and the same chords are written all over the piece.

@@ -50,6 +50,26 @@ pub fn compose_chords(seed: Int, bars: Int, size: Int) -> Score {
   Score(notes, [])
 }
 
+// A chord on every beat, of a few triads in a few sizes. No run of six chords comes twice.
+pub fn compose_triads(seed: Int, bars: Int, sizes: [Int]) -> Score {
+  var rng = random.new(seed), chords = List<(Int, Int)>(), runs = Set<List<(Int, Int)>>()
+  while chords.size < 4 * bars {
+    chords.push((rng.below(5), sizes[rng.below(sizes.size)]))
+    run = copy chords.last_items(6)
+    if runs.has(run) { chords.pop() } else { runs.add(run) }
+  }
+
+  var notes = List<Note>()
+  for beat, (root, size) in chords {
+    for i in 0..size {
+      key = white_key(14 + root + 2 * (i % 3) + 7 * (i / 3))
+      notes.push(Note { start: 12 * beat, length: 12, key, voice: if i < 3 { 2 } else { 3 } })
+    }
+  }
+
+  Score(notes, [])
+}
+
 // Chords of three keys in each hand. The left is voice 2, and changes only every other bar.
 pub fn compose_hands(seed: Int, bars: Int) -> Score {
   var rng = random.new(seed), notes = List<Note>(), degree = 44, root = 14
