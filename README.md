@@ -82,7 +82,7 @@ Every press still comes back exactly in these cases, but some are extras or get 
 - **A change of hands partway.** One choice of voices covers the whole take. An accompaniment that the tune joins halfway had 69% of its presses right, at 23 bits each.
 - **Part of a voice.** Hands are told apart only by the score's voice numbers, so give each hand its own.
 - **Music that's just like other music in the piece.** One voice of a round may be taken for another, and two of its voices may be followed only in part. After a cut or a start mid-piece, a hand that repeats one figure may be placed at another bar that has it.
-- **Very few notes.** After a cut or a start mid-piece, it takes six keys to find the place, and the first few may be matched to the wrong bar. A single chord, or a handful of notes with a jump among them, may not show which voices are played.
+- **Very few notes.** After a cut or a start mid-piece, it takes six keys to find the place, and the first few may be matched to the wrong bar. If those keys are written at many places, it takes up to six such passages, or six chords if they're full ones. Where even those come twice, it tries the three places on either side of where the player was. A single chord, or a handful of notes with a jump among them, may not show which voices are played.
 - **A missed note among repeated ones.** One more beat's wait is taken for a pause, so the presses that follow on that key may each get the note before their own.
 - **Chords rolled into one another.** At 35 ms a key, with chords as little as 120 ms apart, about 96.5% of presses get their own notes. Now and then the place is lost for a few chords.
 

@@ -223,8 +223,10 @@ fn Beam.advance(
   @cost_limit = F64.infinity()
   for rank in 0..parents.size { @extend(score, presses, at, parents, rank) }
 
+  // After a jump, a chord's first key may fit by chance, so the rest of the chord has to fit too.
   leader = parents[0]
-  if @readings[0].cost - leader.cost > lost_cost {
+  if @readings[0].cost - leader.cost > lost_cost
+      or not @readings[0].place.is_borne_out(score, presses[at + 1..]) {
     passages.each_match(score, presses[at..], max(leader.place.chord, 0), chord => {
       @offer_matches(score, presses[at..], parents, 0, place.leap_to(score, chord))
     })

@@ -1,4 +1,5 @@
 // Where the player is in the score, and which written notes they can reach from there.
+import ./performance { Press }
 import ./score { Chord, Score }
 
 // How the player gets from their place to a note.
@@ -181,6 +182,16 @@ pub fn Place.keys_passed(self, score: Score, reach: Reach) -> Int {
   }
 
   passed
+}
+
+// Whether the keys that its chord still lacks are among the next presses.
+pub fn Place.is_borne_out(self, score: Score, upcoming: [Press]) -> Bool {
+  if @chord < 0 { return true }
+  lacking = @back(score, 0).notes
+  next = upcoming.first_items(lacking.size())
+  (copy lacking).all(note => {
+    score.is_doubling(note) or next.any(press => press.key == score.notes[note].key)
+  })
 }
 
 fn keys_in(score: Score, notes: NoteSet) -> Int {
