@@ -173,6 +173,23 @@ test "chords that are rolled into one another get their own notes" with scenario
   expect_own_notes(quick_chords, [1, 2, 3], 20, roll_ms: 35)
 }
 
+test "a trill on a tune's first note uses up none of the notes after it" with scenarios {
+  keys = [
+    77, 74, 76, 77, 74, 77, 76, 74, 74, 72, 74, 76, 74, 72, 71, 72, 74, 72, 71, 69, 71, 65, 71,
+  ]
+  rest = on_each_beat(keys, 1, first: 2)
+  trill = List.filled_by(15, at => {
+    role = if at == 0 { "note 0 2 74 1" } else { "extra" }
+    "{80 * at} {74 + at % 2 * 2} 64 {80 * at + 70}  # {role}\n"
+  })
+
+  report = (trill + rest.map(note => own_line(600 * note.start, note))).join("")
+  with_tool(() => {
+    write_file("tune", "0 2 74 1\n{as_text(rest)}")
+    expect run_command("align tune -", input: report) == CommandResult { stdout: report }
+  })
+}
+
 // 320 chords of six keys, each one of the seven triads of C major. No run of six comes twice.
 fn triads() -> List<Note> {
   var notes = List<Note>(), x = 1
