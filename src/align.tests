@@ -157,6 +157,62 @@ test "six chords after any jump, each press has its own note, however few chords
   expect share_as_meant(roles[settled..], played.meant[settled..]) == 1.0
 }
 
+type Step = Int where -2 <= it <= 2
+type Neighbor = Int where -2 <= it <= 2 and it != 0
+type Beats = Int where 1 <= it <= 4
+type TrillMs = Int where 50 <= it <= 120
+
+// Each is a step from the note before, and may be trilled with a neighboring key.
+data TuneNote { step: Step, beats: Beats, trill: Neighbor? }
+type Tune = List<TuneNote> where it.size <= 30
+
+// The tune keeps to five keys, so that most of a trill's presses fit some note that's to come.
+// Nothing in the presses says where one trill ends if another follows at once, so none does.
+test "in any tune, a trill's first press gets its note, and the rest are extras" (
+  tune: Tune,
+  trill_ms: TrillMs,
+) {
+  var notes = List<Note>(), played = Take { presses: [], meant: [] }
+  var start = 0, key = 74, was_trilled = false
+  for at, next in tune {
+    key = (key + next.step).clamp(72, 76)
+    notes.push(Note { start, length: next.beats, key, voice: 1 })
+    neighbor = if was_trilled { 0 } else { next.trill else 0 }
+    was_trilled = neighbor != 0
+    gap = if was_trilled { trill_ms } else { 600 * next.beats }
+    for i in 0..600 * next.beats / gap {
+      time = 600 * start + i * gap
+      release = time + gap - 10
+      played.presses.push(Press { time, key: key + i % 2 * neighbor, strength: 64, release })
+      played.meant.push(if i == 0 { at } else { none })
+    }
+
+    start += next.beats
+  }
+
+  expect tune.is_empty() or accuracy(Score(notes, []), played) == 1.0
+}
+
+type TrillNotes = Int where 3 <= it <= 40
+
+test "a trill that's written out is matched note for note, even at the start" (
+  seed: u8,
+  count: TrillNotes,
+  is_first: Bool,
+) {
+  trill =
+    List.filled_by(count, at => Note { start: 3 * at, length: 3, key: 74 + at % 2 * 2, voice: 1 })
+  tune = player.compose(seed, 2).notes.filter(note => note.voice == 1)
+  (first, second, delay) = if is_first {
+    (trill, tune, 3 * count)
+  } else {
+    (tune, trill, 2 * bar_ticks)
+  }
+
+  written = Score(first + second.map(note => Note { ..note, start: note.start + delay }), [])
+  expect accuracy(written, player.play(written, [(0, 5 * bar_ticks)], Style {}, seed)) == 1.0
+}
+
 type RollMs = Int where 0 <= it <= 35
 
 // Each is hard to account for where it is, and the same chords are written all over the piece.
