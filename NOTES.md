@@ -27,7 +27,7 @@ None.
 - Only the top 32 notes of a chord can be matched, counting each voice of a shared note, and none that the take leaves out. Presses of the rest are extras.
 - Once a take is found to leave out a voice, no press is matched to a note that only that voice has. A voice is kept if giving it up would lose more matches than it gains, unless it has six or fewer.
 - A wrong key is matched only if it's within two semitones of the written one, or an octave from it. Otherwise it's an extra.
-- In an ornament, one press stands for the written note, and the rest are extras.
+- In an ornament, one press stands for the written note, and the rest are extras. In a trill that starts on the written key, it's the first.
 - A line of a score or a performance ends in LF, CR LF or a carriage return alone, and a comment ends with its line. No other character ends a line.
 - An empty score is allowed. `align` accepts a performance with no presses, even one that has moves, and a file that was written with none still decodes.
 - `encode` replaces an existing file at `--out`. It can't tell if that's the file which another program is piping in.

@@ -35,7 +35,7 @@ A **score** has a line for each note and each repeat, in any order. Starts and l
 Write a da capo as a repeat too, with its "to coda" sign as the first ending. The **coded file** is described at the top of src/stream.stet.
 
 ## Size and speed
-The sample's 364 presses take 6,462 bytes as text, 2,280 with `xz -9`, and 936 coded. A longer piece takes 18 or 19 bits a press, or 30 against a score that it has nothing to do with. These performances are by a simulated player, and no real recording has been tried.
+The sample's 364 presses take 6,462 bytes as text, 2,280 with `xz -9`, and 932 coded. A longer piece takes 18 or 19 bits a press, or 30 against a score that it has nothing to do with. These performances are by a simulated player, and no real recording has been tried.
 
 A million presses take about 6 seconds and 200 MB to encode, and 1 second to decode. A take that leaves out voices is aligned twice, and a million presses in two voices of five took 17 seconds and 290 MB.
 
@@ -84,6 +84,7 @@ Every press still comes back exactly in these cases, but some are extras or get 
 - **Music that's just like other music in the piece.** One voice of a round may be taken for another, and two of its voices may be followed only in part. After a cut or a start mid-piece, a hand that repeats one figure may be placed at another bar that has it.
 - **Very few notes.** After a cut or a start mid-piece, it takes six keys to find the place, and the first few may be matched to the wrong bar. If those keys are written at many places, it takes up to six such passages, or six chords if they're full ones. Where even those come twice, it tries the three places on either side of where the player was. A single chord, or a handful of notes with a jump among them, may not show which voices are played.
 - **A missed note among repeated ones.** One more beat's wait is taken for a pause, so the presses that follow on that key may each get the note before their own.
+- **A trill that runs into more of its own keys.** If the next note is trilled on one of them too, only the timing says where it begins, and another press of its trill may get the note. So it may be if a trill is held past its written length, and the next notes are on its keys.
 - **Chords rolled into one another.** At 35 ms a key, with chords as little as 120 ms apart, about 96.5% of presses get their own notes. Now and then the place is lost for a few chords.
 
 ## What's proved, checked and tested

@@ -9,6 +9,7 @@ import ./performance { Press, Time }
 import ./place { Move, Place, Reach }
 import ./score { Score }
 import ./tempo { Tempo }
+import ./trills { Trill }
 
 part align_proof
 
@@ -22,6 +23,14 @@ pub spec fn Role.is_in(self, score: Score) -> Bool {
 const extra_cost = 9.0
 const trill_cost = 5.0
 const passed_key_cost = 3.0
+
+// Once a note is known to be trilled, the rest of the trill is expected. Giving one of its presses
+// a note costs more than that, so there's nothing to gain from a chance match with a later note.
+const ornament_cost = 1.5
+const ornament_match_cost = 2.0
+
+// A note has to last this many of a trill's periods, or the trill is more likely further notes.
+const min_trill_periods = 1.25
 
 // However long a chord is held, that costs less than missing a note. Otherwise a fermata would be
 // read as a skip to a later note on the same key.
@@ -77,6 +86,7 @@ type Reading {
   tempo: Tempo = Tempo {},
   chord_time: Time = 0,      // when its place's chord began
   has_paused: Bool = false,  // just before that chord
+  trill: Trill? = none,      // the latest that it has taken for an ornament
   role: Role = :extra,       // of the latest press
   parent: Size = 0,          // its rank among the readings before that press
 }
@@ -94,6 +104,32 @@ fn Reading.keep_time(edit self, ticks: F64, gap: F64) {
   is_pause = expected > 0.0 and gap > 2.0 * expected
   if @has_paused or not is_pause { @tempo.observe(ticks, gap, 6.0) }
   @has_paused = is_pause
+}
+
+// Whether the trill's note sounds at its place, and is long enough at its tempo.
+fn Reading.has_room_for(self, score: Score, trill: Trill) -> Bool {
+  note = score.notes[trill.note]
+  0 <= score.chords[@place.chord].start - note.start < note.length
+    and (not @tempo.is_known()
+      or @tempo.time_for(F64(note.length)) > min_trill_periods * F64(trill.period))
+}
+
+// Whether the first press is part of an ornament on a note that it has matched.
+fn Reading.is_trilling(self, score: Score, upcoming: [Press]) -> Bool {
+  @trill is some(trill) and trill.goes_on_with(score, upcoming) and @has_room_for(score, trill)
+}
+
+// The trill to follow once the first press has been matched to `note`.
+fn Reading.trill_after(self, score: Score, upcoming: [Press], note: Size) -> Trill? {
+  if upcoming[0].key != score.notes[note].key { return @trill }
+  trill = trills.begun_by(upcoming, note) else return @trill
+  is_ornament =
+    @has_room_for(score, trill) and (@tempo.is_known() or not trill.is_written_out(score, upcoming))
+
+  // An accompaniment may rock between two keys under a trill.
+  is_under_trill =
+    @trill is some(other) and other.period < trill.period and @has_room_for(score, other)
+  if is_ornament and not is_under_trill { trill } else { @trill }
 }
 
 // The role of each press, and the cost of the reading that gave them.
@@ -270,8 +306,15 @@ fn Beam.extend(
     @offer_matches(score, presses[at..], parents, parent, reach)
   })
 
-  cost = from.cost + if is_like_trill(presses, at) { trill_cost } else { extra_cost }
-  @offer(Reading { ..from, cost, role: :extra, parent })
+  var extra = Reading { ..from, role: :extra, parent }
+  if from.is_trilling(score, presses[at..]) and edit extra.trill is some(trill) {
+    trill.latest = presses[at].time
+    extra.cost += ornament_cost
+  } else {
+    extra.cost += if is_like_trill(presses, at) { trill_cost } else { extra_cost }
+  }
+
+  @offer(extra)
 }
 
 inline fn Beam.offer_matches(
@@ -300,7 +343,8 @@ inline fn Beam.offer_matches(
     elapsed = F64(press.time - from.chord_time)
     price = move_cost(reach.move) + passed_key_cost * F64(from.place.keys_passed(score, reach))
     paid = min(from.debt, leap_instalment) + if reach.move is :leap { leap_deposit } else { price }
-    cost = from.cost + key_cost + paid + timing_cost(from.tempo, reach, elapsed)
+    var cost = from.cost + key_cost + paid + timing_cost(from.tempo, reach, elapsed)
+    if from.is_trilling(score, upcoming) { cost += ornament_match_cost }
     if cost >= @cost_limit { continue }
 
     place = from.place.after(score, reach, note)
@@ -314,6 +358,8 @@ inline fn Beam.offer_matches(
       if from.place.chord >= 0 { next.keep_time(reach.ticks, elapsed) }
       next.chord_time = press.time
     }
+
+    next.trill = next.trill_after(score, upcoming, note)
 
     // Each match is fair, and the claims of `align` are built from this.
     prove follows(score, upcoming, from.place, next.role, next.place)

@@ -14,11 +14,6 @@ test "a file that version 1 wrote still decodes" {
   expect stream.decode(player.minuet(), minuet_coded) == performance.parse(minuet_presses)
 }
 
-// Unlike the rest, this one also fails if the aligner is changed.
-test "a take with no moves is coded to the bytes that it had before there were pedals" {
-  expect stream.encode(player.minuet(), performance.parse(minuet_presses)) == minuet_coded
-}
-
 const pinned = embed "../samples/version-1/"
 
 fn pinned_file(name: Str) -> [u8] {
