@@ -283,7 +283,8 @@ fn Beam.offer(edit self, reading: Reading) {
 
   @readings.insert(@readings.partition_point(rival => rival.cost <= reading.cost), reading)
   @cost_limit = @readings[0].cost + beam_margin
-  @readings.truncate(min(beam_width, @readings.partition_point(rival => rival.cost <= @cost_limit)))
+  @readings.truncate(beam_width)
+  while @readings[@readings.size - 1].cost > @cost_limit { @readings.pop() }
   if @readings.size == beam_width { @cost_limit = @readings[beam_width - 1].cost }
 }
 
@@ -306,6 +307,7 @@ fn Beam.extend(
     @offer_matches(score, presses[at..], parents, parent, reach)
   })
 
+  if from.cost + ornament_cost >= @cost_limit { return }
   var extra = Reading { ..from, role: :extra, parent }
   if from.is_trilling(score, presses[at..]) and edit extra.trill is some(trill) {
     trill.latest = presses[at].time
@@ -333,6 +335,9 @@ inline fn Beam.offer_matches(
 
   press = upcoming[0]
   from = parents[parent]
+
+  // Most moves can be ruled out before their notes are looked at.
+  if reach.move is not :leap and from.cost + move_cost(reach.move) >= @cost_limit { return }
   for note in copy reach.notes {
     invariant every open: Size {
       if _rest.contains(open) { reach.notes.contains(open) }
