@@ -29,8 +29,10 @@ const passed_key_cost = 3.0
 const ornament_cost = 1.5
 const ornament_match_cost = 2.0
 
-// A note has to last this many of a trill's periods, or the trill is more likely further notes.
-const min_trill_periods = 1.25
+// A note has to last this many of a trill's periods, or the trill is more likely further notes. If
+// the score has those very notes, it has to last longer still, as the player may have sped up.
+const min_trill_periods = 1.8
+const sure_trill_periods = 3.0
 
 // However long a chord is held, that costs less than missing a note. Otherwise a fermata would be
 // read as a skip to a later note on the same key.
@@ -106,12 +108,16 @@ fn Reading.keep_time(edit self, ticks: F64, gap: F64) {
   @has_paused = is_pause
 }
 
+// How many of a trill's periods its note should last, or 0 if the tempo isn't known.
+fn Reading.periods_in(self, score: Score, trill: Trill) -> F64 {
+  @tempo.time_for(F64(score.notes[trill.note].length)) / F64(trill.period)
+}
+
 // Whether the trill's note sounds at its place, and is long enough at its tempo.
 fn Reading.has_room_for(self, score: Score, trill: Trill) -> Bool {
   note = score.notes[trill.note]
   0 <= score.chords[@place.chord].start - note.start < note.length
-    and (not @tempo.is_known()
-      or @tempo.time_for(F64(note.length)) > min_trill_periods * F64(trill.period))
+    and (not @tempo.is_known() or @periods_in(score, trill) > min_trill_periods)
 }
 
 // Whether the first press is part of an ornament on a note that it has matched.
@@ -123,8 +129,9 @@ fn Reading.is_trilling(self, score: Score, upcoming: [Press]) -> Bool {
 fn Reading.trill_after(self, score: Score, upcoming: [Press], note: Size) -> Trill? {
   if upcoming[0].key != score.notes[note].key { return @trill }
   trill = trills.begun_by(upcoming, note) else return @trill
-  is_ornament =
-    @has_room_for(score, trill) and (@tempo.is_known() or not trill.is_written_out(score, upcoming))
+  is_ornament = @has_room_for(score, trill)
+    and (@periods_in(score, trill) > sure_trill_periods
+      or not trill.is_written_out(score, upcoming))
 
   // An accompaniment may rock between two keys under a trill.
   is_under_trill =

@@ -213,6 +213,19 @@ test "a trill that's written out is matched note for note, even at the start" (
   expect accuracy(written, player.play(written, [(0, 5 * bar_ticks)], Style {}, seed)) == 1.0
 }
 
+// At the old tempo, a step to the next key and back is as quick as an ornament.
+test "a tune that's suddenly three times as fast isn't taken for trills" {
+  seed = each(0..40)
+  written = player.compose_hymn(seed, 12).only([2])
+  played = player.play(written, [(0, 12 * bar_ticks)], Style { expression: 0.0 }, seed)
+  presses = played.presses.map(press => {
+    time = min(press.time, 8000 + press.time / 3)
+    Press { ..press, time, release: time + 100 }
+  })
+
+  expect accuracy(written, Take { ..played, presses }) == 1.0
+}
+
 type RollMs = Int where 0 <= it <= 35
 
 // Each is hard to account for where it is, and the same chords are written all over the piece.
