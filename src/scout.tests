@@ -19,6 +19,19 @@ test "one hand is found through slips, trills, rolls and jumps, in any unit of t
   expect scouted(player.compose_hands(1, 16), bars, Style { ..style, left_out: [2] }) == [1, 3]
 }
 
+test "a slow tune is found though most of its presses are a trill" {
+  tune = [(0, 4, 71), (4, 8, 74), (12, 4, 72), (16, 8, 76), (24, 8, 72)].map(
+    ((start, length, key)) => Note { start, length, key, voice: 1 }
+  )
+  under =
+    List.filled_by(32, at => Note { start: at, length: 1, key: [59, 65, 62, 65][at % 4], voice: 2 })
+  trill = List.filled_by(16, at => (75 * at, 71 + at % 2))
+  presses = (trill + tune[1..].map(note => (300 * note.start, note.key))).map(
+    ((time, key)) => Press { time, key, strength: 64, release: time + 60 }
+  )
+  expect voices_played(Score(tune + under, []), presses) == [1]
+}
+
 test "four notes that are played twice are enough" {
   expect scouted(player.compose_hymn(1, 1), [(0, 1), (0, 1)], Style { left_out: [1, 2, 3] }) == [4]
 }
