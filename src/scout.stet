@@ -198,6 +198,7 @@ fn Scout.trace(
   notes.push(first)
   var time = excerpt[0].time, start = @score.notes[first].start, pace = first_pace
   var timely = 1.0, strays = 0, reached = start, paused = 0.0
+  var stray_key: Int? = none
   for press in excerpt[1..] {
     if F64(strays) > 1.0 + timely / 2.0 { break }
     gap = F64(press.time - time)
@@ -217,7 +218,9 @@ fn Scout.trace(
     }
 
     (note, miss) = near else {
-      strays += 1
+      // A trill strays to the same key over and over.
+      if press.key != stray_key { strays += 1 }
+      stray_key = press.key
       continue
     }
 
