@@ -32,7 +32,7 @@ None.
 - An empty score is allowed. `align` accepts a performance with no presses, even one that has moves, and a file that was written with none still decodes.
 - `encode` replaces an existing file at `--out`. It can't tell if that's the file which another program is piping in.
 - If a file goes wrong partway, `decode` prints the good blocks before that point, and then fails. Damage to the fingerprint is reported as a different score, and damage to a block's length may be reported as a file that's cut short.
-- With times in milliseconds, ordinary pedalling adds under 16 bits a move. A take with no moves is coded to the same bytes as before there were pedals.
+- With times in milliseconds, ordinary pedalling adds under 16 bits a move. A take with no moves is coded to the same bytes as before there were pedals, unless its matches have changed.
 - For `--sounding`, the order of lines with the same time doesn't change what a pedal holds. So the sostenuto pedal catches a key that's pressed just as it goes down, but not one that's released just then, and going up and down at the same time catches nothing new.
 - Of two presses of one key at the same time, the later line is the next press, so the earlier one ends at its own release. Where presses of one key overlap, the key is down while any of them is.
 - In a file with moves, a note's end is known once a line with a later time than that, the next press of its key or the file's last block has been decoded. Until then a pedal might still go down. A file with no moves says so in its header, so its presses never wait.

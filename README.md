@@ -49,7 +49,7 @@ These are the bits that each move adds to a file, with times in milliseconds, av
 | Just before each bar | 10.8 | 6.1 |
 | Just before every other bar | 11.7 | 6.5 |
 
-Pedalling at random times took 10 to 14 bits a move, and 17 or 18 if each move also went to a random depth. A take with only a handful of moves can take over 16 too, as there's little to learn from. Builds from before this feature can't read a file with moves. A take with none is coded to the same bytes as it was then.
+Pedalling at random times took 10 to 14 bits a move, and 17 or 18 if each move also went to a random depth. A take with only a handful of moves can take over 16 too, as there's little to learn from. Builds from before this feature can't read a file with moves. A take with none is coded to the same bytes as it was then, if its presses get the same notes.
 
 ### For a player that knows only presses
 `decode --sounding` prints just the presses, in the same order, with each release replaced by the time at which the note stops sounding.
@@ -82,9 +82,9 @@ Every press still comes back exactly in these cases, but some are extras or get 
 - **A change of hands partway.** One choice of voices covers the whole take. An accompaniment that the tune joins halfway had 69% of its presses right, at 23 bits each.
 - **Part of a voice.** Hands are told apart only by the score's voice numbers, so give each hand its own.
 - **Music that's just like other music in the piece.** One voice of a round may be taken for another, and two of its voices may be followed only in part. After a cut or a start mid-piece, a hand that repeats one figure may be placed at another bar that has it.
-- **Very few notes.** After a cut or a start mid-piece, it takes six keys to find the place, and the first few may be matched to the wrong bar. If those keys are written at many places, it takes up to six such passages, or six chords if they're full ones. Where even those come twice, it tries the three places on either side of where the player was. A single chord, or a handful of notes with a jump among them, may not show which voices are played.
+- **Very few notes.** After a cut or a start mid-piece, it takes six keys to find the place, and the first few may be matched to the wrong bar. If those keys are written at many places, it takes up to six such passages, or six chords if they're full ones. A slip among them makes it take longer. Where even those come twice, it tries the three nearest such places on each side of where the player was. A single chord, a handful of notes with a jump among them, or a few bars that are mostly trills may not show which voices are played.
 - **A missed note among repeated ones.** One more beat's wait is taken for a pause, so the presses that follow on that key may each get the note before their own.
-- **A trill that runs into more of its own keys.** If the next note is trilled on one of them too, only the timing says where it begins, and another press of its trill may get the note. So it may be if a trill is held past its written length, and the next notes are on its keys.
+- **A trill that runs into more of its own keys.** If the next note is trilled on one of them too, only the timing says where it begins, and another press of its trill may get the note. The same can happen if a trill is held past its written length, and the next notes are on its keys.
 - **Chords rolled into one another.** At 35 ms a key, with chords as little as 120 ms apart, about 96.5% of presses get their own notes. Now and then the place is lost for a few chords.
 
 ## What's proved, checked and tested
@@ -113,7 +113,7 @@ The proofs cover calls that return, and take the standard library's claims as gi
 
 **Only tested**
 - That files which were already written still decode. samples/version-1 has files that reach each part of the model, samples/version-2 has takes of one hand, samples/version-3-4 has takes with pedals, and they must never be written again.
-- That a take with no moves is coded to the same bytes as before there were pedals.
+- That a take with no moves, given the same matches, is coded to the same bytes as before there were pedals.
 - That `--sounding` gives each note the right end, prints it as soon as that's known and no sooner, and doesn't crash. It's compared with a plain version that looks at every moment in turn.
 - That `--from` reads its TIME rightly and makes no note sound longer, and that with `--sounding` it changes no note's end and keeps no press waiting for an earlier note.
 - That encoding always finishes without a crash. It would stop, and save nothing, if a block took over 2 KB a line. The wildest that we could make take under 200 bytes.

@@ -21,7 +21,7 @@ pub spec fn Role.is_in(self, score: Score) -> Bool {
 }
 
 const extra_cost = 9.0
-const trill_cost = 5.0
+const trill_cost = 5.0  // for an extra that looks like part of a trill, but on no known note
 const passed_key_cost = 3.0
 
 // Once a note is known to be trilled, the rest of the trill is expected. Giving one of its presses
@@ -101,7 +101,6 @@ fn is_unconfirmed(tempo: Tempo) -> Bool { tempo.gap.count == 1.0 }
 // Notes that `ticks` took `gap`. A pause isn't a change of tempo, unless another follows at once.
 fn Reading.keep_time(edit self, ticks: F64, gap: F64) {
   expected = @tempo.time_for(ticks)
-
   if is_unconfirmed(@tempo) and gap < expected / 2.0 { @tempo = Tempo {} }
   is_pause = expected > 0.0 and gap > 2.0 * expected
   if @has_paused or not is_pause { @tempo.observe(ticks, gap, 6.0) }
