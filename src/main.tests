@@ -36,6 +36,22 @@ test "no press is lost, however the lines end" with scenarios {
   })
 }
 
+test "the largest numbers come back from untidy text, against a retyped score" with scenarios {
+  most = "9223372036854775807"
+  rough = "# take 3\r{most} 127 65535 {most}\r\n\n500\t66  70 900 # late\r500 soft 1\n"
+    + "0 60 0 0\n500 0 1 {most}"
+  stdout = "0 60 0 0\n500 66 70 900\n500 soft 1\n500 0 1 {most}\n{most} 127 65535 {most}\n"
+  with_tool(() => {
+    write_file("plain", "0 2 C4 1\n2 2 F#4 1\nrepeat 0 4\n")
+    write_file("retyped", "# the same piece\r\nrepeat 0 4\r\n2  2 Gb4 1\r\n\r\n0\t2 60 1\r\n")
+    write_file("rough", rough)
+    expect run_command("encode plain rough -o take") == CommandResult {}
+    expect run_command("encode plain rough -o ./plain") == failure(2, "--out names an input")
+    expect run_command("decode retyped take") == CommandResult { stdout }
+    expect run_command("decode plain rough") == failure(1, "this isn't a coded performance")
+  })
+}
+
 test "the blocks before a damaged one are printed, and nothing after" with scenarios {
   lines = List.filled_by(100, i => "{100 * i} {60 + i % 8} 64 {100 * i + 90}\n")
   with_tool(() => {
@@ -61,6 +77,52 @@ test "align gives each press one note, or calls it an extra" with scenarios {
       2000 67 60 2900  # note 4 1 67 1
 
       """
+  })
+}
+
+test "a repeat is followed to its second ending, through a wrong key and an extra" with scenarios {
+  report = """
+    0 60 70 450  # note 0 1 60 1
+    500 62 70 950  # note 1 1 62 1
+    1000 64 70 1450  # note 2 1 64 1
+    1500 66 70 1950  # note 3 1 66 1
+    2000 67 70 2450  # note 4 1 67 1
+    2500 60 70 2950  # note 0 1 60 1
+    3000 62 70 3450  # note 1 1 62 1
+    3500 63 70 3950  # wrong key for 2 1 64 1
+    3520 90 12 3540  # extra
+    4000 66 70 4450  # note 3 1 66 1
+    4500 70 70 5450  # note 5 2 70 1
+    5500 72 70 5950  # note 7 1 72 1
+
+    """
+  with_tool(() => {
+    write_file(
+      "score",
+      "0 1 C4 1\n1 1 D4 1\n2 1 E4 1\n3 1 F#4 1\n4 1 G4 1\n5 2 Bb4 1\n7 1 C5 1\nrepeat 0 5 4\n",
+    )
+    expect run_command("align score -", input: report) == CommandResult { stdout: report }
+  })
+}
+
+test "a shared note goes to the lowest-numbered voice, and a second press to the next"
+    with scenarios {
+  notes =
+    "0 1 C4 2\n0 1 C4 1\n0 1 C3 3\n1 1 D4 1\n1 1 B3 2\n1 1 G2 3\n2 1 C4 1\n2 1 C4 2\n2 1 C3 3\n"
+  report = """
+    0 48 60 550  # note 0 1 48 3
+    0 60 70 550  # note 0 1 60 1
+    600 43 60 1150  # note 1 1 43 3
+    600 59 64 1150  # note 1 1 59 2
+    600 62 70 1150  # note 1 1 62 1
+    1200 48 60 1750  # note 2 1 48 3
+    1200 60 70 1750  # note 2 1 60 1
+    1200 60 64 1750  # note 2 1 60 2
+
+    """
+  with_tool(() => {
+    write_file("score", notes)
+    expect run_command("align score -", input: report) == CommandResult { stdout: report }
   })
 }
 
@@ -355,6 +417,23 @@ test "an empty score is allowed" with scenarios {
     write_file("blank", "")
     expect run_command("encode blank played -o take") == CommandResult {}
     expect run_command("decode blank take") == CommandResult { stdout: played }
+  })
+}
+
+test "against a score with no notes, align calls every press an extra" with scenarios {
+  stdout = "10 sustain 127  # pedal\n10 60 64 15  # extra\n20 62 64 30  # extra\n"
+  with_tool(() => {
+    write_file("blank", "# nothing is written yet\n")
+    expect run_command("align blank -", input: "20 62 64 30\n10 sustain 127\n10 60 64 15\n")
+      == CommandResult { stdout }
+  })
+}
+
+test "a line's number counts the comments and blank lines before it" with scenarios {
+  with_tool(() => {
+    write_file("bad", "# a first ending at the repeat's end\n0 1 C4 1\n\nrepeat 0 4 4\n")
+    expect run_command("align bad -", input: "0 60 64 400\n")
+      == failure(1, "line 4 of the score: a first ending must begin inside its repeat")
   })
 }
 
