@@ -9,7 +9,7 @@ import ./performance { Press, Time }
 import ./place { Move, Place, Reach }
 import ./score { Score }
 import ./tempo { Tempo }
-import ./trills { Trill }
+import ./trills { ExtraKind }
 
 part align_proof
 
@@ -20,19 +20,17 @@ pub spec fn Role.is_in(self, score: Score) -> Bool {
   if self is :note(note) { note < score.notes.size } else { true }
 }
 
-const extra_cost = 9.0
-const trill_cost = 5.0  // for an extra that looks like part of a trill, but on no known note
+table extra_cost(kind: ExtraKind) -> F64 {
+  :in_trill   => 1.5
+  :like_trill => 5.0
+  :stray      => 9.0
+}
+
+// Giving a note to a press that's expected in a trill costs more than leaving it there, so there's
+// nothing to gain from a chance match with a later note.
+const trill_match_cost = 2.0
+
 const passed_key_cost = 3.0
-
-// Once a note is known to be trilled, the rest of the trill is expected. Giving one of its presses
-// a note costs more than that, so there's nothing to gain from a chance match with a later note.
-const ornament_cost = 1.5
-const ornament_match_cost = 2.0
-
-// A note has to last this many of a trill's periods, or the trill is more likely further notes. If
-// the score has those very notes, it has to last longer still, as the player may have sped up.
-const min_trill_periods = 1.8
-const sure_trill_periods = 3.0
 
 // However long a chord is held, that costs less than missing a note. Otherwise a fermata would be
 // read as a skip to a later note on the same key.
@@ -56,7 +54,7 @@ table move_cost(move: Move) -> F64 {
 // incomplete. But no press of it may cost as much as an extra, or the readings that have lost the
 // player, and call every press an extra, could crowd it from the beam for good. So it pays this
 // much at once, and the rest a little at each match.
-const leap_deposit = extra_cost - 0.5
+const leap_deposit = extra_cost(:stray) - 0.5
 const leap_instalment = 4.0
 
 // A finger lands on a neighboring key, or a hand in the wrong octave. Anything else is an extra.
@@ -88,9 +86,9 @@ type Reading {
   tempo: Tempo = Tempo {},
   chord_time: Time = 0,      // when its place's chord began
   has_paused: Bool = false,  // just before that chord
-  trill: Trill? = none,      // the latest that it has taken for an ornament
-  role: Role = :extra,       // of the latest press
-  parent: Size = 0,          // its rank among the readings before that press
+  trills: trills.Tracker = trills.Tracker(),
+  role: Role = :extra,  // of the latest press
+  parent: Size = 0,     // its rank among the readings before that press
 }
 
 fn Reading.full_cost(self) -> F64 { @cost + @debt }
@@ -105,37 +103,6 @@ fn Reading.keep_time(edit self, ticks: F64, gap: F64) {
   is_pause = expected > 0.0 and gap > 2.0 * expected
   if @has_paused or not is_pause { @tempo.observe(ticks, gap, 6.0) }
   @has_paused = is_pause
-}
-
-// How many of a trill's periods its note should last, or 0 if the tempo isn't known.
-fn Reading.periods_in(self, score: Score, trill: Trill) -> F64 {
-  @tempo.time_for(F64(score.notes[trill.note].length)) / F64(trill.period)
-}
-
-// Whether the trill's note sounds at its place, and is long enough at its tempo.
-fn Reading.has_room_for(self, score: Score, trill: Trill) -> Bool {
-  note = score.notes[trill.note]
-  0 <= score.chords[@place.chord].start - note.start < note.length
-    and (not @tempo.is_known() or @periods_in(score, trill) > min_trill_periods)
-}
-
-// Whether the first press is part of an ornament on a note that it has matched.
-fn Reading.is_trilling(self, score: Score, upcoming: [Press]) -> Bool {
-  @trill is some(trill) and trill.goes_on_with(score, upcoming) and @has_room_for(score, trill)
-}
-
-// The trill to follow once the first press has been matched to `note`.
-fn Reading.trill_after(self, score: Score, upcoming: [Press], note: Size) -> Trill? {
-  if upcoming[0].key != score.notes[note].key { return @trill }
-  trill = trills.begun_by(upcoming, note) else return @trill
-  is_ornament = @has_room_for(score, trill)
-    and (@periods_in(score, trill) > sure_trill_periods
-      or not trill.is_written_out(score, upcoming))
-
-  // An accompaniment may rock between two keys under a trill.
-  is_under_trill =
-    @trill is some(other) and other.period < trill.period and @has_room_for(score, other)
-  if is_ornament and not is_under_trill { trill } else { @trill }
 }
 
 // The role of each press, and the cost of the reading that gave them.
@@ -313,15 +280,11 @@ fn Beam.extend(
     @offer_matches(score, presses[at..], parents, parent, reach)
   })
 
-  if from.cost + ornament_cost >= @cost_limit { return }
+  // No extra costs less than one in a trill.
+  if from.cost + extra_cost(:in_trill) >= @cost_limit { return }
   var extra = Reading { ..from, role: :extra, parent }
-  if from.is_trilling(score, presses[at..]) and edit extra.trill is some(trill) {
-    trill.latest = presses[at].time
-    extra.cost += ornament_cost
-  } else {
-    extra.cost += if is_like_trill(presses, at) { trill_cost } else { extra_cost }
-  }
-
+  kind = extra.trills.add_extra(score, presses, at, from.place, from.tempo)
+  extra.cost += extra_cost(kind)
   @offer(extra)
 }
 
@@ -355,7 +318,7 @@ inline fn Beam.offer_matches(
     price = move_cost(reach.move) + passed_key_cost * F64(from.place.keys_passed(score, reach))
     paid = min(from.debt, leap_instalment) + if reach.move is :leap { leap_deposit } else { price }
     var cost = from.cost + key_cost + paid + timing_cost(from.tempo, reach, elapsed)
-    if from.is_trilling(score, upcoming) { cost += ornament_match_cost }
+    if from.trills.expects(score, upcoming, from.place, from.tempo) { cost += trill_match_cost }
     if cost >= @cost_limit { continue }
 
     place = from.place.after(score, reach, note)
@@ -370,7 +333,7 @@ inline fn Beam.offer_matches(
       next.chord_time = press.time
     }
 
-    next.trill = next.trill_after(score, upcoming, note)
+    next.trills.add_match(score, upcoming, note, next.place, next.tempo)
 
     // Each match is fair, and the claims of `align` are built from this.
     prove follows(score, upcoming, from.place, next.role, next.place)
@@ -395,16 +358,4 @@ fn timing_cost(tempo: Tempo, reach: Reach, elapsed: F64) -> F64 {
   if reach.move is not :next_chord | :repeat { return cost }
   if is_unconfirmed(tempo) { return min(cost, early_pause_cost) }
   if miss > 0.0 { min(cost, pause_cost) } else { cost }
-}
-
-// Whether a press goes back to a key that was just left for a neighboring one.
-fn is_like_trill(presses: [Press], at: Size) -> Bool {
-  var has_neighbor = false
-  for earlier in reverse presses[..at].last_items(6) {
-    distance = (earlier.key - presses[at].key).abs()
-    if distance == 0 { return has_neighbor }
-    if distance <= 2 { has_neighbor = true }
-  }
-
-  false
 }
