@@ -5,10 +5,10 @@
 // a poor alignment makes a larger file and never a wrong one, and tuning it doesn't change the
 // format.
 import ./landmarks { Landmarks }
-import ./performance { Press, Time }
+import ./performance { Press }
 import ./place { Move, Place, Reach }
+import ./pulse { Pulse }
 import ./score { Score }
-import ./tempo { Tempo }
 import ./trills { ExtraKind }
 
 part align_proof
@@ -31,14 +31,6 @@ table extra_cost(kind: ExtraKind) -> F64 {
 const trill_match_cost = 2.0
 
 const passed_key_cost = 3.0
-
-// However long a chord is held, that costs less than missing a note. Otherwise a fermata would be
-// read as a skip to a later note on the same key.
-const pause_cost = 4.5
-
-// Until the tempo is confirmed, a late note seems on time. So a pause then has to cost less than a
-// missed note that's made up for.
-const early_pause_cost = 3.5
 
 // A late note was charged for when it was passed, and gets some of that back. A leap is only tried
 // where the next presses bear it out.
@@ -72,10 +64,6 @@ const beam_width = 16
 // A press that costs more than this suggests that the player has gone somewhere else.
 const lost_cost = 4.5
 
-// A leap that comes this many usual gaps after the last chord starts the tempo afresh. The old one
-// may have come from chance matches, and one that's far too fast keeps finding more to bear it out.
-const stale_tempo_gaps = 8.0
-
 // The search settles on its best reading this often, which bounds its memory.
 const presses_per_batch = 4096
 
@@ -83,27 +71,13 @@ type Reading {
   place: Place = Place {},
   cost: F64 = 0.0,
   debt: F64 = 0.0,  // what it has yet to pay for its leaps
-  tempo: Tempo = Tempo {},
-  chord_time: Time = 0,      // when its place's chord began
-  has_paused: Bool = false,  // just before that chord
+  pulse: Pulse = Pulse(),
   trills: trills.Tracker = trills.Tracker(),
   role: Role = :extra,  // of the latest press
   parent: Size = 0,     // its rank among the readings before that press
 }
 
 fn Reading.full_cost(self) -> F64 { @cost + @debt }
-
-// It comes from just one gap, which may have been a pause.
-fn is_unconfirmed(tempo: Tempo) -> Bool { tempo.gap.count == 1.0 }
-
-// Notes that `ticks` took `gap`. A pause isn't a change of tempo, unless another follows at once.
-fn Reading.keep_time(edit self, ticks: F64, gap: F64) {
-  expected = @tempo.time_for(ticks)
-  if is_unconfirmed(@tempo) and gap < expected / 2.0 { @tempo = Tempo {} }
-  is_pause = expected > 0.0 and gap > 2.0 * expected
-  if @has_paused or not is_pause { @tempo.observe(ticks, gap, 6.0) }
-  @has_paused = is_pause
-}
 
 // The role of each press, and the cost of the reading that gave them.
 pub data Alignment { roles: List<Role>, cost: F64 }
@@ -283,7 +257,7 @@ fn Beam.extend(
   // No extra costs less than one in a trill.
   if from.cost + extra_cost(:in_trill) >= @cost_limit { return }
   var extra = Reading { ..from, role: :extra, parent }
-  kind = extra.trills.add_extra(score, presses, at, from.place, from.tempo)
+  kind = extra.trills.add_extra(score, presses, at, from.place, from.pulse.tempo)
   extra.cost += extra_cost(kind)
   @offer(extra)
 }
@@ -314,26 +288,20 @@ inline fn Beam.offer_matches(
 
     key_cost = wrong_key_cost((score.notes[note].key - press.key).abs()) else continue
     if not is_worth_trying(score, reach, note) { continue }
-    elapsed = F64(press.time - from.chord_time)
     price = move_cost(reach.move) + passed_key_cost * F64(from.place.keys_passed(score, reach))
     paid = min(from.debt, leap_instalment) + if reach.move is :leap { leap_deposit } else { price }
-    var cost = from.cost + key_cost + paid + timing_cost(from.tempo, reach, elapsed)
-    if from.trills.expects(score, upcoming, from.place, from.tempo) { cost += trill_match_cost }
+    var cost = from.cost + key_cost + paid + from.pulse.cost(reach, press.time)
+    if from.trills.expects(score, upcoming, from.place, from.pulse.tempo) {
+      cost += trill_match_cost
+    }
+
     if cost >= @cost_limit { continue }
 
     place = from.place.after(score, reach, note)
     debt = from.debt + price - paid
     var next = Reading { ..from, place, cost, debt, role: :note(note), parent }
-    if reach.move is :leap and elapsed > stale_tempo_gaps * from.tempo.usual_gap() {
-      next.tempo = Tempo {}
-    }
-
-    if reach.move.changes_chord {
-      if from.place.chord >= 0 { next.keep_time(reach.ticks, elapsed) }
-      next.chord_time = press.time
-    }
-
-    next.trills.add_match(score, upcoming, note, next.place, next.tempo)
+    next.pulse.add_match(reach, press.time)
+    next.trills.add_match(score, upcoming, note, next.place, next.pulse.tempo)
 
     // Each match is fair, and the claims of `align` are built from this.
     prove follows(score, upcoming, from.place, next.role, next.place)
@@ -346,16 +314,4 @@ inline fn Beam.offer_matches(
 // chords.
 fn is_worth_trying(score: Score, reach: Reach, note: Size) -> Bool {
   not score.is_doubling(note) or (reach.move is not :late and not reach.notes.contains(note - 1))
-}
-
-// How odd it is to make a move `elapsed` after the current chord began. It levels off, so that the
-// right key still wins after a long pause.
-fn timing_cost(tempo: Tempo, reach: Reach, elapsed: F64) -> F64 {
-  if not tempo.is_known() or reach.move is :leap { return 0.0 }
-  expected = tempo.time_for(reach.ticks)
-  miss = (elapsed - expected) / (0.15 * expected + 0.5 * tempo.usual_gap())
-  cost = 8.0 * miss * miss / (1.0 + miss * miss)
-  if reach.move is not :next_chord | :repeat { return cost }
-  if is_unconfirmed(tempo) { return min(cost, early_pause_cost) }
-  if miss > 0.0 { min(cost, pause_cost) } else { cost }
 }

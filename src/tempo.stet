@@ -1,7 +1,7 @@
 // A running tempo: how much played time a tick of written time has taken lately.
 import ./learning { Average }
 
-pub data Tempo { gap: Average = Average {}, ticks: Average = Average {} }
+pub type Tempo { gap: Average, ticks: Average }
 
 // The first few gaps are believed whatever they are, since there's nothing to judge them by.
 const settling_samples = 2.0
@@ -9,7 +9,10 @@ const settling_samples = 2.0
 // If a tempo that's based on no more gaps than this proves far too slow, it came from a pause.
 const doubtful_samples = 3.0
 
+pub fn Tempo.new() -> Tempo { Tempo { gap: Average {}, ticks: Average {} } }
+
 pub fn Tempo.is_known(self) -> Bool { @gap.count > 0.0 }
+pub fn Tempo.is_from_one_gap(self) -> Bool { @gap.count == 1.0 }
 
 // The usual played time from one chord to the next, or 0 if it isn't known yet.
 pub fn Tempo.usual_gap(self) -> F64 { @gap.value }
@@ -24,7 +27,7 @@ pub fn Tempo.time_for(self, ticks: F64) -> F64 {
 pub fn Tempo.observe(edit self, ticks: F64, gap: F64, memory: F64) {
   if ticks <= 0.0 or gap <= 0.0 { return }
   expected = @time_for(ticks)
-  if @gap.count <= doubtful_samples and gap < expected / 4.0 { self = Tempo {} }
+  if @gap.count <= doubtful_samples and gap < expected / 4.0 { self = Tempo() }
   counted = if @gap.count < settling_samples {
     gap
   } else {
@@ -36,7 +39,7 @@ pub fn Tempo.observe(edit self, ticks: F64, gap: F64, memory: F64) {
 }
 
 test "it follows a change of tempo, but is hardly moved by a pause" {
-  var tempo = Tempo {}
+  var tempo = Tempo()
   expect not tempo.is_known()
   for ticks in [2.0, 1.0, 1.0, 4.0, 2.0] { tempo.observe(ticks, 100.0 * ticks, 5.0) }
   expect tempo.time_for(3.0).is_near(300.0, 0.001)

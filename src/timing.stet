@@ -12,8 +12,8 @@ import ./tempo { Tempo }
 const first_gap = 300.0
 
 pub type Timing {
-  steady: Tempo = Tempo {},
-  pub readonly current: Tempo = Tempo {},
+  steady: Tempo = Tempo(),
+  pub readonly current: Tempo = Tempo(),
 
   // When the first note of the latest chord went down, and how far its notes lag that on average.
   chord_time: Time? = none,
