@@ -1,9 +1,9 @@
 // Works out which written note each key press was meant for.
 //
 // It's a beam search over readings of the performance. Each reading has a place in the score, a
-// tempo and a cost, which is roughly the bits needed to describe it. Only the encoder runs this, so
-// a poor alignment makes a larger file and never a wrong one, and tuning it doesn't change the
-// format.
+// pulse, perhaps a trill, and a cost, which is roughly the bits needed to describe it. Only the
+// encoder runs this, so a poor alignment makes a larger file and never a wrong one, and tuning it
+// doesn't change the format.
 import ./landmarks { Landmarks }
 import ./performance { Press }
 import ./place { Move, Place, Reach }
@@ -67,17 +67,57 @@ const lost_cost = 4.5
 // The search settles on its best reading this often, which bounds its memory.
 const presses_per_batch = 4096
 
+// What a reading has paid, and what it has yet to pay for its leaps.
+type Cost { paid: F64 = 0.0, debt: F64 = 0.0 }
+
+fn Cost.total(self) -> F64 { @paid + @debt }
+
+// Pays for a move, or just the deposit if it's a leap, and an instalment of any earlier debt.
+fn Cost.pay_for(edit self, move: Move, price: F64) {
+  payment = min(@debt, leap_instalment) + if move is :leap { leap_deposit } else { price }
+  @paid += payment
+  @debt = @debt + price - payment
+}
+
 type Reading {
   place: Place = Place {},
-  cost: F64 = 0.0,
-  debt: F64 = 0.0,  // what it has yet to pay for its leaps
+  cost: Cost = Cost {},
   pulse: Pulse = Pulse(),
   trills: trills.Tracker = trills.Tracker(),
   role: Role = :extra,  // of the latest press
   parent: Size = 0,     // its rank among the readings before that press
 }
 
-fn Reading.full_cost(self) -> F64 { @cost + @debt }
+// Its cost once it has paid to match the first press to a note of `reach`.
+inline fn Reading.cost_after(
+  self,
+  score: Score,
+  upcoming: [Press],
+  reach: Reach,
+  key_cost: F64,
+) -> Cost {
+  price = move_cost(reach.move) + passed_key_cost * F64(@place.keys_passed(score, reach))
+  var cost = @cost
+  cost.paid += key_cost
+  cost.pay_for(reach.move, price)
+  cost.paid += @pulse.cost(reach, upcoming[0].time)
+  if @trills.expects(score, upcoming, @place, @pulse.tempo) { cost.paid += trill_match_cost }
+  cost
+}
+
+// Takes the first press as a match for `note`, by way of `reach`.
+inline fn Reading.add_match(edit self, score: Score, upcoming: [Press], reach: Reach, note: Size) {
+  @role = :note(note)
+  @place = @place.after(score, reach, note)
+  @pulse.add_match(reach, upcoming[0].time)
+  @trills.add_match(score, upcoming, note, @place, @pulse.tempo)
+}
+
+// Takes the press `at` as an extra, and pays for it.
+fn Reading.add_extra(edit self, score: Score, presses: [Press], at: Size) {
+  @role = :extra
+  @cost.paid += extra_cost(@trills.add_extra(score, presses, at, @place, @pulse.tempo))
+}
 
 // The role of each press, and the cost of the reading that gave them.
 pub data Alignment { roles: List<Role>, cost: F64 }
@@ -144,7 +184,7 @@ pub fn align(score: Score, presses: [Press]) -> Alignment {
   }
 
   proof route_is_fair(score, presses, roles, places)
-  Alignment { roles, cost: readings[0].full_cost() }
+  Alignment { roles, cost: readings[0].cost.total() }
 }
 
 // The note is in the score, and the key is its own, within two semitones of it or an octave away.
@@ -208,7 +248,7 @@ fn Beam.advance(
 
   // After a jump, a chord's first key may fit by chance, so the rest of the chord has to fit too.
   leader = parents[0]
-  if @readings[0].cost - leader.cost > lost_cost
+  if @readings[0].cost.paid - leader.cost.paid > lost_cost
       or not @readings[0].place.is_borne_out(score, presses[at + 1..]) {
     passages.each_match(score, presses[at..], max(leader.place.chord, 0), chord => {
       @offer_matches(score, presses[at..], parents, 0, place.leap_to(score, chord))
@@ -222,17 +262,18 @@ fn Beam.offer(edit self, reading: Reading) {
     identical(kept, reading) or any rival in old @readings { identical(kept, rival) }
   }
 
-  if reading.cost >= @cost_limit { return }
+  if reading.cost.paid >= @cost_limit { return }
   if @readings.find_where(rival => rival.place == reading.place) is some(at) {
-    if @readings[at].full_cost() <= reading.full_cost() { return }
+    if @readings[at].cost.total() <= reading.cost.total() { return }
     @readings.remove(at)
   }
 
-  @readings.insert(@readings.partition_point(rival => rival.cost <= reading.cost), reading)
-  @cost_limit = @readings[0].cost + beam_margin
+  rank = @readings.partition_point(rival => rival.cost.paid <= reading.cost.paid)
+  @readings.insert(rank, reading)
+  @cost_limit = @readings[0].cost.paid + beam_margin
   @readings.truncate(beam_width)
-  while @readings[@readings.size - 1].cost > @cost_limit { @readings.pop() }
-  if @readings.size == beam_width { @cost_limit = @readings[beam_width - 1].cost }
+  while @readings[@readings.size - 1].cost.paid > @cost_limit { @readings.pop() }
+  if @readings.size == beam_width { @cost_limit = @readings[beam_width - 1].cost.paid }
 }
 
 // Offers each way in which one parent could account for the press `at`, short of a leap.
@@ -255,10 +296,9 @@ fn Beam.extend(
   })
 
   // No extra costs less than one in a trill.
-  if from.cost + extra_cost(:in_trill) >= @cost_limit { return }
-  var extra = Reading { ..from, role: :extra, parent }
-  kind = extra.trills.add_extra(score, presses, at, from.place, from.pulse.tempo)
-  extra.cost += extra_cost(kind)
+  if from.cost.paid + extra_cost(:in_trill) >= @cost_limit { return }
+  var extra = Reading { ..from, parent }
+  extra.add_extra(score, presses, at)
   @offer(extra)
 }
 
@@ -280,7 +320,7 @@ inline fn Beam.offer_matches(
   from = parents[parent]
 
   // Most moves can be ruled out before their notes are looked at.
-  if reach.move is not :leap and from.cost + move_cost(reach.move) >= @cost_limit { return }
+  if reach.move is not :leap and from.cost.paid + move_cost(reach.move) >= @cost_limit { return }
   for note in copy reach.notes {
     invariant every open: Size {
       if _rest.contains(open) { reach.notes.contains(open) }
@@ -288,20 +328,10 @@ inline fn Beam.offer_matches(
 
     key_cost = wrong_key_cost((score.notes[note].key - press.key).abs()) else continue
     if not is_worth_trying(score, reach, note) { continue }
-    price = move_cost(reach.move) + passed_key_cost * F64(from.place.keys_passed(score, reach))
-    paid = min(from.debt, leap_instalment) + if reach.move is :leap { leap_deposit } else { price }
-    var cost = from.cost + key_cost + paid + from.pulse.cost(reach, press.time)
-    if from.trills.expects(score, upcoming, from.place, from.pulse.tempo) {
-      cost += trill_match_cost
-    }
-
-    if cost >= @cost_limit { continue }
-
-    place = from.place.after(score, reach, note)
-    debt = from.debt + price - paid
-    var next = Reading { ..from, place, cost, debt, role: :note(note), parent }
-    next.pulse.add_match(reach, press.time)
-    next.trills.add_match(score, upcoming, note, next.place, next.pulse.tempo)
+    cost = from.cost_after(score, upcoming, reach, key_cost)
+    if cost.paid >= @cost_limit { continue }
+    var next = Reading { ..from, cost, parent }
+    next.add_match(score, upcoming, reach, note)
 
     // Each match is fair, and the claims of `align` are built from this.
     prove follows(score, upcoming, from.place, next.role, next.place)
