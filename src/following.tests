@@ -1,7 +1,7 @@
 // How well the commands follow a player through a score. These run the real main, as main.tests
 // does, and so cover the aligner, the scout and the choice of voices together.
-import server/scenarios { CommandResult, read_file_bytes, run_command, write_file }
-import ./main { with_tool }
+import server/scenarios { CommandResult, run_command, write_file }
+import ./main { coded_bytes, with_take }
 import ./performance
 import ./player { Footwork, Style, bar_ticks }
 import ./score { Note, Score }
@@ -15,9 +15,16 @@ fn on_each_beat(keys: [Int], voice: u8, first: Int = 0) -> List<Note> {
   List.filled_by(keys.size, at => Note { start: first + at, length: 1, key: keys[at], voice })
 }
 
-// The line that `align` should print for a press that holds a note for 500 ms.
-fn own_line(time: Int, note: Note) -> Text {
-  "{time} {note.key} 64 {time + 500}  # note {as_text([note])}"
+// The line that `align` should print for a press that plays `note`.
+fn own_line(time: Int, note: Note, hold: Int = 500) -> Text {
+  "{time} {note.key} 64 {time + hold}  # note {as_text([note])}"
+}
+
+// A report is itself a performance, so `align` should print just what it's given.
+fn expect_report(score_text: Str, report: Str) {
+  with_take(score_text, report, () => {
+    expect run_command("align score -", input: report) == CommandResult { stdout: report }
+  })
 }
 
 // Plays some voices of a score in strict time, with each chord rolled upward by `roll_ms` a key,
@@ -30,21 +37,11 @@ fn expect_own_notes(notes: Str, voices: [u8], tick_ms: Int, roll_ms: Int = 0) {
     sounded = written.notes[chord.first..chord.end].filter(note => voices.has(note.voice))
     for rank, note in sounded.reversed() {
       time = 1000 + note.start * tick_ms + rank * roll_ms
-      press = "{time} {note.key} 64 {time + note.length * tick_ms - 10}"
-      lines.push((time, "{press}  # note {note.start} {note.length} {note.key} {note.voice}\n"))
+      lines.push((time, own_line(time, note, hold: note.length * tick_ms - 10)))
     }
   }
 
-  report = lines.sorted_by(line => line.0).map(line => line.1).join("")
-  with_tool(() => {
-    write_file("score", text)
-    expect run_command("align score -", input: report) == CommandResult { stdout: report }
-  })
-}
-
-fn coded_size(score_name: Str) -> Int {
-  expect run_command("encode {score_name} take -o out") == CommandResult {}
-  (read_file_bytes("out") else panic("it was just saved")).size
+  expect_report(text, lines.sorted_by(line => line.0).map(line => line.1).join(""))
 }
 
 // Every voice is played.
@@ -65,13 +62,8 @@ test "a repeat is followed to its second ending, through a wrong key and an extr
     5500 72 70 5950  # note 7 1 72 1
 
     """
-  with_tool(() => {
-    write_file(
-      "score",
-      "0 1 C4 1\n1 1 D4 1\n2 1 E4 1\n3 1 F#4 1\n4 1 G4 1\n5 2 Bb4 1\n7 1 C5 1\nrepeat 0 5 4\n",
-    )
-    expect run_command("align score -", input: report) == CommandResult { stdout: report }
-  })
+  notes = "0 1 C4 1\n1 1 D4 1\n2 1 E4 1\n3 1 F#4 1\n4 1 G4 1\n5 2 Bb4 1\n7 1 C5 1\n"
+  expect_report("{notes}repeat 0 5 4\n", report)
 }
 
 test "a shared note goes to the lowest-numbered voice, and a second press to the next"
@@ -89,10 +81,7 @@ test "a shared note goes to the lowest-numbered voice, and a second press to the
     1200 60 64 1750  # note 2 1 60 2
 
     """
-  with_tool(() => {
-    write_file("score", notes)
-    expect run_command("align score -", input: report) == CommandResult { stdout: report }
-  })
+  expect_report(notes, report)
 }
 
 const quick_chords = """
@@ -118,10 +107,7 @@ test "a trill on a tune's first note uses up none of the notes after it" with sc
   })
 
   report = (trill + rest.map(note => own_line(600 * note.start, note))).join("")
-  with_tool(() => {
-    write_file("tune", "0 2 74 1\n{as_text(rest)}")
-    expect run_command("align tune -", input: report) == CommandResult { stdout: report }
-  })
+  expect_report("0 2 74 1\n{as_text(rest)}", report)
 }
 
 // 320 chords of six keys, each one of the seven triads of C major. No run of six comes twice.
@@ -142,13 +128,11 @@ test "after a cut among full chords, the place is found again" with scenarios {
   notes = triads()
   lines = notes[..80 * 6].map(note => own_line(600 * note.start, note))
     + notes[160 * 6..].map(note => own_line(600 * (note.start - 80), note))
-  with_tool(() => {
-    write_file("chords", as_text(notes))
-    write_file("take", lines.join(""))
-    report = run_command("align chords take").stdout
+  with_take(as_text(notes), lines.join(""), () => {
+    report = run_command("align score take").stdout
     expect report.starts_with(lines[..80 * 6].join(""))
     expect report.ends_with(lines[86 * 6..].join(""))
-    expect coded_size("chords") < 400
+    expect coded_bytes().size < 400
   })
 }
 
@@ -158,14 +142,12 @@ test "pedalling changes no press's note, with both hands or one" with scenarios 
   practice = player.play(written, [(0, 8 * bar_ticks)], style, 1)
   dry = performance.format(practice.events())
   pedalled = performance.format(practice.pedalled(written, Footwork { travel_ms: 100.0 }, 1))
-  with_tool(() => {
-    write_file("score", as_text(written.notes))
+  with_take(as_text(written.notes), pedalled, () => {
     report = run_command("align score -", input: pedalled).stdout
     expect report.lines().filter(line => not line.ends_with("  # pedal"))
       == run_command("align score -", input: dry).stdout.lines()
     expect performance.format(performance.parse(report)) == pedalled
-    expect run_command("encode score - -o take", input: pedalled) == CommandResult {}
-    expect run_command("decode score take") == CommandResult { stdout: pedalled }
+    expect run_command("decode score coded") == CommandResult { stdout: pedalled }
   })
 }
 
@@ -201,10 +183,7 @@ test "the alto of a hymn gets its own notes when the fermatas are held" with sce
   tenor = on_each_beat([62, 60, 62, 64, 64, 62, 62, 60, 59, 60, 60, 57, 59, 62, 59, 57], 3)
   bass = on_each_beat([48, 45, 45, 48, 50, 53, 52, 52, 52, 53, 53, 53, 53, 53, 50, 52], 4)
   report = alto.map(note => own_line(600 * note.start + 1200 * (note.start / 4), note)).join("")
-  with_tool(() => {
-    write_file("hymn", as_text(soprano + alto + tenor + bass))
-    expect run_command("align hymn -", input: report) == CommandResult { stdout: report }
-  })
+  expect_report(as_text(soprano + alto + tenor + bass), report)
 }
 
 const runs_over_bass = """
@@ -268,17 +247,18 @@ test "whichever voices are played, they get their own notes and a file as small 
   left_out = [u8(1), 2, 3, 4, 5, 6].filter(voice => is_left_out[voice - 1])
   practice = player.play(written, [(from * bar_ticks, 16 * bar_ticks)], Style { left_out }, seed)
   if practice.presses.is_empty() { return }
-  with_tool(() => {
-    write_file("whole", as_text(written.notes))
+  input = performance.format(practice.events())
+  with_take(as_text(written.notes), input, () => {
+    expect run_command("decode score coded").stdout == input
+    whole_size = coded_bytes().size
     write_file("own", as_text(written.notes.filter(note => not left_out.has(note.voice))))
-    write_file("take", performance.format(practice.events()))
+    expect run_command("encode own take -o coded") == CommandResult {}
+    expect 100 * coded_bytes().size + 800 >= 98 * whole_size
 
     // A passage in the middle of one voice may be just like another, even in its own score.
     meant =
       practice.meant.map(note => written.notes[note else panic("clean playing has no extras")])
-    right = own_notes("whole", meant)
+    right = own_notes("score", meant)
     expect 100 * right >= 95 * meant.size or (from > 0 and right >= own_notes("own", meant))
-    expect 100 * coded_size("own") + 800 >= 98 * coded_size("whole")
-    expect run_command("decode whole out").stdout == performance.format(practice.events())
   })
 }

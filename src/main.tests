@@ -5,14 +5,14 @@ import server/scenarios {
   run_command, start_command, write_file,
 }
 
-const scale = "0 1 C4 1\n1 1 D4 1\n2 1 E4 1\n3 1 F4 1\n4 1 G4 1\n"
+pub const scale = "0 1 C4 1\n1 1 D4 1\n2 1 E4 1\n3 1 F4 1\n4 1 G4 1\n"
 
 const played =
   "0 60 70 480\n500 62 72 990\n1010 64 75 1400\n1020 90 9 1030\n1500 66 71 1900\n2000 67 60 2900\n"
 
-const tune = "0 1 C4 1\n1 1 E4 1\n2 1 G4 1\n3 1 G4 1\n"
+pub const tune = "0 1 C4 1\n1 1 E4 1\n2 1 G4 1\n3 1 G4 1\n"
 
-const pedalled_tune = """
+pub const pedalled_tune = """
   1000 60 70 1200
   1500 64 72 1700
   1000 sustain 127  # after the press at 1000
@@ -27,18 +27,20 @@ const pedalled_tune = """
 
   """
 
-pub fn with_tool(scene: fn()) {
-  scenarios.run(main, autostart: false, files: [("scale", scale), ("played", played)], () => {
-    expect run_command("encode scale played -o coded") == CommandResult {}
+// Runs a scene on a machine that has the files `score` and `take`, and `coded`, which `encode` has
+// just made from them.
+pub fn with_take(score_text: Str, take_text: Str, scene: fn()) {
+  scenarios.run(main, autostart: false, files: [("score", score_text), ("take", take_text)], () => {
+    expect run_command("encode score take -o coded") == CommandResult {}
     scene()
   })
 }
 
-pub fn with_pedalled_tune(scene: fn()) {
-  scenarios.run(main, autostart: false, files: [("tune", tune), ("take", pedalled_tune)], () => {
-    expect run_command("encode tune take -o coded") == CommandResult {}
-    scene()
-  })
+pub fn coded_bytes() -> List<u8> { read_file_bytes("coded") else panic("`with_take` saves it") }
+
+// The lines of a take that fills the first block, which holds 64, and goes on into a second.
+pub fn hundred_presses(hold: Int = 90) -> List<Text> {
+  List.filled_by(100, i => "{100 * i} {60 + i % 8} 64 {100 * i + hold}\n")
 }
 
 pub fn failure(exit_code: Int, message: Str) -> CommandResult {
@@ -48,8 +50,8 @@ pub fn failure(exit_code: Int, message: Str) -> CommandResult {
 // What `encode` is given comes back.
 
 test "decode prints what encode was given" with scenarios {
-  with_tool(() => {
-    expect run_command("decode scale coded") == CommandResult { stdout: played }
+  with_take(scale, played, () => {
+    expect run_command("decode score coded") == CommandResult { stdout: played }
   })
 }
 
@@ -68,16 +70,16 @@ test "decode prints every move among the presses" with scenarios {
     3400 soft 0
 
     """
-  with_pedalled_tune(() => {
-    expect run_command("decode tune coded") == CommandResult { stdout }
+  with_take(tune, pedalled_tune, () => {
+    expect run_command("decode score coded") == CommandResult { stdout }
   })
 }
 
 test "no press is lost, however the lines end" with scenarios {
   text = "# c\n0 60 64 10\n5 61 64 20\n".replace("\n", each("\n", "\r\n", "\r"))
-  with_tool(() => {
-    expect run_command("encode scale - -o take", input: text) == CommandResult {}
-    expect run_command("decode scale take") == CommandResult { stdout: "0 60 64 10\n5 61 64 20\n" }
+  with_take(scale, played, () => {
+    expect run_command("encode score - -o piped", input: text) == CommandResult {}
+    expect run_command("decode score piped") == CommandResult { stdout: "0 60 64 10\n5 61 64 20\n" }
   })
 }
 
@@ -86,30 +88,25 @@ test "the largest numbers come back from untidy text, against a retyped score" w
   rough = "# take 3\r{most} 127 65535 {most}\r\n\n500\t66  70 900 # late\r500 soft 1\n"
     + "0 60 0 0\n500 0 1 {most}"
   stdout = "0 60 0 0\n500 66 70 900\n500 soft 1\n500 0 1 {most}\n{most} 127 65535 {most}\n"
-  with_tool(() => {
-    write_file("plain", "0 2 C4 1\n2 2 F#4 1\nrepeat 0 4\n")
+  with_take("0 2 C4 1\n2 2 F#4 1\nrepeat 0 4\n", rough, () => {
     write_file("retyped", "# the same piece\r\nrepeat 0 4\r\n2  2 Gb4 1\r\n\r\n0\t2 60 1\r\n")
-    write_file("rough", rough)
-    expect run_command("encode plain rough -o take") == CommandResult {}
-    expect run_command("encode plain rough -o ./plain") == failure(2, "--out names an input")
-    expect run_command("decode retyped take") == CommandResult { stdout }
-    expect run_command("decode plain rough") == failure(1, "this isn't a coded performance")
+    expect run_command("encode score take -o ./score") == failure(2, "--out names an input")
+    expect run_command("decode retyped coded") == CommandResult { stdout }
+    expect run_command("decode score take") == failure(1, "this isn't a coded performance")
   })
 }
 
 test "an empty score is allowed" with scenarios {
-  with_tool(() => {
-    write_file("blank", "")
-    expect run_command("encode blank played -o take") == CommandResult {}
-    expect run_command("decode blank take") == CommandResult { stdout: played }
+  with_take("", played, () => {
+    expect run_command("decode score coded") == CommandResult { stdout: played }
   })
 }
 
 // What `align` prints.
 
 test "align gives each press one note, or calls it an extra" with scenarios {
-  with_tool(() => {
-    expect run_command("align scale -", input: played).stdout == """
+  with_take(scale, played, () => {
+    expect run_command("align score -", input: played).stdout == """
       0 60 70 480  # note 0 1 60 1
       500 62 72 990  # note 1 1 62 1
       1010 64 75 1400  # note 2 1 64 1
@@ -136,21 +133,21 @@ test "align prints each move in its place" with scenarios {
     3400 soft 0  # pedal
 
     """
-  with_pedalled_tune(() => {
-    expect run_command("align tune take") == CommandResult { stdout }
+  with_take(tune, pedalled_tune, () => {
+    expect run_command("align score take") == CommandResult { stdout }
   })
 }
 
 test "align accepts moves with no presses" with scenarios {
-  with_pedalled_tune(() => {
-    expect run_command("align tune -", input: "5 soft 9")
+  with_take(tune, pedalled_tune, () => {
+    expect run_command("align score -", input: "5 soft 9")
       == CommandResult { stdout: "5 soft 9  # pedal\n" }
   })
 }
 
 test "against a score with no notes, align calls every press an extra" with scenarios {
   stdout = "10 sustain 127  # pedal\n10 60 64 15  # extra\n20 62 64 30  # extra\n"
-  with_tool(() => {
+  with_take(scale, played, () => {
     write_file("blank", "# nothing is written yet\n")
     expect run_command("align blank -", input: "20 62 64 30\n10 sustain 127\n10 60 64 15\n")
       == CommandResult { stdout }
@@ -160,23 +157,23 @@ test "against a score with no notes, align calls every press an extra" with scen
 // Inputs that are refused.
 
 test "a mistake is reported, and leaves the files alone" with scenarios {
-  with_tool(() => {
+  with_take(scale, played, () => {
     write_file("bad", "\n1 2 3\n")
-    expect run_command("encode bad played -o coded")
+    expect run_command("encode bad take -o coded")
       == failure(1, "line 2 of the score: expected START LENGTH KEY VOICE")
-    expect run_command("encode scale bad -o coded")
+    expect run_command("encode score bad -o coded")
       == failure(1, "line 2 of the performance: expected TIME KEY STRENGTH RELEASE")
-    expect run_command("encode scale played -o ./played") == failure(2, "--out names an input")
-    expect run_command("encode scale played -o scale") == failure(2, "--out names an input")
-    expect run_command("decode scale played") == failure(1, "this isn't a coded performance")
-    expect run_command("decode scale x") == failure(2, "\"x\": no such file or folder")
-    expect run_command("encode scale played").exit_code == 2
-    expect read_file("played") == played and run_command("decode scale coded").stdout == played
+    expect run_command("encode score take -o ./take") == failure(2, "--out names an input")
+    expect run_command("encode score take -o score") == failure(2, "--out names an input")
+    expect run_command("decode score take") == failure(1, "this isn't a coded performance")
+    expect run_command("decode score x") == failure(2, "\"x\": no such file or folder")
+    expect run_command("encode score take").exit_code == 2
+    expect read_file("take") == played and run_command("decode score coded").stdout == played
   })
 }
 
 test "a line's number counts the comments and blank lines before it" with scenarios {
-  with_tool(() => {
+  with_take(scale, played, () => {
     write_file("bad", "# a first ending at the repeat's end\n0 1 C4 1\n\nrepeat 0 4 4\n")
     expect run_command("align bad -", input: "0 60 64 400\n")
       == failure(1, "line 4 of the score: a first ending must begin inside its repeat")
@@ -193,22 +190,19 @@ test "a bad move is refused, and so are moves with no presses" with scenarios {
   )
 
   out = each("new", "coded")
-  with_pedalled_tune(() => {
+  with_take(tune, pedalled_tune, () => {
     before = read_file_bytes(out)
-    expect run_command("encode tune - -o {out}", input: input) == failure(1, message)
+    expect run_command("encode score - -o {out}", input: input) == failure(1, message)
     expect read_file_bytes(out) == before
   })
 }
 
 test "a good file outlasts a program that pipes in nothing" with scenarios {
-  with_tool(() => {
-    presses = "0 60 64 450\n500 62 66 950\n1000 64 70 1900\n"
-    write_file("score", "0 1 C4 1\n1 1 D4 1\n2 2 E4 1\n")
-    write_file("take", presses)
-    expect run_command("encode score take -o take.rub") == CommandResult {}
-    expect run_command("encode score - -o take.rub", input: "")
+  presses = "0 60 64 450\n500 62 66 950\n1000 64 70 1900\n"
+  with_take("0 1 C4 1\n1 1 D4 1\n2 2 E4 1\n", presses, () => {
+    expect run_command("encode score - -o coded", input: "")
       == failure(1, "the performance has no presses")
-    expect run_command("decode score take.rub") == CommandResult { stdout: presses }
+    expect run_command("decode score coded") == CommandResult { stdout: presses }
   })
 }
 
@@ -227,18 +221,18 @@ test "text with no presses is refused by encode alone, and --out is left as it w
   text = lines.map(line => "{line.content}\n").join("")
   source = if is_piped { "-" } else { "silence" }
   out = if is_new_file { "new" } else { "coded" }
-  with_tool(() => {
+  with_take(scale, played, () => {
     write_file("silence", text)
     before = read_file_bytes(out)
-    expect run_command("encode scale {source} -o {out}", input: text)
+    expect run_command("encode score {source} -o {out}", input: text)
       == failure(1, "the performance has no presses")
     expect read_file_bytes(out) == before
-    expect run_command("align scale {source}", input: text) == CommandResult {}
+    expect run_command("align score {source}", input: text) == CommandResult {}
   })
 }
 
 test "a different score is refused, and nothing is printed" with scenarios {
-  with_tool(() => {
+  with_take(scale, played, () => {
     write_file("other", scale.replace("F4", "F#4"))
     expect run_command("decode other coded")
       == failure(1, "this was coded against a different score")
@@ -248,11 +242,10 @@ test "a different score is refused, and nothing is printed" with scenarios {
 // `decode` plays a block at a time.
 
 test "presses are printed while the rest of the file is still to come" with scenarios {
-  lines = List.filled_by(100, i => "{100 * i} {60 + i % 8} 64 {100 * i + 90}\n")
-  with_tool(() => {
-    expect run_command("encode scale - -o long", input: lines.join("")) == CommandResult {}
-    coded = read_file_bytes("long") else panic("it was just saved")
-    process = start_command("decode scale -")
+  lines = hundred_presses()
+  with_take(scale, lines.join(""), () => {
+    coded = coded_bytes()
+    process = start_command("decode score -")
     process.type_bytes(coded[..coded.size - 5])
     expect becomes_true(1s, () => process.stdout() == lines[..64].join(""))
 
@@ -263,13 +256,12 @@ test "presses are printed while the rest of the file is still to come" with scen
 }
 
 test "the blocks before a damaged one are printed, and nothing after" with scenarios {
-  lines = List.filled_by(100, i => "{100 * i} {60 + i % 8} 64 {100 * i + 90}\n")
-  with_tool(() => {
-    expect run_command("encode scale - -o long", input: lines.join("")) == CommandResult {}
-    var coded = read_file_bytes("long") else panic("it was just saved")
+  lines = hundred_presses()
+  with_take(scale, lines.join(""), () => {
+    var coded = coded_bytes()
     coded[coded.size - each(1, 8)] ^= 1
-    write_file("long", coded)
-    expect run_command("decode scale long") == CommandResult {
+    write_file("coded", coded)
+    expect run_command("decode score coded") == CommandResult {
       ..failure(1, "the coded performance is damaged"),
       stdout: lines[..64].join(""),
     }
@@ -277,8 +269,8 @@ test "the blocks before a damaged one are printed, and nothing after" with scena
 }
 
 test "a player that goes away ends the tool quietly" with scenarios {
-  with_tool(() => {
-    process = start_command("decode scale coded")
+  with_take(scale, played, () => {
+    process = start_command("decode score coded")
     process.close_output()
     expect process.wait_for_exit(1m) == 141 and process.stderr() == ""
   })
@@ -287,23 +279,23 @@ test "a player that goes away ends the tool quietly" with scenarios {
 // Saving is all or nothing.
 
 test "whatever fails, the coded file is the old one or the new one" with scenarios {
-  with_tool(() => {
+  with_take(scale, played, () => {
     write_file("short", "5 60 70 9\n")
-    check_all_or_nothing("encode scale short -o coded", reads: ["decode scale coded"])
+    check_all_or_nothing("encode score short -o coded", reads: ["decode score coded"])
   })
 }
 
 table Concurrent | arguments: Str {
-  replace        | "encode scale short -o coded"
-  restore        | "encode scale played -o coded"
-  play           | "decode scale coded"
+  replace        | "encode score short -o coded"
+  restore        | "encode score take -o coded"
+  play           | "decode score coded"
 }
 
 test "two commands at once act as if one ran after the other" (
   first: Concurrent,
   second: Concurrent,
 ) with scenarios {
-  with_tool(() => {
+  with_take(scale, played, () => {
     write_file("short", "5 60 70 9\n")
     check_concurrent(first.arguments, second.arguments)
   })
