@@ -61,24 +61,19 @@ fn share_as_meant(roles: [Role], notes: [Size?]) -> F64 {
   F64(right) / F64(roles.size)
 }
 
-// The spans of a composed piece of 16 bars, with its repeat or without.
-fn route(takes_repeat: Bool) -> List<(Int, Int)> {
-  var spans: List<(Int, Int)> = [(0, 7 * bar_ticks), (8 * bar_ticks, 16 * bar_ticks)]
-  if takes_repeat { spans.insert(0, (0, 8 * bar_ticks)) }
-  spans
-}
-
 test "clean playing is aligned exactly, through first and second endings" {
   seed = each(0..4)
   written = player.compose(seed, 16)
-  expect accuracy(written, player.play(written, route(each(false, true)), Style {}, seed)) == 1.0
+  played = player.play(written, player.route(16, each(false, true)), Style {}, seed)
+  expect accuracy(written, played) == 1.0
 }
 
 test "playing with many slips and trills is still aligned" {
   seed = each(0..4)
   written = player.compose(seed, 16)
   style = Style { slips: 0.03, trills: 0.3 }
-  expect accuracy(written, player.play(written, route(each(false, true)), style, seed)) > 0.97
+  played = player.play(written, player.route(16, each(false, true)), style, seed)
+  expect accuracy(written, played) > 0.97
 }
 
 test "the place is kept from one batch to the next" {

@@ -35,6 +35,14 @@ pub fn compose(seed: Int, bars: Int) -> Score {
   Score(notes, [Repeat { start: 0, end, first_ending: end - bar_ticks }])
 }
 
+// The spans to play of a piece from `compose`, with its repeat or without.
+pub fn route(bars: Int, takes_repeat: Bool) -> List<(Int, Int)> {
+  end = bars / 2 * bar_ticks
+  var spans: List<(Int, Int)> = [(0, end - bar_ticks), (end, bars * bar_ticks)]
+  if takes_repeat { spans.insert(0, (0, end)) }
+  spans
+}
+
 // A block chord of `size` keys on every beat. It moves up a tritone halfway through.
 pub fn compose_chords(seed: Int, bars: Int, size: Int) -> Score {
   var rng = random.new(seed), notes = List<Note>()
@@ -104,6 +112,14 @@ pub fn compose_hymn(seed: Int, bars: Int) -> Score {
   }
 
   Score(notes, [])
+}
+
+// The bits of `choice` say which of a hymn's four voices are played, and which are left out.
+pub fn hymn_voices(choice: Int) -> (List<u8>, List<u8>) {
+  voices = [u8(1), 2, 3, 4]
+  played = voices.filter(voice => (choice >> (voice - 1)) & 1 == 1)
+  left_out = voices.filter(voice => not played.has(voice))
+  (played, left_out)
 }
 
 pub fn white_key(degree: Int) -> Int { degree / 7 * 12 + [0, 2, 4, 5, 7, 9, 11][degree % 7] }

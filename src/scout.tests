@@ -7,9 +7,7 @@ fn scouted(written: Score, bars: [(Int, Int)], style: Style) -> List<u8>? {
 }
 
 test "each choice of a hymn's voices is told apart, though they meet and cross" {
-  choice = each(1..15)
-  played = [u8(1), 2, 3, 4].filter(voice => (choice >> (voice - 1)) & 1 == 1)
-  left_out = [u8(1), 2, 3, 4].filter(voice => not played.has(voice))
+  (played, left_out) = player.hymn_voices(each(1..15))
   expect scouted(player.compose_hymn(1, 8), [(0, 8)], Style { left_out }) == played
 }
 

@@ -201,8 +201,7 @@ fn bits_per_press(written: Score, presses: [Press]) -> F64 {
 // A piece of 40 bars, played without its repeat.
 fn piece_take(style: Style) -> (Score, List<Press>) {
   written = player.compose(1, 40)
-  spans = [(0, 19 * bar_ticks), (20 * bar_ticks, 40 * bar_ticks)]
-  (written, player.play(written, spans, style, 1).presses)
+  (written, player.play(written, player.route(40, takes_repeat: false), style, 1).presses)
 }
 
 // The simulated player's own randomness is about 17 bits a press.

@@ -21,9 +21,7 @@ test "a note that's shared with a voice that's left out still goes to the lowest
 
 test "one voice takes or skips a repeat" {
   written = player.compose(each(0..4), 16)
-  var spans: List<(Int, Int)> = [(0, 7 * bar_ticks), (8 * bar_ticks, 16 * bar_ticks)]
-  if each(false, true) { spans.insert(0, (0, 8 * bar_ticks)) }
-  played = player.play(written, spans, Style { left_out: [1, 3] }, 1)
+  played = player.play(written, player.route(16, each(false, true)), Style { left_out: [1, 3] }, 1)
   meant = played.meant.map(note => Role.note(note else panic("clean playing has no extras")))
   expect follow(written, played.presses).roles_in(written) == meant
 }
@@ -54,9 +52,8 @@ type Choice = Int where 1 <= it <= 15
 type PhraseBeats = Int where 3 <= it <= 8
 type PauseBeats = Int where 1 <= it <= 200
 
-// Some of a hymn's four voices, by the bits of `choice`.
 fn play_hymn(written: Score, choice: Choice, pauses: [(Int, F64)], seed: Int) -> List<Press> {
-  left_out = [u8(1), 2, 3, 4].filter(voice => (choice >> (voice - 1)) & 1 == 0)
+  (_, left_out) = player.hymn_voices(choice)
   player.play(written, [(0, 8 * bar_ticks)], Style { left_out, pauses }, seed).presses
 }
 

@@ -19,11 +19,11 @@ try() {
     rm -f new
     echo old > existing
     code=0
-    (eval "$2") 2> err || code=$?
+    (eval "$2") > printed 2> err || code=$?
     case $out in
       new | existing) [ $code = 0 ] && "$PROGRAM" decode piece "$out" | cmp -s - presses ;;
       *) [ $code = 2 ] && grep -qF -- '--out names an input' err ;;
-    esac && cmp -s "$1" input || {
+    esac && cmp -s "$1" input && [ ! -s printed ] || {
       echo "$2, with --out $out: exit code $code. $(cat err)"
       exit 1
     }
