@@ -61,7 +61,7 @@ pub fn voices_played(score: Score, presses: [Press]) -> List<u8>? {
     // The steps may run out, so a large prime scatters the turns over the take.
     first = starts * (turn * 103 % excerpts) / excerpts
     notes = scout.locate(presses, first, tallies) else continue
-    _ = add_up(score, notes, edit tallies)
+    add_up(score, notes, edit tallies)
   }
 
   var played = List<u8>(), is_any_left_out = false
@@ -156,8 +156,7 @@ fn Scout.search(
 
       // A chance fit wanders from voice to voice, and plays less than half of any.
       notes.sort()
-      var tallies = copy so_far
-      fit = timely * (2.0 * add_up(@score, notes, edit tallies) - 1.0)
+      fit = timely * (2.0 * share_played(@score, notes, so_far) - 1.0)
       (from, to) = span_of(@score, notes)
       @steps_left -= to - from
       if fit > best_fit {
@@ -263,8 +262,8 @@ fn span_of(score: Score, notes: [Size]) -> (Size, Size) {
   (first.first, last.end)
 }
 
-// Tallies the span of the notes that were heard, and returns how fully their voices are played.
-fn add_up(score: Score, heard: [Size], edit tallies: Tallies) -> F64 {
+// Tallies the span of the notes that were heard. A shared note is heard for each of its voices.
+fn tally_span(score: Score, heard: [Size]) -> Tallies {
   (first, end) = span_of(score, heard)
   var here = no_tallies, is_heard = false
   for note in first..end {
@@ -273,15 +272,26 @@ fn add_up(score: Score, heard: [Size], edit tallies: Tallies) -> F64 {
     if is_heard { tally.heard += 1 } else { tally.missed += 1 }
   }
 
+  here
+}
+
+// How fully the voices of the notes that were heard are played in their span, from 0 to 1.
+fn share_played(score: Score, heard: [Size], so_far: Tallies) -> F64 {
+  here = tally_span(score, heard)
   var total = 0.0
   for note in heard {
     voice = likeliest_voice(score, note, here)
-    total += here[voice].share_heard() * if tallies[voice].is_left_out() { doubt } else { 1.0 }
+    total += here[voice].share_heard() * if so_far[voice].is_left_out() { doubt } else { 1.0 }
   }
 
+  total / F64(heard.size)
+}
+
+// Adds their span to the take's tallies, where a shared note is heard for just one of its voices.
+fn add_up(score: Score, heard: [Size], edit tallies: Tallies) {
+  here = tally_span(score, heard)
   for note in heard { tallies[likeliest_voice(score, note, here)].heard += 1 }
   for voice, tally in here { tallies[voice].missed += tally.missed }
-  total / F64(heard.size)
 }
 
 // Of the voices that share a note, the one that's most in evidence.
