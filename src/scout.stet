@@ -1,26 +1,27 @@
 // Works out which of a score's voices a take plays, as when it's of one hand alone.
 //
-// It lays short excerpts of the take over the score, at each place and tempo at which two of their
+// It lays short snippets of the take over the score, at each place and tempo at which two of their
 // presses fall on notes, and keeps the best fit. Unlike the aligner, it can pass any number of
 // notes. What it finds is only a proposal, so a mistake here can't lose a press.
 import ./performance { KeyNumber, Press, max_key }
 import ./score { Score, voice_count }
 
-// An excerpt is as long as the take allows. A shorter one would fit too many places.
-const max_excerpt_presses = 48
-const min_excerpt_presses = 6
-const max_excerpts = 64
+// A snippet is as long as the take allows. A shorter one would fit too many places.
+const max_snippet_presses = 48
+const min_snippet_presses = 6
+const max_snippets = 64
 
-// From each note that an excerpt may begin on, this many tempos are tried.
+// From each note that a snippet may begin on, this many tempos are tried.
 const tempos_tried = 16
 
-// A fit counts the presses that fall on notes. One that's this good ends the search for an excerpt.
+// A fit counts the presses that fall on notes. One that's this good ends the search for a snippet.
 const sure_fit = 32.0
 
 // A fit may be chance unless it's better than this, or than a quarter of the take.
 const chance_fit = 4.0
 
 // Music repeats itself, so a place has to fit this much better than one that was tried before it.
+// Another tempo at the same place only has to fit better.
 const clear_lead = 1.0
 
 // A press that ends a pause counts for only this much, as its time says nothing for the fit.
@@ -36,7 +37,7 @@ const doubt = 0.8
 // The search gives up after this many steps and one for each note, however ill the take fits.
 const spare_steps = 4_000_000
 
-// What became of a voice's notes, where the excerpts fell.
+// What became of a voice's notes, where the snippets fell.
 type Tally { heard: Int = 0, missed: Int = 0 }
 
 // For each voice.
@@ -55,11 +56,11 @@ pub fn voices_played(score: Score, presses: [Press]) -> List<u8>? {
   claim if result is some(voices) { voices.size < voice_count }
 
   var scout = Scout(score), tallies = no_tallies
-  starts = max(presses.size - min_excerpt_presses, 0) + 1
-  excerpts = min(starts, max_excerpts)
-  for turn in 0..excerpts {
+  starts = max(presses.size - min_snippet_presses, 0) + 1
+  snippets = min(starts, max_snippets)
+  for turn in 0..snippets {
     // The steps may run out, so a large prime scatters the turns over the take.
-    first = starts * (turn * 103 % excerpts) / excerpts
+    first = starts * (turn * 103 % snippets) / snippets
     notes = scout.locate(presses, first, tallies) else continue
     add_up(score, notes, edit tallies)
   }
@@ -106,74 +107,87 @@ fn Scout.new(score: Score) -> Scout {
   Scout { score, notes_by_key, previous_starts, steps_left: spare_steps + score.notes.size }
 }
 
-// The notes of the best fit so far, in order, and what it takes to replace them.
-type Fit { notes: List<Size>? = none, to_beat: F64 }
+// Some presses in a row, and the usual gap between them. `pivot` is the first press that comes
+// about that long after the opening one, and the note that it's put on sets the tempo.
+type Snippet { presses: [Press], usual_gap: F64, pivot: Press }
 
-// The notes that the excerpt from the press `at` most likely plays, in order.
-fn Scout.locate(edit self, presses: [Press], at: Size, so_far: Tallies) -> List<Size>? {
-  excerpt = presses[at..].first_items(max_excerpt_presses)
-  var best = Fit { to_beat: min(chance_fit, F64(presses.size) / 4.0) }
-
-  // The longest gaps may be pauses. Only the score can tell, so it's tried without them too.
-  with_pauses = usual_gap(excerpt, F64.infinity())
-  for usual in [with_pauses, usual_gap(excerpt, 0.9 * with_pauses)] {
-    if usual > 0.0 and best.to_beat <= sure_fit { @search(presses, at, usual, so_far, edit best) }
-  }
-
-  best.notes
+fn Snippet.of(presses: [Press], usual_gap: F64) -> Snippet? {
+  if usual_gap <= 0.0 { return none }
+  pivot = try presses.first_where(press => F64(press.time - presses[0].time) > 0.9 * usual_gap)
+  Snippet { presses, usual_gap, pivot }
 }
 
-// Tries the excerpt from the press `at` at each place and tempo, given its usual gap.
-fn Scout.search(
-  edit self,
-  presses: [Press],
-  at: Size,
-  usual: F64,
-  so_far: Tallies,
-  edit best: Fit,
-) {
-  excerpt = presses[at..].first_items(max_excerpt_presses)
-  opening = excerpt[0]
-  second = excerpt.first_where(press => F64(press.time - opening.time) > 0.9 * usual) else return
-  openings = @notes_by_key[opening.key]
-  seconds = @notes_by_key[second.key]
+// The notes that a snippet falls on, in order, and how well it fits there.
+type Placing { notes: List<Size>, fit: F64 }
 
-  // It looks as far through the score as the excerpt is through the take, and then to either side.
-  middle = openings.size * at / presses.size
-  var notes = List<Size>()
-  for turn in 0..openings.size {
-    offset = if turn % 2 == 0 { turn / 2 } else { -(turn + 1) / 2 }
-    first = openings[(middle + offset).floor_mod(openings.size)]
-    start = @score.notes[first].start
-    later = seconds.partition_point(note => @score.notes[note].start <= start)
-    var best_fit = best.to_beat
-    for note in seconds[later..].first_items(tempos_tried) {
-      if @steps_left <= 0 { break }
-      pace = F64(second.time - opening.time) / F64(@score.notes[note].start - start)
-      timely = @trace(excerpt, usual, first, pace, edit notes)
-      @steps_left -= notes.size
-      if timely <= best_fit { continue }
+// The notes that the snippet from the press `at` most likely plays, in order.
+fn Scout.locate(edit self, all_presses: [Press], at: Size, so_far: Tallies) -> List<Size>? {
+  presses = all_presses[at..].first_items(max_snippet_presses)
+  opening = try presses.first()
+  var best: List<Size>? = none, to_beat = min(chance_fit, F64(all_presses.size) / 4.0)
+  var scratch = List<Size>()
 
-      // A chance fit wanders from voice to voice, and plays less than half of any.
-      notes.sort()
-      fit = timely * (2.0 * share_played(@score, notes, so_far) - 1.0)
-      (from, to) = span_of(@score, notes)
-      @steps_left -= to - from
-      if fit > best_fit {
-        (best, best_fit) = (Fit { notes, to_beat: fit + clear_lead }, fit)
+  // It looks as far through the score as the snippet is through the take, and then to either side.
+  places = @notes_by_key[opening.key].size
+  middle = places * at / all_presses.size
+
+  // The longest gaps may be pauses. Only the score can tell, so it's tried without them too.
+  with_pauses = usual_gap(presses, F64.infinity())
+  for usual in [with_pauses, usual_gap(presses, 0.9 * with_pauses)] {
+    snippet = Snippet.of(presses, usual) else continue
+    for turn in 0..places {
+      offset = if turn % 2 == 0 { turn / 2 } else { -(turn + 1) / 2 }
+      first = @notes_by_key[opening.key][(middle + offset).floor_mod(places)]
+      if @try_tempos(snippet, first, to_beat, so_far, edit scratch) is some(placing) {
+        (best, to_beat) = (placing.notes, placing.fit + clear_lead)
       }
-    }
 
-    @steps_left -= 1
-    if best.to_beat > sure_fit or @steps_left <= 0 { break }
+      if to_beat > sure_fit or @steps_left <= 0 { return best }
+    }
   }
+
+  best
+}
+
+// The best placing of a snippet that begins on the note `first`, if any fits better than `to_beat`.
+// `notes` is only room to work in.
+fn Scout.try_tempos(
+  edit self,
+  snippet: Snippet,
+  first: Size,
+  to_beat: F64,
+  so_far: Tallies,
+  edit notes: List<Size>,
+) -> Placing? {
+  start = @score.notes[first].start
+  pivots = @notes_by_key[snippet.pivot.key]
+  later = pivots.partition_point(note => @score.notes[note].start <= start)
+  var best: Placing? = none
+  for note in pivots[later..].first_items(tempos_tried) {
+    if @steps_left <= 0 { break }
+    least = best?.fit else to_beat
+    pace = F64(snippet.pivot.time - snippet.presses[0].time) / F64(@score.notes[note].start - start)
+    timely = @trace(snippet.presses, snippet.usual_gap, first, pace, edit notes)
+    @steps_left -= notes.size
+    if timely <= least { continue }
+
+    // A chance fit wanders from voice to voice, and plays less than half of any.
+    notes.sort()
+    fit = timely * (2.0 * share_played(@score, notes, so_far) - 1.0)
+    (from, to) = span_of(@score, notes)
+    @steps_left -= to - from
+    if fit > least { best = Placing { notes, fit } }
+  }
+
+  @steps_left -= 1
+  best
 }
 
 // The gaps below `limit`, averaged over time, so that those within a chord hardly count.
-fn usual_gap(excerpt: [Press], limit: F64) -> F64 {
+fn usual_gap(snippet: [Press], limit: F64) -> F64 {
   var total = 0.0, squares = 0.0
-  for at in 1..excerpt.size {
-    gap = F64(excerpt[at].time - excerpt[at - 1].time)
+  for at in 1..snippet.size {
+    gap = F64(snippet[at].time - snippet[at - 1].time)
     if gap >= limit { continue }
     total += gap
     squares += gap * gap
@@ -182,12 +196,12 @@ fn usual_gap(excerpt: [Press], limit: F64) -> F64 {
   if total > 0.0 { squares / total } else { 0.0 }
 }
 
-// Follows an excerpt from the note `first` until too many presses stray, and lists the notes that
+// Follows a snippet from the note `first` until too many presses stray, and lists the notes that
 // the others fall on. Returns their number, less something for each that's early or late. A pace is
-// the played time of a tick, and `usual` is the excerpt's usual gap.
+// the played time of a tick, and `usual` is the snippet's usual gap.
 fn Scout.trace(
   self,
-  excerpt: [Press],
+  snippet: [Press],
   usual: F64,
   first: Size,
   first_pace: F64,
@@ -195,10 +209,10 @@ fn Scout.trace(
 ) -> F64 {
   notes.clear()
   notes.push(first)
-  var time = excerpt[0].time, start = @score.notes[first].start, pace = first_pace
+  var time = snippet[0].time, start = @score.notes[first].start, pace = first_pace
   var timely = 1.0, strays = 0, reached = start, paused = 0.0
   var stray_key: Int? = none
-  for press in excerpt[1..] {
+  for press in snippet[1..] {
     if F64(strays) > 1.0 + timely / 2.0 { break }
     gap = F64(press.time - time)
     due = F64(start) + gap / pace
@@ -230,7 +244,7 @@ fn Scout.trace(
     if @previous_starts[note] > reached { strays += 1 } else { timely += 1.0 - miss * miss }
     (time, start) = (press.time, @score.notes[note].start)
     reached = max(reached, start)
-    elapsed = F64(time - excerpt[0].time) - paused
+    elapsed = F64(time - snippet[0].time) - paused
     ticks = F64(start - @score.notes[first].start)
     if elapsed > usual and ticks > 0.0 { pace = elapsed / ticks }
   }
