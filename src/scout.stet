@@ -3,8 +3,8 @@
 // It lays short snippets of the take over the score, at each place and tempo at which two of their
 // presses fall on notes, and keeps the best fit. Unlike the aligner, it can pass any number of
 // notes. What it finds is only a proposal, so a mistake here can't lose a press.
-import ./performance { KeyNumber, Press, max_key }
-import ./score { Score, voice_count }
+import ./performance { KeyNumber, Press, Time, max_key }
+import ./score { Score, Ticks, voice_count }
 
 // A snippet is as long as the take allows. A shorter one would fit too many places.
 const max_snippet_presses = 48
@@ -167,7 +167,7 @@ fn Scout.try_tempos(
     if @steps_left <= 0 { break }
     least = best?.fit else to_beat
     pace = F64(snippet.pivot.time - snippet.presses[0].time) / F64(@score.notes[note].start - start)
-    timely = @trace(snippet.presses, snippet.usual_gap, first, pace, edit notes)
+    timely = @trace(snippet, first, pace, edit notes)
     @steps_left -= notes.size
     if timely <= least { continue }
 
@@ -198,58 +198,101 @@ fn usual_gap(snippet: [Press], limit: F64) -> F64 {
 
 // Follows a snippet from the note `first` until too many presses stray, and lists the notes that
 // the others fall on. Returns their number, less something for each that's early or late. A pace is
-// the played time of a tick, and `usual` is the snippet's usual gap.
-fn Scout.trace(
-  self,
-  snippet: [Press],
-  usual: F64,
-  first: Size,
-  first_pace: F64,
-  edit notes: List<Size>,
-) -> F64 {
+// the played time of a tick.
+fn Scout.trace(self, snippet: Snippet, first: Size, pace: F64, edit notes: List<Size>) -> F64 {
   notes.clear()
   notes.push(first)
-  var time = snippet[0].time, start = @score.notes[first].start, pace = first_pace
-  var timely = 1.0, strays = 0, reached = start, paused = 0.0
-  var stray_key: Int? = none
-  for press in snippet[1..] {
-    if F64(strays) > 1.0 + timely / 2.0 { break }
-    gap = F64(press.time - time)
-    due = F64(start) + gap / pace
-    near = @note_near(press.key, due, (0.3 * gap + 0.4 * usual) / pace)
-
-    // If no voice's next note is due now, but one was due earlier, the player has paused.
-    if not (near is some((note, _)) and @previous_starts[note] <= reached)
-        and @next_in_voice(press.key, reached) is some(overdue)
-        and F64(@score.notes[overdue].start) < due {
-      notes.push(overdue)
-      timely += fit_after_pause
-      (time, start) = (press.time, @score.notes[overdue].start)
-      reached = start
-      paused += (due - F64(start)) * pace
-      continue
+  var timeline = Timeline(snippet.presses[0].time, @score.notes[first].start, pace)
+  var evidence = Evidence {}
+  for press in snippet.presses[1..] {
+    if evidence.is_against() { break }
+    match @landing(press, timeline, snippet.usual_gap) {
+      :near(note, miss) => {
+        if notes.has(note) { continue }
+        notes.push(note)
+        evidence.add_note(miss, is_next: @is_next_in_voice(note, timeline.reached))
+        timeline.advance(press.time, @score.notes[note].start, snippet.usual_gap)
+      }
+      :after_pause(note) => {
+        notes.push(note)
+        evidence.timely += fit_after_pause
+        timeline.resume(press.time, @score.notes[note].start)
+      }
+      :nowhere => evidence.add_stray(press.key)
     }
-
-    (note, miss) = near else {
-      // A trill strays to the same key over and over.
-      if press.key != stray_key { strays += 1 }
-      stray_key = press.key
-      continue
-    }
-
-    if notes.has(note) { continue }
-    notes.push(note)
-
-    // At a fast enough tempo every press falls on a note, but it passes others in the same voice.
-    if @previous_starts[note] > reached { strays += 1 } else { timely += 1.0 - miss * miss }
-    (time, start) = (press.time, @score.notes[note].start)
-    reached = max(reached, start)
-    elapsed = F64(time - snippet[0].time) - paused
-    ticks = F64(start - @score.notes[first].start)
-    if elapsed > usual and ticks > 0.0 { pace = elapsed / ticks }
   }
 
-  timely
+  evidence.timely
+}
+
+// What a trace has found for its placing and against it. The opening press is on time.
+type Evidence { timely: F64 = 1.0, strays: Int = 0, stray_key: KeyNumber? = none }
+
+fn Evidence.is_against(self) -> Bool { F64(@strays) > 1.0 + @timely / 2.0 }
+
+// At a fast enough tempo every press falls on a note, but it passes others in the same voice.
+fn Evidence.add_note(edit self, miss: F64, is_next: Bool) {
+  if is_next { @timely += 1.0 - miss * miss } else { @strays += 1 }
+}
+
+// A trill strays to the same key over and over, which counts just once.
+fn Evidence.add_stray(edit self, key: KeyNumber) {
+  if key != @stray_key { @strays += 1 }
+  @stray_key = key
+}
+
+// A press's time, and the start of the note that it fell on.
+type Point { time: Time, tick: Ticks }
+
+// How a trace lays played time over written time.
+type Timeline {
+  first: Point,
+  latest: Point,
+  pace: F64,
+  reached: Ticks,     // the furthest start of any of its notes
+  paused: F64 = 0.0,  // played time that doesn't count toward the pace
+}
+
+fn Timeline.new(time: Time, tick: Ticks, pace: F64) -> Timeline {
+  Timeline { first: Point { time, tick }, latest: Point { time, tick }, pace, reached: tick }
+}
+
+fn Timeline.tick_due(self, time: Time) -> F64 {
+  F64(@latest.tick) + F64(time - @latest.time) / @pace
+}
+
+// Goes on to a note that was played in tempo. The pace is the average since the first note.
+fn Timeline.advance(edit self, time: Time, tick: Ticks, usual_gap: F64) {
+  @latest = Point { time, tick }
+  @reached = max(@reached, tick)
+  elapsed = F64(time - @first.time) - @paused
+  ticks = F64(tick - @first.tick)
+  if elapsed > usual_gap and ticks > 0.0 { @pace = elapsed / ticks }
+}
+
+// Goes on to a note that ends a pause.
+fn Timeline.resume(edit self, time: Time, tick: Ticks) {
+  @paused += (@tick_due(time) - F64(tick)) * @pace
+  @latest = Point { time, tick }
+  @reached = tick
+}
+
+// Where a press falls. A miss is how much of its leeway it's off by.
+type Landing = near(note: Size, miss: F64) | after_pause(Size) | nowhere
+
+fn Scout.landing(self, press: Press, timeline: Timeline, usual_gap: F64) -> Landing {
+  due = timeline.tick_due(press.time)
+  leeway = (0.3 * F64(press.time - timeline.latest.time) + 0.4 * usual_gap) / timeline.pace
+  near = @note_near(press.key, due, leeway)
+
+  // If no voice's next note is due now, but one was due earlier, the player has paused.
+  if not (near is some((note, _)) and @is_next_in_voice(note, timeline.reached))
+      and @next_in_voice(press.key, timeline.reached) is some(overdue)
+      and F64(@score.notes[overdue].start) < due {
+    return :after_pause(overdue)
+  }
+
+  if near is some((note, miss)) { :near(note, miss) } else { :nowhere }
 }
 
 // The note on `key` that starts nearest to the tick `due`, and how much of `leeway` it's off by.
@@ -263,10 +306,15 @@ fn Scout.note_near(self, key: KeyNumber, due: F64, leeway: F64) -> (Size, F64)? 
 }
 
 // The first note on `key` that's the next in its voice after the tick `reached`.
-fn Scout.next_in_voice(self, key: KeyNumber, reached: Int) -> Size? {
+fn Scout.next_in_voice(self, key: KeyNumber, reached: Ticks) -> Size? {
   notes = @notes_by_key[key]
   later = notes[notes.partition_point(note => @score.notes[note].start <= reached)..]
-  later.first_items(notes_tried).first_where(note => @previous_starts[note] <= reached)
+  later.first_items(notes_tried).first_where(note => @is_next_in_voice(note, reached))
+}
+
+// Whether going to `note` from the tick `reached` passes no other note of its voice.
+fn Scout.is_next_in_voice(self, note: Size, reached: Ticks) -> Bool {
+  @previous_starts[note] <= reached
 }
 
 // The notes of the chords from the first of `notes` to the last.
