@@ -6,7 +6,7 @@
 // doesn't change the format.
 import ./landmarks { Landmarks }
 import ./performance { Press }
-import ./place { Move, Place, Reach }
+import ./place { Place, Reach, Transition }
 import ./pulse { Pulse }
 import ./score { Score }
 import ./trills { ExtraKind }
@@ -34,7 +34,7 @@ const passed_key_cost = 3.0
 
 // A late note was charged for when it was passed, and gets some of that back. A leap is only tried
 // where the next presses bear it out.
-table move_cost(move: Move) -> F64 {
+table transition_cost(transition: Transition) -> F64 {
   :same_chord or :next_chord => 0.0
   :repeat                    => 1.0
   :late                      => -1.0
@@ -72,9 +72,9 @@ type Cost { paid: F64 = 0.0, debt: F64 = 0.0 }
 
 fn Cost.total(self) -> F64 { @paid + @debt }
 
-// Pays for a move, or just the deposit if it's a leap, and an instalment of any earlier debt.
-fn Cost.pay_for(edit self, move: Move, price: F64) {
-  payment = min(@debt, leap_instalment) + if move is :leap { leap_deposit } else { price }
+// Pays for a transition, or just the deposit if it's a leap, and an instalment of any earlier debt.
+fn Cost.pay_for(edit self, transition: Transition, price: F64) {
+  payment = min(@debt, leap_instalment) + if transition is :leap { leap_deposit } else { price }
   @paid += payment
   @debt = @debt + price - payment
 }
@@ -96,10 +96,11 @@ inline fn Reading.cost_after(
   reach: Reach,
   key_cost: F64,
 ) -> Cost {
-  price = move_cost(reach.move) + passed_key_cost * F64(@place.keys_passed(score, reach))
+  price =
+    transition_cost(reach.transition) + passed_key_cost * F64(@place.keys_passed(score, reach))
   var cost = @cost
   cost.paid += key_cost
-  cost.pay_for(reach.move, price)
+  cost.pay_for(reach.transition, price)
   cost.paid += @pulse.cost(reach, upcoming[0].time)
   if @trills.expects(score, upcoming, @place, @pulse.tempo) { cost.paid += trill_match_cost }
   cost
@@ -312,15 +313,20 @@ inline fn Beam.offer_matches(
 ) {
   require parent < parents.size
   proved require parents[parent].place.is_in(score) and parents[parent].place.allows(score, reach)
-  proved require reach.move is not :leap or landmarks.opens_passage(score, reach.chord, upcoming)
+  proved require reach.transition is not :leap
+    or landmarks.opens_passage(score, reach.chord, upcoming)
   proved require all_follow(score, upcoming, parents, @readings)
   claim all_follow(score, upcoming, parents, @readings)
 
   press = upcoming[0]
   from = parents[parent]
 
-  // Most moves can be ruled out before their notes are looked at.
-  if reach.move is not :leap and from.cost.paid + move_cost(reach.move) >= @cost_limit { return }
+  // Most transitions can be ruled out before their notes are looked at.
+  if reach.transition is not :leap
+      and from.cost.paid + transition_cost(reach.transition) >= @cost_limit {
+    return
+  }
+
   for note in copy reach.notes {
     invariant every open: Size {
       if _rest.contains(open) { reach.notes.contains(open) }
@@ -343,5 +349,6 @@ inline fn Beam.offer_matches(
 // never late: it cost nothing to pass, so it would be a free match for the same key in later
 // chords.
 fn is_worth_trying(score: Score, reach: Reach, note: Size) -> Bool {
-  not score.is_doubling(note) or (reach.move is not :late and not reach.notes.contains(note - 1))
+  not score.is_doubling(note)
+    or (reach.transition is not :late and not reach.notes.contains(note - 1))
 }

@@ -1,5 +1,6 @@
-// Why no note is matched twice in one pass. Each reading follows from its parent by a fair move,
-// the trail leads back along such moves, and only a repeat or a leap makes a note playable again.
+// Why no note is matched twice in one pass. Each reading follows from its parent by a fair
+// transition, the trail leads back along such transitions, and only a repeat or a leap makes a note
+// playable again.
 part of align
 
 // Whether giving the next press this role is a fair way to get from one place to the other.
@@ -68,7 +69,7 @@ proof fn route_is_fair(score: Score, presses: [Press], roles: [Role], places: [P
   } by {
     if roles[earlier] is :note(note) {
       stays_played(score, presses, roles, places, note, earlier, later)
-      moves_on_or_goes_back(score, presses, roles, places, note, later)
+      goes_on_or_goes_back(score, presses, roles, places, note, later)
     }
   }
 }
@@ -90,11 +91,11 @@ proof fn stays_played(
 
   if later > matched + 1 {
     stays_played(score, presses, roles, places, note, matched, later - 1)
-    moves_on_or_goes_back(score, presses, roles, places, note, later - 1)
+    goes_on_or_goes_back(score, presses, roles, places, note, later - 1)
   }
 }
 
-proof fn moves_on_or_goes_back(
+proof fn goes_on_or_goes_back(
   score: Score,
   presses: [Press],
   roles: [Role],

@@ -51,7 +51,8 @@ pub fn Extras.trill_delay(self, now: Time) -> F64? {
   if delay > -pulse / 2.0 { delay } else { none }
 }
 
-// Finds an extra press, given the time of the press before it.
+// Finds an extra press. `now` is the time of the event before it, which may be a press or a pedal
+// move.
 pub fn Extras.find(edit self, now: Time, edit witness: any Witness) -> Press {
   proved require @is_sound()
   claim @is_sound()
@@ -171,7 +172,7 @@ fn Extras.learn(edit self, forecast: Forecast, now: Time, press: Press) {
   @is_latest_press = true
 }
 
-// A run of extras moves on from the last of them. A new one is likely to be in the same voice as
+// A run of extras goes on from the last of them. A new one is likely to be in the same voice as
 // the last one was.
 fn Extras.key_cues(self) -> Cues<0> {
   var near = @last.key

@@ -143,7 +143,7 @@ fn decode(score_file: cli.File, coded_file: cli.FileOrDash, is_sounding: Bool, s
 
   written = read_score(score_file)
   var decoder = stream.Decoder(written), input = io.reader_or_stdin(coded_file.path())
-  var piano = Sounding(start), passage = Excerpt(start)
+  var piano = Sounding(start), excerpt = Excerpt(start)
   while input.next() is some(bytes) {
     decoder.add(bytes)
 
@@ -152,7 +152,7 @@ fn decode(score_file: cli.File, coded_file: cli.FileOrDash, is_sounding: Bool, s
       text = if is_sounding and decoder.has_moves() {
         performance.format(performance.events_of(piano.hear(events, decoder.is_done())))
       } else {
-        performance.format(passage.select(events))
+        performance.format(excerpt.select(events))
       }
 
       // This write isn't buffered, so a player gets each block before the next is decoded.

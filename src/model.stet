@@ -8,7 +8,7 @@ import ./guess { Guess }
 import ./learning { Cues, Odds, Predictor }
 import ./pedalling { Pedalling }
 import ./performance { Event, KeyNumber, Press, Time, max_key }
-import ./place { Move, NoteSet, Place, Reach }
+import ./place { NoteSet, Place, Reach, Transition }
 import ./question { Witness }
 import ./range_coder { Tape }
 import ./score { Chord, Score }
@@ -27,7 +27,7 @@ table Outlook      | extra_share: F64 {
 }
 
 pub type Model {
-  pub readonly has_moves: Bool,  // if not, no question is spent on them
+  pub readonly has_moves: Bool,  // if not, no question is spent on the pedals
   pub readonly now: Time = 0,
   place: Place = Place {},
   reaches: List<Reach> = [],  // from `place`
@@ -36,7 +36,7 @@ pub type Model {
   led_to_extra: List<Bool>,         // for each note, when it was last played
 
   extra_odds: [Odds; Outlook.all.size] = first_extra_odds(),
-  move_odds: [[Odds; 2]; Move.all.size] = first_move_odds(),
+  transition_odds: [[Odds; 2]; Transition.all.size] = first_transition_odds(),
   order_odds: [[Odds; 2]; 6] = first_order_odds(),
   right_key_odds: Odds = Odds(0.97),
   wrong_key: Predictor<0> = Predictor.new([], 2.0),
@@ -48,9 +48,9 @@ pub type Model {
   pedalling: Pedalling = Pedalling(),
 }
 
-// The chance of a move once the likelier ones are ruled out, before anything is known of the
+// The chance of a transition once the likelier ones are ruled out, before anything is known of the
 // player.
-table first_share(move: Move) -> F64 {
+table first_share(transition: Transition) -> F64 {
   :same_chord or :next_chord         => 0.95
   :repeat or :late or :skip or :leap => 0.7
 }
@@ -61,9 +61,9 @@ fn first_extra_odds() -> [Odds; Outlook.all.size] {
   odds
 }
 
-fn first_move_odds() -> [[Odds; 2]; Move.all.size] {
-  var odds = [[Odds(0.5); 2]; Move.all.size]
-  for move in Move.all { odds[Int(move)] = [Odds(first_share(move)); 2] }
+fn first_transition_odds() -> [[Odds; 2]; Transition.all.size] {
+  var odds = [[Odds(0.5); 2]; Transition.all.size]
+  for transition in Transition.all { odds[Int(transition)] = [Odds(first_share(transition)); 2] }
   odds
 }
 
@@ -229,12 +229,12 @@ fn Model.outlook(self) -> Outlook {
   if @last_led_to_extra { :ornament_before } else { :plain }
 }
 
-// Finds which written note was played, and the move that led to it.
+// Finds which written note was played, and the transition that led to it.
 fn Model.find_note(edit self, score: Score, edit witness: any Witness) -> (Reach, Size) {
   require not score.notes.is_empty()
   proved require @place.is_in(score) and @knows_reaches(score)
   claim @place.allows(score, result.0) and result.0.notes.bits != 0
-  claim result.0.move is :leap or result.0.notes.contains(result.1)
+  claim result.0.transition is :leap or result.0.notes.contains(result.1)
   claim result.1 < score.notes.size
   claim witness.seen() == (old witness).seen()
   claim if witness.seen() is some((_, :note(note))) and note < score.notes.size { result.1 == note }
@@ -254,7 +254,7 @@ fn Model.find_note(edit self, score: Score, edit witness: any Witness) -> (Reach
   (leap_to_note(score, note), note)
 }
 
-// Finds the likeliest move that reaches the note, or none if that takes a leap.
+// Finds the likeliest transition that reaches the note, or none if that takes a leap.
 fn Model.find_reach(edit self, edit witness: any Witness) -> Reach? {
   claim if result is some(reach) {
     any listed in @reaches { identical(listed, reach) }
@@ -282,7 +282,7 @@ fn Model.find_reach(edit self, edit witness: any Witness) -> Reach? {
     }
 
     reach = @reaches[at]
-    edit odds = @move_odds[Int(reach.move)][Int(is_chord_done)]
+    edit odds = @transition_odds[Int(reach.transition)][Int(is_chord_done)]
     if odds.decide(:note_among(reach.notes), edit witness) { return reach }
   }
 

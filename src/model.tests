@@ -12,7 +12,7 @@ fn expect_found(written: Score, played: [(Press, Role)]) {
   }
 }
 
-// With so few notes, a random choice of them makes every kind of move.
+// With so few notes, a random choice of them makes every kind of transition.
 const small_piece = "0 1 E4 1\n0 2 C3 2\n0 2 G3 2\n1 0 F4 1\n2 1 G4 1\n3 1 A4 1\nrepeat 0 3 2"
 
 test "any press is found, whichever note it's said to match" (played: List<(Press, u8?)>) {

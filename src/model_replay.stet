@@ -89,9 +89,9 @@ spec fn Model.replay_reach(self, at: Size, tape: Tape) -> (Model, Reach?, Tape) 
 
   reach = @reaches.get(at) else return (self, none, tape)
   is_chord_done = Int(@place.unplayed[0] == 0)
-  (odds, is_reached, rest) = @move_odds[Int(reach.move)][is_chord_done].replay(tape)
+  (odds, is_reached, rest) = @transition_odds[Int(reach.transition)][is_chord_done].replay(tape)
   var after = self
-  after.move_odds[Int(reach.move)][is_chord_done] = odds
+  after.transition_odds[Int(reach.transition)][is_chord_done] = odds
   if is_reached { (after, reach, rest) } else { after.replay_reach(at + 1, rest) }
 }
 

@@ -3,13 +3,13 @@ import ./performance { Press }
 import ./score { Chord, Score }
 
 // How the player gets from their place to a note.
-pub table Move | changes_chord: Bool {
-  same_chord   | false
-  next_chord   | true
-  repeat       | true   // by a repeat sign, or past a first ending
-  late         | false  // back to a note that an earlier chord still lacks
-  skip         | true   // over a chord or a few
-  leap         | true   // anywhere else, as in a cut or a fresh start
+pub table Transition | changes_chord: Bool {
+  same_chord         | false
+  next_chord         | true
+  repeat             | true   // by a repeat sign, or past a first ending
+  late               | false  // back to a note that an earlier chord still lacks
+  skip               | true   // over a chord or a few
+  leap               | true   // anywhere else, as in a cut or a fresh start
 }
 
 const chords_kept = 4
@@ -49,12 +49,13 @@ fn bits_of(chord: Chord) -> u32 {
   u32((1 << min(chord.end - chord.first, max_chord_notes)) - 1)
 }
 
-// A move to one chord, with the notes that are open there and the written time until it.
-pub data Reach { move: Move, chord: Size, notes: NoteSet, ticks: F64 = 0.0 }
+// A transition to one chord, with the notes that are open there and the written time until it.
+pub data Reach { transition: Transition, chord: Size, notes: NoteSet, ticks: F64 = 0.0 }
 
-inline fn whole_chord(score: Score, move: Move, chord: Size, ticks: F64) -> Reach {
+inline fn whole_chord(score: Score, transition: Transition, chord: Size, ticks: F64) -> Reach {
   written = score.chords[chord]
-  Reach { move, chord, notes: NoteSet { first: written.first, bits: bits_of(written) }, ticks }
+  notes = NoteSet { first: written.first, bits: bits_of(written) }
+  Reach { transition, chord, notes, ticks }
 }
 
 pub inline fn leap_to(score: Score, chord: Size) -> Reach { whole_chord(score, :leap, chord, 0.0) }
@@ -86,19 +87,21 @@ pub spec fn has_repeat(score: Score, from: Int, to: Int) -> Bool {
   score.chords.get(from) is some(chord) and any jump in chord.jumps { jump.chord == to }
 }
 
-// Whether a reach holds notes of its own chord, and its move does lead there.
+// Whether a reach holds notes of its own chord, and its transition does lead there.
 pub spec fn Place.allows(self, score: Score, reach: Reach) -> Bool {
   chord = score.chords.get(reach.chord) else return false
   steps = @chord - reach.chord
-  reach.notes.first == chord.first and reach.notes.bits <= bits_of(chord) and match reach.move {
-    :same_chord | :late => 0 <= steps < chords_kept and reach.notes.bits == @unplayed[steps]
-    :next_chord | :skip => steps < 0
-    :repeat => has_repeat(score, @chord, reach.chord)
-    :leap => true
-  }
+  reach.notes.first == chord.first
+    and reach.notes.bits <= bits_of(chord)
+    and match reach.transition {
+      :same_chord | :late => 0 <= steps < chords_kept and reach.notes.bits == @unplayed[steps]
+      :next_chord | :skip => steps < 0
+      :repeat => has_repeat(score, @chord, reach.chord)
+      :leap => true
+    }
 }
 
-// Visits each move but a leap, likeliest first.
+// Visits each transition but a leap, likeliest first.
 pub inline fn Place.each_reach(self, score: Score, visit: fn(Reach)) {
   if @unplayed[0] != 0 { visit(@back(score, 0)) }
   if @chord + 1 < score.chords.size { visit(@ahead(score, 1)) }
@@ -120,7 +123,7 @@ pub inline fn Place.each_reach(self, score: Score, visit: fn(Reach)) {
 inline fn Place.back(self, score: Score, steps: Int) -> Reach {
   chord = @chord - steps
   notes = NoteSet { first: score.chords[chord].first, bits: @unplayed[steps] }
-  Reach { move: if steps == 0 { :same_chord } else { :late }, chord, notes }
+  Reach { transition: if steps == 0 { :same_chord } else { :late }, chord, notes }
 }
 
 inline fn Place.ahead(self, score: Score, steps: Int) -> Reach {
@@ -132,10 +135,10 @@ inline fn Place.ahead(self, score: Score, steps: Int) -> Reach {
 pub inline fn Place.after(self, score: Score, reach: Reach, note: Size) -> Place {
   claim if @is_in(score) and @allows(score, reach) { result.is_in(score) }
   claim if @is_in(score) and @allows(score, reach) and reach.notes.contains(note) {
-    @moves_to(score, reach, note, result)
+    @leads_to(score, reach, note, result)
   }
 
-  var next = if reach.move is :repeat | :leap { just_before(reach.chord) } else { self }
+  var next = if reach.transition is :repeat | :leap { just_before(reach.chord) } else { self }
   spec start = next
   while next.chord < reach.chord {
     invariant if @is_in(score) and @allows(score, reach) {
@@ -156,11 +159,11 @@ pub inline fn Place.after(self, score: Score, reach: Reach, note: Size) -> Place
 
 // The note is used up. Only a repeat or a leap makes any note playable again, and then only those
 // from its own chord on.
-pub spec fn Place.moves_to(self, score: Score, reach: Reach, note: Size, next: Place) -> Bool {
+pub spec fn Place.leads_to(self, score: Score, reach: Reach, note: Size, next: Place) -> Bool {
   score.chord_of.get(note) == reach.chord
     and 0 <= next.chord - reach.chord < chords_kept
     and not next.awaits(score, note)
-    and if reach.move is :repeat | :leap {
+    and if reach.transition is :repeat | :leap {
       just_before(reach.chord).includes(score, next)
     } else {
       @awaits(score, note) and @includes(score, next)
@@ -173,11 +176,11 @@ pub spec fn Place.includes(self, score: Score, next: Place) -> Bool {
   }
 }
 
-// How many keys a move leaves unplayed behind it, not counting a section that it jumps over.
+// How many keys a transition leaves unplayed behind it, not counting a section that it jumps over.
 pub fn Place.keys_passed(self, score: Score, reach: Reach) -> Int {
-  if reach.move is :same_chord | :late { return 0 }
+  if reach.transition is :same_chord | :late { return 0 }
   var passed = if @chord < 0 { 0 } else { keys_in(score, @back(score, 0).notes) }
-  if reach.move is :skip {
+  if reach.transition is :skip {
     for steps in 1..reach.chord - @chord { passed += keys_in(score, @ahead(score, steps).notes) }
   }
 

@@ -11,7 +11,7 @@ const piece = """
   repeat 0 3 2
   """
 
-// Plays the notes, each by its likeliest move, and lists what can be reached after them.
+// Plays the notes, each by its likeliest transition, and lists what can be reached after them.
 fn reachable_after(notes: [Size]) -> Text {
   written = score.parse(piece)
   var place = Place {}
@@ -22,7 +22,7 @@ fn reachable_after(notes: [Size]) -> Text {
   }
 
   reaches_from(written, place)
-    .map(reach => "{reach.move.name} {(copy reach.notes).list()}")
+    .map(reach => "{reach.transition.name} {(copy reach.notes).list()}")
     .join(", ")
 }
 

@@ -39,21 +39,24 @@ pub fn Pulse.new() -> Pulse { Pulse {} }
 // wins after a long pause.
 pub fn Pulse.cost(self, reach: Reach, time: Time) -> F64 {
   began = @chord_time else return 0.0
-  if not @tempo.is_known() or reach.move is :leap { return 0.0 }
+  if not @tempo.is_known() or reach.transition is :leap { return 0.0 }
   expected = @tempo.time_for(reach.ticks)
   miss = (F64(time - began) - expected) / (0.15 * expected + 0.5 * @tempo.usual_gap())
   cost = 8.0 * miss * miss / (1.0 + miss * miss)
-  if reach.move is not :next_chord | :repeat { return cost }
+  if reach.transition is not :next_chord | :repeat { return cost }
   if @tempo.is_from_one_gap() { return min(cost, early_pause_cost) }
   if miss > 0.0 { min(cost, pause_cost) } else { cost }
 }
 
 // Notes that a note of `reach` was played at `time`.
 pub fn Pulse.add_match(edit self, reach: Reach, time: Time) {
-  if not reach.move.changes_chord { return }
+  if not reach.transition.changes_chord { return }
   if @chord_time is some(began) {
     gap = F64(time - began)
-    if reach.move is :leap and gap > stale_tempo_gaps * @tempo.usual_gap() { @tempo = Tempo() }
+    if reach.transition is :leap and gap > stale_tempo_gaps * @tempo.usual_gap() {
+      @tempo = Tempo()
+    }
+
     @add_gap(reach.ticks, gap)
   }
 

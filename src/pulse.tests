@@ -2,7 +2,8 @@ import ./place { NoteSet }
 
 // The time that a tick should take, after chords that are written a tick apart come at these times.
 fn tick_time_after(times: [Time]) -> F64 {
-  reach = Reach { move: :next_chord, chord: 0, notes: NoteSet { first: 0, bits: 1 }, ticks: 1.0 }
+  notes = NoteSet { first: 0, bits: 1 }
+  reach = Reach { transition: :next_chord, chord: 0, notes, ticks: 1.0 }
   var pulse = Pulse()
   for time in times { pulse.add_match(reach, time) }
   pulse.tempo.time_for(1.0)

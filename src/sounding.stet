@@ -5,9 +5,9 @@ import ./performance { Event, PedalMove, Press, Time, max_key, presses_of }
 
 const down_depth = 64
 
-// `damped` is when a pedal stopped holding it or its key was struck again, once that's known. It
-// may be before the release.
-type Note { press: Press, damped: Time? = none }
+// The sound that a press makes. `damped` is when a pedal stopped holding it or its key was struck
+// again, once that's known. It may be before the release.
+type Sound { press: Press, damped: Time? = none }
 
 type Key {
   down_until: Time = 0,
@@ -23,7 +23,7 @@ pub type Sounding {
   is_sostenuto_down: Bool = false,
   was_sostenuto_down: Bool = false,  // before `now`
   keys: [Key; max_key + 1] = [Key {}; max_key + 1],
-  waiting: Deque<Note> = Deque(),
+  waiting: Deque<Sound> = Deque(),
   given_out: Int = 0,
 }
 
@@ -34,7 +34,7 @@ pub fn Sounding.new(start: Start = :at(0)) -> Sounding {
 }
 
 // The presses that it has heard, and has yet to give out.
-pub spec fn Sounding.held_back(self) -> [Press] { @waiting.items().map(note => note.press) }
+pub spec fn Sounding.held_back(self) -> [Press] { @waiting.items().map(sound => sound.press) }
 
 // Takes the next events, in time order, and returns the next presses whose ends are known. It has
 // to hear those before the start too, since they bear on when later notes end.
@@ -88,7 +88,7 @@ fn Sounding.strike(edit self, press: Press) {
   if not @start.includes(press.time) { return }
   if key.ringing is some(number) { @waiting[number - @given_out].damped = press.time }
   key.ringing = @given_out + @waiting.size
-  @waiting.push_back(Note { press })
+  @waiting.push_back(Sound { press })
 }
 
 fn Sounding.move_pedal(edit self, move: PedalMove) {
@@ -108,9 +108,9 @@ fn Sounding.settle(edit self, until: Time?) {
     key.is_caught = @is_sostenuto_down
       and if @was_sostenuto_down { key.is_caught } else { key.down_until > @now }
     if @is_sustain_down or key.is_caught { continue }
-    edit note = @waiting[(key.ringing else continue) - @given_out]
-    if until is some(next) and note.press.release >= next { continue }
-    note.damped = @now
+    edit sound = @waiting[(key.ringing else continue) - @given_out]
+    if until is some(next) and sound.press.release >= next { continue }
+    sound.damped = @now
     key.ringing = none
   }
 
@@ -125,10 +125,11 @@ fn Sounding.give_out(edit self, is_over: Bool) -> List<Press> {
   claim if is_over { @held_back().is_empty() }
 
   var presses = List<Press>()
-  while @waiting.first() is some(note) and (is_over or note.damped is not none) {
+  while @waiting.first() is some(sound) and (is_over or sound.damped is not none) {
     invariant presses.size <= played.size and @held_back() == played[presses.size..]
 
-    presses.push(Press { ..note.press, release: max(note.press.release, note.damped else @latest) })
+    release = max(sound.press.release, sound.damped else @latest)
+    presses.push(Press { ..sound.press, release })
     @waiting.pop_front()
     @given_out += 1
   }

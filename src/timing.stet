@@ -40,14 +40,15 @@ pub fn Timing.usual_gap(self) -> F64 {
   if @steady.is_known() { @steady.usual_gap() } else { first_gap }
 }
 
-// About how long after `now` the note that a move leads to is due.
+// About how long after `now` the note that a transition leads to is due.
 pub fn Timing.rough_delay(self, reach: Reach, now: Time) -> F64 {
   @current.time_for(reach.ticks) - @time_in_chord(now)
 }
 
 fn Timing.time_in_chord(self, now: Time) -> F64 { F64(now - (@chord_time else now)) }
 
-// Finds when a note in `voice` was played, given the move to it and the time of the press before.
+// Finds when a note in `voice` was played, by way of `reach`. `now` is the time of the event
+// before it, which may be a press or a pedal move.
 pub fn Timing.find(
   edit self,
   reach: Reach,
@@ -119,13 +120,13 @@ inline fn Timing.forecast(self, reach: Reach, voice: u8, now: Time) -> Forecast 
   usual_gap = @usual_gap()
   elapsed = @time_in_chord(now)
 
-  if reach.move is :same_chord {
+  if reach.transition is :same_chord {
     cues = Cues { base: 0.0, hints: [max(@lag_by_voice[voice].value - elapsed, 0.0)] }
     return :same_chord(min(reach.notes.size(), 3) - 1, cues)
   }
 
-  if reach.move is :late | :leap or not @steady.is_known() {
-    base = if reach.move is :late { 0.0 } else { usual_gap }
+  if reach.transition is :late | :leap or not @steady.is_known() {
+    base = if reach.transition is :late { 0.0 } else { usual_gap }
     return :out_of_tempo(Cues { base, hints: [], scale: usual_gap })
   }
 
@@ -142,11 +143,13 @@ inline fn Timing.forecast(self, reach: Reach, voice: u8, now: Time) -> Forecast 
 }
 
 inline fn Timing.learn(edit self, reach: Reach, voice: u8, time: Time) {
-  if reach.move.changes_chord { @begin_chord(reach, time) }
-  if reach.move is not :late and @chord_time is some(began) {
+  if reach.transition.changes_chord { @begin_chord(reach, time) }
+  if reach.transition is not :late and @chord_time is some(began) {
     lag = min(F64(time - began), @usual_gap())
     @chord_lag.add(lag, 16.0)
-    if reach.move is :same_chord or reach.notes.size() > 1 { @lag_by_voice[voice].add(lag, 24.0) }
+    if reach.transition is :same_chord or reach.notes.size() > 1 {
+      @lag_by_voice[voice].add(lag, 24.0)
+    }
   }
 }
 

@@ -14,7 +14,7 @@ fn bits_per_time(tick_time: fn(Int) -> Int) -> F64 {
     time = now + ticks * tick_time(step)
     meter.event = :press(Press { time, key: 60, strength: 64, release: time })
     notes = NoteSet { first: 0, bits: 1 }
-    reach = Reach { move: :next_chord, chord: step % 100, notes, ticks: F64(ticks) }
+    reach = Reach { transition: :next_chord, chord: step % 100, notes, ticks: F64(ticks) }
     now = timing.find(reach, 1, now, edit meter)
     expect now == time
   }

@@ -20,7 +20,7 @@ fn bits_per_note(strength_of: fn(Note) -> Int, hold_of: fn(Note) -> Int) -> (F64
     if time > now {
       reach = place.Reach {
         ..place.leap_to(written, written.chord_of[index]),
-        move: :next_chord,
+        transition: :next_chord,
         ticks: F64(time - now) / 200.0,
       }
 
