@@ -1,24 +1,20 @@
 // Works out which written note each key press was meant for.
 //
 // It's a beam search over readings of the performance. Each reading has a place in the score, a
-// pulse, perhaps a trill, and a cost, which is roughly the bits needed to describe it. Only the
-// encoder runs this, so a poor alignment makes a larger file and never a wrong one, and tuning it
-// doesn't change the format.
+// pulse, perhaps a trill, and a cost, which is roughly the bits needed to describe it.
+//
+// The decoder never runs this, so a poor alignment makes a larger file and never a wrong one. It's
+// free to tune, and so are landmarks.stet, pulse.stet, trills.stet, scout.stet and voices.stet. But
+// place.stet and tempo.stet are shared with the model, and are part of the file format.
 import ./landmarks { Landmarks }
 import ./performance { Press }
 import ./place { Place, Reach, Transition }
 import ./pulse { Pulse }
+import ./role { Role }
 import ./score { Score }
 import ./trills { ExtraKind }
 
 part align_proof
-
-// What a press is stored as. A matched note may have been played on the wrong key.
-pub type Role = note(Size) | extra
-
-pub spec fn Role.is_in(self, score: Score) -> Bool {
-  if self is :note(note) { note < score.notes.size } else { true }
-}
 
 table extra_cost(kind: ExtraKind) -> F64 {
   :in_trill   => 1.5

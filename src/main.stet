@@ -2,9 +2,9 @@
 import cli
 import io
 import system
-import ./align
 import ./excerpt { Excerpt, Start }
 import ./performance { Event }
+import ./role { Role }
 import ./rows
 import ./score { Score }
 import ./sounding { Sounding }
@@ -174,7 +174,7 @@ fn show_alignment(score_file: cli.File, performance_file: cli.FileOrDash) {
   })
 }
 
-fn describe(written: Score, event: Event, role: align.Role) -> Text {
+fn describe(written: Score, event: Event, role: Role) -> Text {
   :press(press) = event else return "pedal"
   :note(index) = role else return "extra"
   note = written.notes[index]

@@ -1,7 +1,7 @@
-import ./align { Role }
 import ./performance { Event, Press }
 import ./question { Question, Witness }
 import ./range_coder { Chance, certain }
+import ./role { Role }
 
 // Answers questions as the encoder does, and adds up what the answers would cost.
 pub data Meter {

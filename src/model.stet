@@ -1,8 +1,10 @@
 // Follows a performance through the score, and works out each event by asking questions about it.
 //
-// Every prediction and starting value here, and in the modules that this uses, is part of the file
-// format. Changing one needs a new format version, and the version_*.tests are there to notice.
-import ./align { Role }
+// Every prediction and starting value here is part of the file format. So are those in timing.stet,
+// touch.stet, extras.stet and pedalling.stet, and what they're built from: learning.stet,
+// guess.stet, question.stet, range_coder.stet, place.stet, tempo.stet, and a Score's order of
+// notes, chords and jumps. Changing any of that needs a new format version, and the version_*.tests
+// are there to notice. The aligner isn't part of it, as the file says which note each press got.
 import ./extras { Extras }
 import ./guess { Guess }
 import ./learning { Cues, Odds, Predictor }
@@ -11,6 +13,7 @@ import ./performance { Event, KeyNumber, Press, Time, max_key }
 import ./place { NoteSet, Place, Reach, Transition }
 import ./question { Witness }
 import ./range_coder { Tape }
+import ./role { Role }
 import ./score { Chord, Score }
 import ./timing { Timing }
 import ./touch { Articulation, Dynamics }

@@ -1,4 +1,8 @@
 // Where the player is in the score, and which written notes they can reach from there.
+//
+// The model uses this as well as the aligner, so it's part of the file format: which notes can be
+// reached, by which transition, in what order and after how many ticks. Changing that, even to help
+// the aligner, would stop old files from decoding. Only the last section is free to tune.
 import ./performance { Press }
 import ./score { Chord, Score }
 
@@ -175,6 +179,8 @@ pub spec fn Place.includes(self, score: Score, next: Place) -> Bool {
     if next.awaits(score, note) { @awaits(score, note) }
   }
 }
+
+// Only the aligner uses the rest, so it isn't part of the file format.
 
 // How many keys a transition leaves unplayed behind it, not counting a section that it jumps over.
 pub fn Place.keys_passed(self, score: Score, reach: Reach) -> Int {

@@ -7,10 +7,10 @@
 // file that its witness's answers agree with. That holds for the encoder and the decoder alike.
 // A change to the questions has to be made in both. Keep each replay's claim about its result,
 // however obvious, since the prover needs one to use a replay that calls ordinary code.
-import ./align { Role }
 import ./performance { Event, Pedal, Time }
 import ./place
 import ./range_coder { Chance, Tape }
+import ./role { Role }
 
 pub type Question =
   | is_move

@@ -23,6 +23,7 @@ pub data Chord { start: Ticks, first: Size, end: Size, jumps: List<Jump> = [] }
 // A chord that a repeat lets the player go to next, and the written time until it sounds.
 pub data Jump { chord: Size, ticks: F64 }
 
+// A file's notes are coded by way of these lists, so their order is part of the file format.
 pub type Score {
   pub readonly notes: List<Note>,  // by start, and then from the highest key down
   pub readonly chords: List<Chord>,

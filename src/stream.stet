@@ -13,11 +13,11 @@
 //
 // A block that isn't full is the last, and may be empty. The model carries on from block to block.
 import crc
-import ./align { Role }
 import ./model { Model }
 import ./performance { Event, is_in_time_order }
 import ./question { Reader, Writer }
 import ./range_coder { Tape }
+import ./role { Role }
 import ./score { Score, fingerprint_size, voice_count }
 import ./voices { follow_events }
 

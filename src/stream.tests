@@ -1,4 +1,5 @@
 import random
+import ./align
 import ./performance { Pedal, PedalMove, Press, events_of, presses_of }
 import ./player { Footwork, Style, bar_ticks }
 import ./score { Note, Repeat }

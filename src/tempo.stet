@@ -1,4 +1,7 @@
 // A running tempo: how much played time a tick of written time has taken lately.
+//
+// The model uses this as well as the aligner, so its numbers and its arithmetic are part of the
+// file format. To change how the aligner keeps time, change pulse.stet.
 import ./learning { Average }
 
 pub type Tempo { gap: Average, ticks: Average }

@@ -1,6 +1,7 @@
 // Follows a take that may play only some of the score's voices, as if the others weren't written.
-import ./align { Role }
+import ./align
 import ./performance { Event, Press, presses_of }
+import ./role { Role }
 import ./score { Score, voice_count }
 import ./scout
 
