@@ -26,13 +26,20 @@ part stream_format
 const magic = "RUB"
 const fingerprint_end = 4 + fingerprint_size
 
-// A take is written in the earliest version that can hold it, so that earlier builds can read it.
-table version_for(has_moves: Bool, names_voices: Bool) -> u8 {
-  false | false => 1
-  false | true  => 2
-  true  | false => 3
-  true  | true  => 4
+table Version        | number: u8 | has_moves: Bool | names_voices: Bool {
+  presses            | 1          | false           | false
+  presses_and_voices | 2          | false           | true
+  moves              | 3          | true            | false
+  moves_and_voices   | 4          | true            | true
 }
+
+// A take is written in the earliest version that can hold it, so that earlier builds can read it.
+fn version_for(has_moves: Bool, names_voices: Bool) -> Version {
+  Version.all.first_where(row => row.has_moves == has_moves and row.names_voices == names_voices)
+    else panic("there's a version for each kind of take")
+}
+
+fn version_numbered(number: u8) -> Version? { Version.all.first_where(row => row.number == number) }
 
 // In a checksum, the pedals are numbered after the keys.
 const first_pedal_code = 128
@@ -94,13 +101,11 @@ fn write_file(score: Score, voices: List<u8>?, events: [Event], roles: [Role]) -
 
   has_moves = events.any(event => event is :move(_))
   version = version_for(has_moves, voices is not none)
-  if voices is some(played) {
-    header = concat([magic.bytes, [version], score.fingerprint, [u8(played.size)], played])
-    write_blocks(header, score.only(played), has_moves, events, roles)
-  } else {
-    header = concat([magic.bytes, [version], score.fingerprint])
-    write_blocks(header, score, has_moves, events, roles)
-  }
+  var header = concat([magic.bytes, [version.number], score.fingerprint])
+  played = voices else return write_blocks(header, score, has_moves, events, roles)
+  header.push(u8(played.size))
+  header.extend(played)
+  write_blocks(header, score.only(played), has_moves, events, roles)
 }
 
 // Returns the header with the blocks after it.
@@ -392,19 +397,17 @@ fn Decoder.read_header(edit self) fails Refusal {
 
   if not magic.bytes.starts_with(@input.first_items(magic.size)) { fail :not_coded }
   start = @input.slice(0, fingerprint_end) else return
-  version = start[magic.size]
-  if version is not 1..=4 { fail :other_version }
+  version = version_numbered(start[magic.size]) else fail :other_version
   if start[magic.size + 1..] != @score.fingerprint { fail :different_score }
 
-  has_moves = version is 3 | 4
   var size = fingerprint_end
-  if version is 2 | 4 {
+  if version.names_voices {
     size += 1 + Int(@input.get(fingerprint_end) else return)
     played = @score.only(@input.slice(fingerprint_end + 1, size) else return)
-    @model = Model(played, has_moves)
+    @model = Model(played, version.has_moves)
     @played = played
-  } else if has_moves {
-    @model = Model(@score, has_moves)
+  } else if version.has_moves {
+    @model = Model(@score, version.has_moves)
   }
 
   @checksum = crc.crc32(0, @input[..size])
