@@ -3,8 +3,8 @@
 // Every prediction and starting value here is part of the file format. So are those in timing.stet,
 // touch.stet, extras.stet and pedalling.stet, and what they're built from: learning.stet,
 // guess.stet, question.stet, range_coder.stet, place.stet, tempo.stet, and a Score's order of
-// notes, chords and jumps. Changing any of that needs a new format version, and the version_*.tests
-// are there to notice. The aligner isn't part of it, as the file says which note each press got.
+// notes, chords and jumps. Changing any of that needs a new format version, and versions.tests is
+// there to notice. The aligner isn't part of it, as the file says which note each press got.
 import ./extras { Extras }
 import ./guess { Guess }
 import ./learning { Cues, Odds, Predictor }

@@ -251,18 +251,12 @@ test "however many moves come first, the first of them are out within 200 bytes"
   expect decoder.next_block() == moves[..64]
 }
 
-const minuet_presses: [u8] = embed "../samples/minuet.presses"
-const minuet_coded: [u8] = embed "../samples/minuet.rub"
-
-// This also fails if the aligner is changed. When the sample was written, one press of a trill was
-// taken for a wrong key.
-test "a take with no moves is coded to the bytes that it had before there were pedals" {
-  written = player.minuet()
-  events = performance.parse(minuet_presses)
-  var roles = follow_events(written, events).roles
-  press = events.find_where(event => event.time() == 64_200) else panic("it's in the sample")
-  expect roles[press] is :extra
-
-  roles[press] = :note(written.first_like(Note { start: 156, length: 2, key: 74, voice: 1 }))
-  expect write_file(written, none, events, roles) == minuet_coded
+// Lets same_bytes.tests code a take with matches of its own choosing.
+pub fn encode_with_roles(
+  written: Score,
+  voices: List<u8>?,
+  events: [Event],
+  roles: [Role],
+) -> List<u8> {
+  write_file(written, voices, events, roles)
 }
