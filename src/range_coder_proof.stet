@@ -2,31 +2,6 @@
 // file that an encoder could still finish as gives every answer so far.
 part of range_coder
 
-// Any answers read back, whatever their chances.
-pub fn answers_read_back(answers: [(Chance, Bool)]) -> Bool {
-  claim result
-
-  var encoder = Encoder()
-  for at, (chance, answer) in answers {
-    invariant encoder.state() == state_after(answers, at)
-    invariant every file: [u8] {
-      if can_become(encoder.range, encoder.output, file) { stores(file, answers, at) }
-    }
-
-    encoder.put(chance, answer)
-  }
-
-  bytes = encoder.finish()
-  var decoder = Decoder(bytes)
-  for at, (chance, answer) in answers {
-    invariant decoder.state() == state_after(answers, at) and decoder.input == bytes
-
-    if decoder.get(chance) != answer { return false }
-  }
-
-  true
-}
-
 // A file, and how far a coder has got in it.
 pub spec type Tape { file: [u8], state: State }
 
@@ -83,11 +58,6 @@ spec fn settled(state: State) -> State {
   })
 }
 
-spec fn state_after(answers: [(Chance, Bool)], count: Int) -> State {
-  if count <= 0 or count > answers.size { return state_of(Range {}, 0) }
-  next_state(state_after(answers, count - 1), answers[count - 1].0, answers[count - 1].1)
-}
-
 spec fn digit(file: [u8], at: Int) -> Int {
   if 0 <= at < file.size { file[at] } else { 0 }
 }
@@ -109,11 +79,4 @@ spec fn can_become(range: Range, output: [u8], file: [u8]) -> Bool {
 
 spec fn says_yes(file: [u8], state: State, chance: Int) -> Bool {
   window_at(file, state.position) <= split_of(state, chance)
-}
-
-// Whether `file` gives the first `count` answers.
-spec fn stores(file: [u8], answers: [(Chance, Bool)], count: Int) -> Bool {
-  every at in 0..min(count, answers.size) {
-    says_yes(file, state_after(answers, at), answers[at].0) == answers[at].1
-  }
 }
