@@ -1,22 +1,34 @@
 # rubato
-Stores a keyboard performance, exactly, as its departures from the written score.
+rubato stores a keyboard performance in a small file, and gives it back exactly. It's for someone who keeps many recordings of the same piece, such as a seller of sheet music. A recording here is a list of key presses and pedal moves, and not sound.
 
-It aligns the key presses to the score's notes, allowing for wrong and missed notes, ornaments, fermatas, skipped repeats, cuts and fresh starts, and for takes of one hand or one voice. It predicts each time from a running tempo, and each strength and release from the same voice's recent notes, and range-codes the differences. Pedal moves are stored among the presses, and predicted from the player's habits. Decoding prints a block at a time, so playback can begin once the first 64 lines have arrived, which is about 200 bytes or less.
+The file is small because it holds only how the player departed from the written score, so you need the same score to decode it. rubato matches each press to a written note, allowing for wrong and missed notes, ornaments, fermatas, skipped repeats, cuts and fresh starts, and for takes of one hand or one voice. A press that matches no note is called an *extra*, and is kept just as exactly. It then predicts each time from a running tempo, each strength and release from the same voice's recent notes, and each pedal move from the player's habits, and range-codes the differences.
 
-## Running it
-    stet build -o tmp/rubato
-    tmp/rubato encode samples/minuet.score samples/minuet.presses -o tmp/minuet.rub
-    tmp/rubato decode samples/minuet.score tmp/minuet.rub
-    tmp/rubato align samples/minuet.score samples/minuet.presses
+## An example
+Run these from the top of the project. They build the program, and encode a performance of a minuet against its score.
 
-`align` prints each press with the note that it matches, or `extra`, and each move with `pedal`. A `-` in place of the performance or the coded file reads standard input. The exit code is 1 for an input that's refused, and 2 for a wrong command line or a file that can't be read or written.
+    $ stet build -o tmp/rubato
+    $ tmp/rubato encode samples/minuet.score samples/minuet.presses -o tmp/minuet.rub
+    $ wc -c < tmp/minuet.rub
+    932
 
-`decode --from TIME` starts playback partway, with or without `--sounding`. TIME is a whole number in the performance's own unit. The lines at TIME or later are printed unshifted, and a key that was struck earlier isn't struck again. **A pedal that the player had left at any depth but 0 is set first,** by a move at TIME such as `1490 sustain 127`, so that the passage is pedalled as it was played. The sostenuto pedal's move is at TIME − 1, whatever its depth, so that it catches no key that's struck at TIME. It's the one line that may be earlier than TIME. **Keys that this pedal caught before TIME aren't held,** so if one is struck again, its note may end sooner than it did in the whole take. `--sounding --from` has no such limit. A TIME after the last line prints nothing. The file is still decoded and checked from its beginning.
+`decode` prints the performance again. Each line here is a press, with its time, key, strength and release.
 
-`encode` refuses a performance with no presses, even if it has moves, and leaves `--out` alone. But **a list that stops halfway can't be told from a short take.** If a program that's piped in fails partway, what it had printed replaces the file at `--out`, so check that it succeeded before you give up the old file.
+    $ tmp/rubato decode samples/minuet.score tmp/minuet.rub | head -n 3
+    986 74 79 1046
+    994 62 50 1741
+    998 59 62 1675
+
+`align` shows which note each press was matched to, by the note's start, length, key and voice. The fifth press here is part of a trill.
+
+    $ tmp/rubato align samples/minuet.score samples/minuet.presses | head -n 5
+    986 74 79 1046  # note 0 2 74 1
+    994 62 50 1741  # note 0 4 62 3
+    998 59 62 1675  # note 0 4 59 3
+    999 55 55 1684  # note 0 4 55 2
+    1067 76 76 1130  # extra
 
 ## The files
-A **performance** has a line for each press and each pedal move. Keys are MIDI numbers, and strengths run from 0 to 65,535. Times are whole numbers in any unit, though a finer one takes more space. A release is the time at which the key comes up. A pedal is `sustain`, `sostenuto` or `soft`, and its depth runs from 0 to 127. Lines come back in time order, without the comments, and those with the same time keep their order, whatever their kind.
+A **performance**, or take, has a line for each press and each pedal move. Keys are MIDI numbers, and strengths run from 0 to 65,535. Times are whole numbers in any unit, though a finer one takes more space. A release is the time at which the key comes up. A pedal is `sustain`, `sostenuto` or `soft`, and its depth runs from 0 to 127. Lines come back in time order, without the comments, and those with the same time keep their order, whatever their kind.
 
     # TIME KEY STRENGTH RELEASE
     986 74 79 1046
@@ -32,14 +44,42 @@ A **score** has a line for each note and each repeat, in any order. Starts and l
     # repeat START END [FIRST_ENDING]
     repeat 0 96 90
 
-Write a da capo as a repeat too, with its "to coda" sign as the first ending. The **coded file** is described at the top of src/stream.stet.
+Write a da capo as a repeat too, with its "to coda" sign as the first ending.
+
+The **coded file** is binary, and is cut into blocks that can each be checked and played as they arrive. Its layout is described at the top of src/stream.stet. There are four versions of it, and a take is written in the earliest that can hold it. An old build that knows only version 1 can't read a take that leaves out voices, and one that knows only versions 1 and 2 can't read a take with pedal moves.
+
+## The commands
+- `rubato encode SCORE PERFORMANCE --out CODED` saves the coded file, and replaces any that's there. `-o` is short for `--out`.
+- `rubato decode SCORE CODED` prints the performance, a block at a time. It refuses a score that isn't the one that the file was coded against.
+- `rubato align SCORE PERFORMANCE` prints each press with `note` or `wrong key for` and the note that it matches, or with `extra`. It prints each move with `pedal`.
+
+A `-` in place of the performance or the coded file reads standard input. The exit code is 1 for an input that's refused, and 2 for a wrong command line or a file that can't be read or written.
+
+`encode` refuses a performance with no presses, even if it has moves, and leaves `--out` alone. But **a list that stops halfway can't be told from a short take.** If a program that's piped in fails partway, what it had printed replaces the file at `--out`, so check that it succeeded before you give up the old file.
+
+### Playing without pedals
+`decode --sounding` is for a player that knows only presses. It prints just the presses, in the same order, with each release replaced by the time at which the note stops sounding.
+- A pedal is down at a depth of 64 or more, and is up before its first move. At any time, it stands where its last move at or before that time left it.
+- A key is down from its press's time until just before its release.
+- The sustain pedal holds every key while it's down. The sostenuto pedal holds the keys that were down when it went down, until it comes up, even if they're struck again. The soft pedal holds none.
+- A note ends at the first time, from its release on, at which no pedal holds its key. If there's none, it ends at the latest time or release in the performance.
+- If the next press of its key comes sooner, it ends then, but never before its own release.
+
+Each press is printed as soon as its end, and those of the presses before it, are known. So a note that's held for long keeps the ones after it waiting, and if the file goes wrong partway, those that were waiting aren't printed. For a file with no moves, the option changes nothing. With `--from`, the notes end just as they would without it, and none waits for a note from before TIME.
+
+### Starting partway
+`decode --from TIME` starts playback partway, with or without `--sounding`. TIME is a whole number in the performance's own unit. The lines at TIME or later are printed unshifted, and a key that was struck earlier isn't struck again. A TIME after the last line prints nothing. The file is still decoded and checked from its beginning.
+
+A pedal that the player had left at any depth but 0 is set first, by a move at TIME such as `1490 sustain 127`, so that the passage is pedalled as it was played. The sostenuto pedal's move is at TIME − 1, whatever its depth, so that it catches no key that's struck at TIME. It's the one line that may be earlier than TIME. **Keys that this pedal caught before TIME aren't held,** so if one is struck again, its note may end sooner than it did in the whole take. `--sounding --from` has no such limit.
 
 ## Size and speed
 The sample's 364 presses take 6,462 bytes as text, 2,280 with `xz -9`, and 932 coded. A longer piece takes 18 or 19 bits a press, or 30 against a score that it has nothing to do with. These performances are by a simulated player, and no real recording has been tried.
 
+Playback can begin once the first block has arrived, which holds 64 lines. That's about 200 bytes, but only with times in milliseconds and strengths up to 127. In microseconds it takes about 370 bytes or more, and finer strengths add to that.
+
 A million presses take about 6 seconds and 200 MB to encode, and 1 second to decode. A take that leaves out voices is aligned twice, and a million presses in two voices of five took 17 seconds and 290 MB.
 
-## Pedals
+### Pedals
 These are the bits that each move adds to a file, with times in milliseconds, averaged over 16 simulated takes of 80 bars. The simulated pedal takes about 100 ms to travel, so one that reports on the way makes about ten moves each time.
 
 | The sustain pedal is changed | Just down or up | A new depth every 10 ms |
@@ -49,20 +89,10 @@ These are the bits that each move adds to a file, with times in milliseconds, av
 | Just before each bar | 10.8 | 6.1 |
 | Just before every other bar | 11.7 | 6.5 |
 
-Pedalling at random times took 10 to 14 bits a move, and 17 or 18 if each move also went to a random depth. A take with only a handful of moves can take over 16 too, as there's little to learn from. Builds from before this feature can't read a file with moves. A take with none is coded to the same bytes as it was then, if its presses get the same notes.
+Pedalling at random times took 10 to 14 bits a move, and 17 or 18 if each move also went to a random depth. A take with only a handful of moves can take over 16 too, as there's little to learn from.
 
-### For a player that knows only presses
-`decode --sounding` prints just the presses, in the same order, with each release replaced by the time at which the note stops sounding.
-- A pedal is down at a depth of 64 or more, and is up before its first move. At any time, it stands where its last move at or before that time left it.
-- A key is down from its press's time until just before its release.
-- The sustain pedal holds every key while it's down. The sostenuto pedal holds the keys that were down when it went down, until it comes up, even if they're struck again. The soft pedal holds none.
-- A note ends at the first time, from its release on, at which no pedal holds its key. If there's none, it ends at the latest time or release in the performance.
-- If the next press of its key comes sooner, it ends then, but never before its own release.
-
-Each press is printed as soon as its end, and those of the presses before it, are known. So a note that's held for long keeps the ones after it waiting, and if the file goes wrong partway, those that were waiting aren't printed. For a file with no moves, the option changes nothing. With `--from`, the notes end just as they would without it, and none waits for a note from before TIME.
-
-## One hand, or one voice
-Give it the whole score, and it works out which voices are played. The file names them, which takes a byte for each and one more, and is otherwise as small as against a score of just those. Builds from before this feature can't read such a file.
+### One hand, or one voice
+Give rubato the whole score, and it works out which voices are played. The file names them, which takes a byte for each and one more, and is otherwise as small as against a score of just those.
 
 These are bits a press, averaged over 16 simulated takes of 80 bars with human timing and no slips. In each row, 100% of presses got their own notes, to the nearest tenth.
 
@@ -78,17 +108,20 @@ These are bits a press, averaged over 16 simulated takes of 80 bars with human t
 
 ## Where following gives up
 Every press still comes back exactly in these cases, but some are extras or get the wrong notes, and the file is larger.
-- **Another key or octave** isn't followed, and takes about 31 bits a press.
-- **A change of hands partway.** One choice of voices covers the whole take. An accompaniment that the tune joins halfway had 69% of its presses right, at 23 bits each.
-- **Part of a voice.** Hands are told apart only by the score's voice numbers, so give each hand its own.
-- **Music that's just like other music in the piece.** One voice of a round may be taken for another, and two of its voices may be followed only in part. After a cut or a start mid-piece, a hand that repeats one figure may be placed at another bar that has it.
-- **Very few notes.** After a cut or a start mid-piece, it takes six keys to find the place, and the first few may be matched to the wrong bar. If those keys are written at many places, it takes up to six such passages, or six chords if they're full ones. A slip among them makes it take longer. Where even those come twice, it tries the three nearest such places on each side of where the player was. A single chord, a handful of notes with a jump among them, or a few bars that are mostly trills may not show which voices are played.
-- **A missed note among repeated ones.** One more beat's wait is taken for a pause, so the presses that follow on that key may each get the note before their own.
-- **A trill that runs into more of its own keys.** If the next note is trilled on one of them too, only the timing says where it begins, and another press of its trill may get the note. The same can happen if a trill is held past its written length, and the next notes are on its keys.
-- **Chords rolled into one another.** At 35 ms a key, with chords as little as 120 ms apart, about 96.5% of presses get their own notes. Now and then the place is lost for a few chords.
+- **A take in another key or octave isn't followed,** and takes about 31 bits a press.
+- **A change of hands partway is followed badly,** because one choice of voices covers the whole take. An accompaniment that the tune joins halfway had 69% of its presses right, at 23 bits each. A take of one hand and then the other has only about half of its presses right, and can do worse: the sample minuet, played that way, has about one in eight.
+- **A one-hand take of thousands of presses can lose a voice that plays only briefly.** In one with 4,500 notes in the tune and eight in an inner voice, all eight are extras.
+- **Part of a voice can't be left out.** Hands are told apart only by the score's voice numbers, so give each hand its own.
+- **Music that's just like other music in the piece may be mistaken for it.** One voice of a round may be taken for another, and two of its voices may be followed only in part. After a cut or a start mid-piece, a hand that repeats one figure may be placed at another bar that has it.
+- **A few notes may not be enough to go on.** After a cut or a start mid-piece, it takes six keys to find the place, and the first few may be matched to the wrong bar. If those keys are written at many places, it takes up to six such passages, or six chords if they're full ones. A slip among them makes it take longer. Where even those come twice, it tries the three nearest such places on each side of where the player was. A single chord, a handful of notes with a jump among them, or a few bars that are mostly trills may not show which voices are played.
+- **A missed note among repeated ones may go unnoticed.** One more beat's wait is taken for a pause, so the presses that follow on that key may each get the note before their own.
+- **A trill may run into more of its own keys.** If the next note is trilled on one of them too, only the timing says where it begins, and another press of its trill may get the note. The same can happen if a trill is held past its written length, and the next notes are on its keys.
+- **Chords that are rolled into one another can be mixed up.** At 35 ms a key, with chords as little as 120 ms apart, about 96.5% of presses get their own notes. Now and then the place is lost for a few chords.
 
 ## What's proved, checked and tested
-**Proved**
+A proved rule holds for every input, and `stet prove` checks the proofs. A tested rule has only been tried on some inputs, by `stet test --scripts`.
+
+### Proved
 - **Every press and every move comes back.** If encoding finishes, its file holds exactly the presses and moves that it was given, in the same order, however badly they match the score. The decoder gives out just what a file holds, however its bytes arrive, and never refuses a sound one.
 - **No line is lost in reading.** Each line of a performance that isn't blank or a comment gives one press or move, with just what's written there. A list is refused only if one of those lines is invalid. Sorting loses none, and keeps ties in order. `decode` writes each line in the same form.
 - **Pedalling changes no match.** The same voices are chosen, and each press gets the same note, as without the moves.
@@ -108,14 +141,17 @@ These rules share two gaps.
 
 The proofs cover calls that return, and take the standard library's claims as given. They're about one build reading its own files, and not about files from an earlier one. src/stream_format.stet says what it means for a file to hold a performance, and `stet prove --list-claims` lists the claims.
 
-**Checked on every run**
-- `encode` also decodes its own output and compares every press and move before it saves anything, in case of a fault in the machine. The proof that every press comes back doesn't rest on this.
+### Checked on every run
+`encode` also decodes its own output and compares every press and move before it saves anything, in case of a fault in the machine. The proof that every press comes back doesn't rest on this.
 
-**Only tested**
-- That files which were already written still decode. samples/version-1 has files that reach each part of the model, samples/version-2 has takes of one hand, samples/version-3-4 has takes with pedals, and they must never be written again.
-- That a take with no moves, given the same matches, is coded to the same bytes as before there were pedals.
-- That `--sounding` gives each note the right end, prints it as soon as that's known and no sooner, and doesn't crash. It's compared with a plain version that looks at every moment in turn.
-- That `--from` reads its TIME rightly and makes no note sound longer, and that with `--sounding` it changes no note's end and keeps no press waiting for an earlier note.
-- That encoding always finishes without a crash. It would stop, and save nothing, if a block took over 2 KB a line. The wildest that we could make take under 200 bytes.
-- Which voices are found to be played, how well presses are aligned, how small the files are, and the line numbers in messages.
-- That saving is all or nothing, and never overwrites an input. A standard input that's partly read, or open for writing too, is recognized by way of /dev/stdin, so the system has to have that.
+### Only tested
+- Files that were already written still decode. samples/version-1 has files that reach each part of the model, samples/version-2 has takes of one hand, and samples/version-3-4 has takes with pedals. They must never be written again.
+- Given the same matches, the encoder still writes the same bytes for three of the samples, none of which has pedal moves.
+- `--sounding` gives each note the right end, prints it as soon as that's known and no sooner, and doesn't crash. It's compared with a plain version that looks at every moment in turn.
+- `--from` reads its TIME rightly and makes no note sound longer. With `--sounding`, it changes no note's end and keeps no press waiting for an earlier note.
+- Encoding always finishes without a crash. It would stop, and save nothing, if a block took over 2 KB a line. The wildest that we could make take under 200 bytes.
+- The right voices are found, presses get their own notes, files are small, and messages give the right line numbers.
+- Saving is all or nothing, and never overwrites an input. A standard input that's partly read, or open for writing too, is recognized by way of /dev/stdin, so the system has to have that.
+
+## Changing the program
+NOTES.md lists the rules that must always hold. The commands are in src/main.stet. The top of src/model.stet says which modules are part of the file format, and the top of src/align.stet says which are free to tune. A change has to pass `stet prove --thorough` and `stet test --thorough --scripts`.
